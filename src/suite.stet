@@ -1,0 +1,74 @@
+// A suite is a folder. Its suite.json lists the members, and the samples that they're tried on.
+import io
+import json { Json }
+import printf
+import time
+
+pub type Name = Text where is_name(it), "can't be blank or hold a control character"
+type ShellLine = Text where not it.is_blank() and not it.has(0), "can't be blank or hold a NUL"
+type Timeout = time.Seconds where it > 0s, "must be above 0"
+
+// The upper bound only keeps the number of bytes within an Int.
+pub type Mebibytes = Int where 1 <= it <= 1 << 40
+
+fn is_name(text: Str) -> Bool {
+  not text.is_blank() and printf.replace_control_chars(text) == text
+}
+
+// A manufacturer. Both of its commands read standard input and write standard output.
+pub data Member is Json { name: Name, writer: ShellLine, reader: ShellLine }
+
+// What each run of a member's command is allowed.
+pub data Limits is Json {
+  timeout_seconds: Timeout = 10s,
+  output_mib: Mebibytes = 64,
+  memory_mib: Mebibytes? = none,
+}
+
+pub data Sample { file: Text, features: List<Text>, contents: List<u8> }
+pub data Suite { members: List<Member>, samples: List<Sample>, limits: Limits }
+
+data ListedSample is Json { file: Name, features: List<Name> = [] }
+
+data Listing is Json {
+  members: List<Member>,
+  samples: List<ListedSample>,
+  limits: Limits = Limits {},
+}
+
+pub data Invalid { message: Text }
+
+fn check_names(what: Str, names: [Text]) {
+  if names.is_empty() {
+    fail Invalid { message: "suite.json: there has to be at least one {what}" }
+  }
+
+  var seen = Set<Text>()
+  for name in names {
+    if not seen.add(name) {
+      fail Invalid { message: "suite.json: {what} {name} is listed twice" }
+    }
+  }
+}
+
+fn load_sample(folder: Path, listed: ListedSample) -> Sample {
+  path = folder.inside(listed.file)
+    else fail Invalid { message: "suite.json: sample {listed.file} isn't a path inside the suite" }
+
+  var features = List<Text>()
+  for feature in listed.features { features.push_unique(feature) }
+  features.sort()
+  Sample { file: listed.file, features, contents: io.read(path) }
+}
+
+// Reads every sample now, so that a mistake is found before any command has run.
+pub fn load(folder: Path) -> Suite {
+  listing = json.decode_strict<Listing>(io.read("{folder}/suite.json")) catch json.Error(e) {
+    fail Invalid { message: "suite.json: {e}" }
+  }
+
+  check_names("member", listing.members.map(member => member.name))
+  check_names("sample", listing.samples.map(sample => sample.file))
+  samples = listing.samples.map(listed => load_sample(folder, listed))
+  Suite { members: listing.members, samples, limits: listing.limits }
+}

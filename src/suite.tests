@@ -1,0 +1,51 @@
+import system { FakeDisk }
+
+with Fs, Disk, FileInfo, FileControl = FakeDisk.new()
+
+const acme = `{"name": "acme", "writer": "w", "reader": "r"}`
+const bolt = `{"file": "bolt.json"}`
+
+fn load_listing(members: Str, samples: Str, more: Str = "") -> Suite {
+  Fs.files["suite/bolt.json"] = "[1]".bytes
+  Fs.files["suite/suite.json"] = "\{\"members\": [{members}], \"samples\": [{samples}]{more}}".bytes
+  load("suite")
+}
+
+fn complaint(members: Str, samples: Str, more: Str = "") -> Text {
+  _ = load_listing(members, samples, more) catch Invalid(e) { return e.message }
+  "none"
+}
+
+test "a suite is read with its samples, and each feature counts once" {
+  suite = load_listing(acme, `{"file": "bolt.json", "features": ["units", "kits", "units"]}`)
+  expect suite.members == [Member { name: "acme", writer: "w", reader: "r" }]
+  expect suite.samples
+    == [Sample { file: "bolt.json", features: ["kits", "units"], contents: "[1]".bytes }]
+  expect suite.limits == Limits { timeout_seconds: 10s, output_mib: 64, memory_mib: none }
+}
+
+test "limits can be set" {
+  suite = load_listing(acme, bolt, `, "limits": {"timeout_seconds": 0.5, "memory_mib": 100}`)
+  expect suite.limits == Limits { timeout_seconds: 500ms, memory_mib: 100 }
+}
+
+test "members and samples are needed, and are listed once" {
+  expect complaint("", bolt) == "suite.json: there has to be at least one member"
+  expect complaint(acme, "") == "suite.json: there has to be at least one sample"
+  expect complaint("{acme}, {acme}", bolt) == "suite.json: member acme is listed twice"
+  expect complaint(acme, "{bolt}, {bolt}") == "suite.json: sample bolt.json is listed twice"
+}
+
+test "a mistake in suite.json is refused, and its place is named" {
+  expect complaint(acme.replace("acme", `a\nb`), bolt).contains("members[0].name")
+  expect complaint(acme.replace(`"w"`, `" "`), bolt).contains("members[0].writer")
+  expect complaint(acme, `{"file": "bolt.json", "feature": []}`).contains("samples[0]")
+  expect complaint(acme, bolt, `, "limits": {"timeout_seconds": 0}`).contains("must be above 0")
+}
+
+test "a sample has to be a file inside the suite" {
+  file = each("../bolt.json", "/bolt.json")
+  expect complaint(acme, "\{\"file\": \"{file}\"}")
+    == "suite.json: sample {file} isn't a path inside the suite"
+  expect load_listing(acme, `{"file": "nut.json"}`) fails io.Error { reason: :missing, .. }
+}
