@@ -3,6 +3,7 @@ import io
 import json { Json }
 import printf
 import time
+import ./compare
 
 pub type Name = Text where is_name(it), "can't be blank or hold a control character"
 type ShellLine = Text where not it.is_blank() and not it.has(0), "can't be blank or hold a NUL"
@@ -25,14 +26,22 @@ pub data Limits is Json {
   memory_mib: Mebibytes? = none,
 }
 
-pub data Sample { file: Text, features: List<Text>, contents: List<u8> }
-pub data Suite { members: List<Member>, samples: List<Sample>, limits: Limits }
+// Writers are given `contents`, and `expected` is its canonical spelling.
+pub data Sample { file: Text, features: List<Text>, contents: List<u8>, expected: List<u8> }
+
+pub data Suite {
+  members: List<Member>,
+  samples: List<Sample>,
+  compare: compare.Mode,
+  limits: Limits,
+}
 
 data ListedSample is Json { file: Name, features: List<Name> = [] }
 
 data Listing is Json {
   members: List<Member>,
   samples: List<ListedSample>,
+  compare: compare.Mode = :json,
   limits: Limits = Limits {},
 }
 
@@ -51,14 +60,19 @@ fn check_names(what: Str, names: [Text]) {
   }
 }
 
-fn load_sample(folder: Path, listed: ListedSample) -> Sample {
+fn load_sample(folder: Path, listed: ListedSample, mode: compare.Mode) -> Sample {
   path = folder.inside(listed.file)
     else fail Invalid { message: "suite.json: sample {listed.file} isn't a path inside the suite" }
 
   var features = List<Text>()
   for feature in listed.features { features.push_unique(feature) }
   features.sort()
-  Sample { file: listed.file, features, contents: io.read(path) }
+  contents = io.read(path)
+  expected = compare.canonical(mode, contents) catch e {
+    fail Invalid { message: "sample {listed.file} isn't JSON: {e}" }
+  }
+
+  Sample { file: listed.file, features, contents, expected }
 }
 
 // Reads every sample now, so that a mistake is found before any command has run.
@@ -69,6 +83,6 @@ pub fn load(folder: Path) -> Suite {
 
   check_names("member", listing.members.map(member => member.name))
   check_names("sample", listing.samples.map(sample => sample.file))
-  samples = listing.samples.map(listed => load_sample(folder, listed))
-  Suite { members: listing.members, samples, limits: listing.limits }
+  samples = listing.samples.map(listed => load_sample(folder, listed, listing.compare))
+  Suite { members: listing.members, samples, compare: listing.compare, limits: listing.limits }
 }

@@ -6,7 +6,7 @@ const acme = `{"name": "acme", "writer": "w", "reader": "r"}`
 const bolt = `{"file": "bolt.json"}`
 
 fn load_listing(members: Str, samples: Str, more: Str = "") -> Suite {
-  Fs.files["suite/bolt.json"] = "[1]".bytes
+  Fs.files["suite/bolt.json"] = "[ 1 ]".bytes
   Fs.files["suite/suite.json"] = "\{\"members\": [{members}], \"samples\": [{samples}]{more}}".bytes
   load("suite")
 }
@@ -19,8 +19,14 @@ fn complaint(members: Str, samples: Str, more: Str = "") -> Text {
 test "a suite is read with its samples, and each feature counts once" {
   suite = load_listing(acme, `{"file": "bolt.json", "features": ["units", "kits", "units"]}`)
   expect suite.members == [Member { name: "acme", writer: "w", reader: "r" }]
-  expect suite.samples
-    == [Sample { file: "bolt.json", features: ["kits", "units"], contents: "[1]".bytes }]
+  expect suite.samples == [
+    Sample {
+      file: "bolt.json",
+      features: ["kits", "units"],
+      contents: "[ 1 ]".bytes,
+      expected: "[1]".bytes,
+    },
+  ]
   expect suite.limits == Limits { timeout_seconds: 10s, output_mib: 64, memory_mib: none }
 }
 
@@ -48,4 +54,11 @@ test "a sample has to be a file inside the suite" {
   expect complaint(acme, "\{\"file\": \"{file}\"}")
     == "suite.json: sample {file} isn't a path inside the suite"
   expect load_listing(acme, `{"file": "nut.json"}`) fails io.Error { reason: :missing, .. }
+}
+
+test "a sample has to be JSON, unless the suite compares bytes" {
+  Fs.files["suite/nut.csv"] = "M8,2".bytes
+  nut = `{"file": "nut.csv"}`
+  expect complaint(acme, nut).starts_with("sample nut.csv isn't JSON: ")
+  expect load_listing(acme, nut, `, "compare": "bytes"`).samples[0].expected == "M8,2".bytes
 }

@@ -1,0 +1,36 @@
+fn json_mismatch(sample: Str, output: [u8]) -> Text? {
+  mismatch(:json, canonical(:json, sample), output)
+}
+
+test "spacing, order, escapes and the spelling of numbers don't matter in JSON" {
+  expect json_mismatch(`{"a": "é", "b": 1.50}`, `{"b":15e-1,"a":"\u00e9"}` + "\n") is none
+}
+
+test "any change of value does" {
+  output = each(
+    `{"id": 9007199254740992, "tags": ["a", "b"]}`,
+    `{"id": "9007199254740993", "tags": ["a", "b"]}`,
+    `{"id": 9007199254740993, "tags": ["b", "a"]}`,
+    `{"id": 9007199254740993, "tags": ["a", "b"], "note": null}`,
+    `{"id": 1, "id": 9007199254740993, "tags": ["a", "b"]}`,
+    `{"id": 9007199254740993, "tags": ["a", "b"]} done`,
+    "",
+  )
+  expect json_mismatch(`{"id": 9007199254740993, "tags": ["a", "b"]}`, output) is not none
+}
+
+test "the first difference is shown with what surrounds it" {
+  expect json_mismatch(`["Müller"]`, `["M?ller"]`)
+    == `printed ["M?ller"] where the sample has ["M\xc3\xbcller"]`
+
+  (long, near) = ("a".repeat(100), "a".repeat(23))
+  expect mismatch(:bytes, "{long}1{long}", "{long}2{long}")
+    == "printed ...a{near}2{near}... where the sample has ...a{near}1{near}..."
+  expect mismatch(:bytes, "a\n", "") == `printed nothing where the sample has a\x0a`
+}
+
+test "any output can be judged and safely shown" (mode: Mode, output: List<u8>) {
+  if mismatch(mode, "[1]", output) is some(message) {
+    expect message.bytes.all(byte => byte >= ' ')
+  }
+}
