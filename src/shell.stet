@@ -1,0 +1,90 @@
+// Runs one of a member's commands, apart from every other run.
+import exec
+import io
+import ./suite { Limits }
+
+// `suite_path` is absolute, since commands start in another folder.
+pub data Shell { suite_path: Text, limits: Limits }
+
+// `failed` says how, in words that can follow "the writer" or "the reader".
+pub type Ending = printed(List<u8>) | failed(Text)
+
+// This machine couldn't run the command, or the run was interrupted. That's no member's fault.
+pub data NotRun { reason: Text }
+
+// How long a command's helpers have to exit once it has, before they're killed.
+const linger = 1s
+
+// How much of a failed command's standard error is kept.
+const last_words_bytes = 200
+
+fn Shell.start_options(self, scratch: Path) -> exec.Start {
+  // A core file would take time and disk space from the runs beside this one.
+  var limits: List<exec.ResourceLimit> = [exec.ResourceLimit { resource: :core, soft: 0, hard: 0 }]
+  if @limits.memory_mib is some(mib) {
+    limits.push(exec.ResourceLimit { resource: :heap, soft: mib << 20, hard: mib << 20 })
+  }
+
+  exec.Start {
+    folder: scratch,
+    env: [
+      exec.Variable { name: "SUITE", value: @suite_path },
+      exec.Variable { name: "TMPDIR", value: io.real_path(scratch) },
+    ],
+    // A tree has its own process group, and nothing that the command starts outlives it.
+    group: :tree(linger),
+    limits,
+    input_permit: exec.any_input(),
+  }
+}
+
+fn last_words(errors: [u8]) -> Text {
+  words = errors.trim_end()
+  (whole, last_line) = words.cut_last('\n')
+  line = (last_line else whole).utf8_lossy()
+  if line.is_empty() { "" } else { ": {line.trim().first_bytes(last_words_bytes)}" }
+}
+
+fn Shell.ending(self, take run: exec.RunResult) -> Ending {
+  // Output only counts if the command ended well and all of it was read.
+  claim if succeeds and result is :printed(output) {
+    (old run).status is :exited(0) and (old run).complete and output == (old run).unchecked_output
+  }
+
+  how = match run.status {
+    :exited(0) if run.complete => return :printed(run.unchecked_output)
+    :exited(0) => "left a process running"
+    :exited(code) => "exited with {code}"
+    :killed(signal) => "was killed by signal {signal}"
+    :timed_out => "took over {@limits.timeout_seconds}"
+    :too_large => "printed over {@limits.output_mib} MiB"
+    :needs_terminal => "tried to use the terminal"
+    :canceled => fail NotRun { reason: "interrupted" }
+    :not_runnable => fail NotRun { reason: "sh isn't a program" }
+    :failed(cause) => fail NotRun { reason: "sh: {cause}" }
+  }
+
+  :failed("{how}{last_words(run.error)}")
+}
+
+// Runs `line` with `input` on a pipe of its own, in a new, empty folder that's then removed. So a
+// crash leaves no lock, half-written file or process for a later run to meet.
+pub fn Shell.run(self, line: Str, input: [u8]) -> Ending {
+  claim before exec.run(_, _, _, _, offered, _) { offered is some(bytes) and bytes == input }
+
+  run = io.with_temp_folder(scratch => {
+    exec.run(
+      exec.any_program("sh", ["-c", line]),
+      @start_options(scratch),
+      timeout: @limits.timeout_seconds,
+      max_output_bytes: @limits.output_mib << 20,
+      input: input,
+    ) catch exec.RunError(e) {
+      e.result
+    }
+  }) catch e {
+    fail NotRun { reason: e.unquoted() }
+  }
+
+  @ending(run)
+}

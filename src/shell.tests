@@ -1,0 +1,47 @@
+import clock { FakeRandom }
+import exec { FakeExec, FakeStreams, Script, Scripts }
+import system { Disks, FakeDisk }
+import unix { FakeProcess }
+
+with Exec, Scripts = FakeExec.new(),
+  Net = FakeStreams.new(),
+  Random = FakeRandom.new(),
+  Process = FakeProcess.new(),
+  Fs, Disk, Disks, FileInfo, FileControl = FakeDisk.new()
+
+fn play(script: Script, limits: Limits = Limits {}) -> Ending {
+  io.make_folders("/tmp")
+  Exec.register("sh", script)
+  Shell { suite_path: "/suite", limits }.run("decode --strict", "M8")
+}
+
+test "a command is given its input, and its output is kept" {
+  expect play(Script { steps: [:read_to_end, :stderr("hm"), :stdout("[8]")] })
+    == :printed("[8]".bytes)
+  expect Exec.calls == [["sh", "-c", "decode --strict"]] and Exec.stdin_of(0) == "M8"
+}
+
+test "the right output doesn't excuse a bad exit, whose last words are kept" {
+  script = Script { steps: [:stdout("[8]"), :stderr("Traceback\n  bad unit\n")], code: 3 }
+  expect play(script) == :failed("exited with 3: bad unit")
+}
+
+test "a command that hangs is stopped, even if it ignores signals" {
+  expect play(Script { steps: [:sleep(24h)], ignores_signals: true }) == :failed("took over 10s")
+}
+
+test "a command that floods its output is stopped" {
+  flood = Script { steps: [:stdout("x".repeat((1 << 20) + 1))] }
+  expect play(flood, Limits { output_mib: 1 }) == :failed("printed over 1 MiB")
+}
+
+test "a shell that can't start is no fault of the member's" {
+  expect play(Script { runnable: false }) fails NotRun { reason: "sh isn't a program" }
+}
+
+test "each run has a folder of its own, which is gone afterward" {
+  for _ in 0..2 { _ = play(Script {}) }
+  folders = Exec.start_settings.filter_map(start => start.folder?.display())
+  expect folders.size == 2 and folders[0] != folders[1]
+  expect io.list_names("/tmp").is_empty()
+}
