@@ -1,14 +1,152 @@
-// These tests run the real main on a simulated machine.
-import server/scenarios { CommandResult, run_command, write_file }
+// These tests run the real main on a simulated machine, whose `sh` plays the members' commands.
+import json
+import tasks
+import server/scenarios { CommandResult, read_file, run_command, write_file }
+
+// A command copies its input to its output, but for what its words say. A word such as
+// "crash:kit" only applies to an input that has "kit" in it.
+fn fake_shell(_program: Str) -> u8 {
+  play(Env.args()[1], io.read_stdin()) catch e { panic("the fake shell failed: {e}") }
+}
+
+fn play(line: Str, input: [u8]) -> u8 {
+  var output = copy input
+  for word in line.words() {
+    (action, trigger) = word.cut(':')
+    if not input.contains(trigger else "") { continue }
+    match action {
+      "copy" => {}
+      "crash" => return 139
+      "hang" => _ = tasks.sleep(24h)
+      "garble" => output = "[]".bytes
+      // Writes different bytes on every run.
+      "stamp" => output = concat([output, " ".repeat(add_line("/stamps", "x"))])
+      "record" => _ = add_line("/offered", input)
+      // While one command hogs the machine, a frail one fails.
+      "hog" => {
+        io.save("/hogged", "")
+        _ = tasks.sleep(2s)
+        io.remove("/hogged")
+      }
+      "frail" => {
+        _ = tasks.sleep(1s)
+        if io.exists("/hogged") { return 1 }
+      }
+      else => panic("no such action")
+    }
+  }
+
+  io.write_stdout(output)
+  0
+}
+
+// Returns how many lines the file then has.
+fn add_line(path: Path, line: [u8]) -> Int {
+  io.append_lines(path, concat([line, "\n"]))
+  io.read_text(path).lines().size
+}
+
+// Each member is a name, a writer and a reader. A sample is named for the features that it uses.
+fn write_suite(members: [(Str, Str, Str)]) {
+  listed = members.map(((name, writer, reader)) => {
+    json.object().put("name", name).put("writer", writer).put("reader", reader).finish()
+  })
+
+  samples = [
+    `{"file": "plain"}`,
+    `{"file": "kit", "features": ["kits"]}`,
+    `{"file": "inch", "features": ["units"]}`,
+    `{"file": "kit-inch", "features": ["kits", "units"]}`,
+  ]
+  for file in ["plain", "kit", "inch", "kit-inch"] { write_file("suite/{file}", json.quote(file)) }
+  write_file(
+    "suite/suite.json",
+    "\{\"members\": [{listed.join(",")}], \"samples\": [{samples.join(",")}]}",
+  )
+}
+
+fn with_members(members: [(Str, Str, Str)], scene: fn()) {
+  scenarios.run(
+    main,
+    autostart: false,
+    files: [("/tmp/other", "")],
+    other_programs: fake_shell,
+    () => {
+      write_suite(members)
+      scene()
+    },
+  )
+}
+
+// The cells of the report's table, a row at a time.
+fn cells(report: Str) -> List<Text> {
+  rows = report.split_text("\n\n").get(1) else panic("there's no table")
+  rows.lines()[1..].map(row => row.words().list()[1..].join(" "))
+}
+
+test "members that agree get a full table, and exit code 0" with scenarios {
+  with_members([("acme", "copy", "copy"), ("bolt", "copy", "copy")], () => {
+    expect run_command("run suite") == CommandResult {
+      stdout: """
+        Samples that came back
+
+        writer \\ reader  acme  bolt
+        acme              4/4   4/4
+        bolt              4/4   4/4
+
+        """,
+    }
+  })
+}
+
+test "a writer's failures fill its row, and a reader's its column" with scenarios {
+  with_members([("acme", "crash:kit", "copy"), ("bolt", "copy", "garble:plain")], () => {
+    result = run_command("run suite")
+    expect result.exit_code == 1 and cells(result.stdout) == ["2/4 1/4", "4/4 3/4"]
+  })
+}
+
+test "all readers are offered one run's bytes, on a second try too" with scenarios {
+  members = [
+    ("acme", "stamp", "record"),
+    ("bolt", "crash", "record crash"),
+    ("cog", "crash", "record"),
+  ]
+  with_members(members, () => {
+    _ = run_command("run suite --jobs 3")
+    offered = (read_file("/offered") else "").lines().map(line => "{line}")
+    expect offered == [`"plain" `, `"kit"  `, `"inch"   `, `"kit-inch"    `].flat_map(written => {
+      List.filled(4, "{written}")
+    })
+  })
+}
+
+test "however a reader goes wrong, the readers beside it keep their results" with scenarios {
+  wild = each("crash", "hang", "garble", "hog crash")
+  jobs = each(1, 3)
+  with_members(
+    [("acme", "copy", "frail"), ("bolt", "copy", wild), ("cog", "copy", "garble:kit")],
+    () => {
+      expect cells(run_command("run suite -j {jobs}").stdout) == List.filled(3, "4/4 0/4 2/4")
+    },
+  )
+}
+
+test "a failure that a neighbor caused is listed, but isn't counted" with scenarios {
+  with_members([("acme", "frail", "copy"), ("bolt", "hog:plain", "copy")], () => {
+    result = run_command("run suite -j 2")
+    expect result.exit_code == 0
+    expect result.stdout.ends_with("aren't counted:\n  plain: acme's writer exited with 1\n")
+  })
+}
 
 test "a suite that can't be used ends the program with 2" with scenarios {
-  scenarios.run(main, autostart: false, () => {
-    expect run_command("run suite") == CommandResult {
+  with_members([], () => {
+    expect run_command("run nowhere") == CommandResult {
       exit_code: 2,
-      stderr: "crosscheck: suite/suite.json: no such file or folder\n",
+      stderr: "crosscheck: nowhere/suite.json: no such file or folder\n",
     }
 
-    write_file("suite/suite.json", `{"members": [], "samples": []}`)
     expect run_command("run suite") == CommandResult {
       exit_code: 2,
       stderr: "crosscheck: suite.json: there has to be at least one member\n",

@@ -3,11 +3,11 @@ import exec { FakeExec, FakeStreams, Script, Scripts }
 import system { Disks, FakeDisk }
 import unix { FakeProcess }
 
-with Exec, Scripts = FakeExec.new(),
+with Fs, Disk, Disks, FileInfo, FileControl = FakeDisk.new(),
+  Exec, Scripts = FakeExec.new(),
   Net = FakeStreams.new(),
   Random = FakeRandom.new(),
-  Process = FakeProcess.new(),
-  Fs, Disk, Disks, FileInfo, FileControl = FakeDisk.new()
+  Process = FakeProcess.new()
 
 fn play(script: Script, limits: Limits = Limits {}) -> Ending {
   io.make_folders("/tmp")
