@@ -1,0 +1,165 @@
+// Finds every cheapest way to explain a list of failures. It knows nothing of writers or readers:
+// a *suspect* is a number with a cost, a *clue* lists the suspects that could each explain one
+// failure, and a *cover* is a set with a suspect from every clue.
+//
+// There may be exponentially many cheapest covers, so they're summed up and never listed.
+import graph
+
+// In rising order, and never empty.
+pub type Clue = List<Size>
+
+// Every cheapest cover has `needed` of these suspects, and each of them is in at least one. So a
+// suspect that's alone in its group is in all of them.
+//
+// If the search gave up, `needed` is none, and no suspect of these clues has been ruled out.
+pub data Group { suspects: List<Size>, needed: Int? }
+
+// Sums up the cheapest covers of some clues.
+data Cheapest {
+  cost: Int = 0,
+  example: List<Size> = [],
+  in_any: Set<Size> = Set(),
+  in_all: Set<Size> = Set(),
+}
+
+// Adds the covers of other clues, which have no suspect in common with these.
+fn Cheapest.join(edit self, other: Cheapest) {
+  @cost += other.cost
+  @example.extend(other.example)
+  @in_any.add_all(other.in_any)
+  @in_all.add_all(other.in_all)
+}
+
+// Takes the cheaper of two ways to cover the same clues, or both if they tie.
+fn cheaper(take a: Cheapest, take b: Cheapest) -> Cheapest {
+  claim result.cost == min((old a).cost, (old b).cost)
+
+  if a.cost < b.cost { return a }
+  if b.cost < a.cost { return b }
+  Cheapest { ..a, in_any: a.in_any.union(b.in_any), in_all: a.in_all.intersection(b.in_all) }
+}
+
+// Drops each clue that has all of another's suspects, since whatever covers that one covers it too.
+// The shortest come first in the result.
+fn essential(take clues: List<Clue>) -> List<Clue> {
+  clues.sort_by(clue => clue.size)
+  var kept = List<Clue>(), by_first = Map<Size, List<Int>>()
+  for clue in take clues {
+    is_implied = clue.any(suspect => {
+      by_first.get(suspect) is some(others) and others.any(at => kept[at].all(x => clue.has(x)))
+    })
+
+    if is_implied { continue }
+    by_first.get_or_insert(clue[0], []).push(kept.size)
+    kept.push(clue)
+  }
+
+  kept
+}
+
+// Splits clues into parts that have no suspect in common, and so can be covered separately.
+fn independent_parts(take clues: List<Clue>) -> List<List<Clue>> {
+  var links = graph.UnionFind.new(), first_clue = Map<Size, Size>()
+  for at, clue in clues {
+    for suspect in clue { _ = links.union(at, first_clue.get_or_insert(suspect, at)) }
+  }
+
+  var parts = Map<Size, List<Clue>>()
+  for at, clue in take clues { parts.get_or_insert(links.find(at), []).push(clue) }
+  parts.values()
+}
+
+// No cover costs less than this. Each clue in turn is charged all that its suspects can still pay.
+fn lower_bound(clues: [Clue], costs: [Int]) -> Int {
+  var unspent = Map<Size, Int>(), total = 0
+  for clue in clues {
+    charge = clue.map(x => unspent.get(x) else costs[x]).min() else panic("a clue is never empty")
+    for suspect in clue { unspent.get_or_insert(suspect, costs[suspect]) -= charge }
+    total += charge
+  }
+
+  total
+}
+
+fn commonest_suspect(clues: [Clue]) -> Size {
+  var counts = Map<Size, Int>()
+  for clue in clues {
+    for suspect in clue { counts.increment(suspect) }
+  }
+
+  (counts.entry_list().max_by(entry => entry.value) else panic("a part is never empty")).key
+}
+
+data OutOfEffort {}
+
+// A branch-and-bound search. `effort` is how many more clues it may look at.
+type Search { costs: [Int], effort: Int }
+
+// Returns none if every cover costs more than `limit`. One that costs just that is kept, since it
+// may tie with the best so far.
+fn Search.cover(edit self, take clues: List<Clue>, limit: Int) -> Cheapest? {
+  @effort -= clues.size
+  if @effort < 0 { fail OutOfEffort {} }
+
+  parts = independent_parts(clues)
+  bounds = parts.map(part => lower_bound(part, @costs))
+  var slack = limit - bounds.sum(), whole = Cheapest {}
+  if slack < 0 { return none }
+  for at, part in parts {
+    best = try @cover_part(part, bounds[at] + slack)
+    slack -= best.cost - bounds[at]
+    whole.join(best)
+  }
+
+  whole
+}
+
+// Tries the covers that have one suspect, and then those that don't.
+fn Search.cover_part(edit self, clues: [Clue], limit: Int) -> Cheapest? {
+  pivot = commonest_suspect(clues)
+  cost = @costs[pivot]
+  var having = @cover(clues.filter(clue => not clue.has(pivot)), limit - cost)
+  if edit having is some(rest) {
+    rest.join(Cheapest { cost, example: [pivot], in_any: Set.of([pivot]), in_all: Set.of([pivot]) })
+  }
+
+  if clues.any(clue => clue == [pivot]) { return having }
+  others = essential(clues.map(clue => clue.filter(suspect => suspect != pivot)))
+  lacking = @cover(others, having?.cost else limit) else return having
+  cheaper(having else return lacking, lacking)
+}
+
+fn suspects_of(clues: [Clue]) -> List<Size> { Set.of(clues.flat_map(clue => clue)).keys().sorted() }
+
+// Suspects that all cheapest covers have stand alone. The rest are grouped by the clues left over.
+fn Cheapest.groups(self, clues: [Clue]) -> List<Group> {
+  var found = @in_all.keys().sorted().map(suspect => Group { suspects: [suspect], needed: 1 })
+  open = clues
+    .filter(clue => not clue.any(suspect => @in_all.has(suspect)))
+    .map(clue => clue.filter(suspect => @in_any.has(suspect)))
+  for part in independent_parts(essential(open)) {
+    suspects = suspects_of(part)
+    found.push(Group { suspects, needed: @example.count(suspect => suspects.has(suspect)) })
+  }
+
+  found
+}
+
+// The problem is NP-hard, so each independent part of it only gets `effort`.
+pub fn solve(take clues: List<Clue>, costs: [Int], effort: Int) -> List<Group> {
+  require every cost in costs { cost > 0 }
+
+  var groups = List<Group>()
+  cost_of_all = costs.sum()
+  for part in independent_parts(essential(clues)) {
+    var search = Search { costs, effort }
+    best = search.cover(part, cost_of_all) catch OutOfEffort {} {
+      groups.push(Group { suspects: suspects_of(part), needed: none })
+      continue
+    }
+
+    groups.append((best else panic("all the suspects together are a cover")).groups(part))
+  }
+
+  groups
+}

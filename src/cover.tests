@@ -1,0 +1,79 @@
+import random
+
+const plenty = 1_000_000
+
+test "a suspect that explains more than its rivals is alone in its group" {
+  expect solve([[0, 1], [0, 2], [0, 3]], [1, 1, 1, 1], plenty)
+    == [Group { suspects: [0], needed: 1 }]
+}
+
+test "a tie keeps both suspects, and a lower cost breaks it" {
+  expect solve([[0, 1]], [5, 5], plenty) == [Group { suspects: [0, 1], needed: 1 }]
+  expect solve([[0, 1]], [6, 5], plenty) == [Group { suspects: [1], needed: 1 }]
+}
+
+test "a tie is found even if it takes swapping two suspects at once" {
+  expect solve([[0, 2], [0, 3], [1, 2], [1, 3]], [1, 1, 1, 1], plenty)
+    == [Group { suspects: [0, 1, 2, 3], needed: 2 }]
+}
+
+test "a hundred separate ties don't multiply" {
+  clues = List.filled_by(100, at => {
+    clue: Clue = [2 * at, 2 * at + 1]
+    clue
+  })
+
+  expect solve(clues, List.filled(200, 1), 10)
+    == clues.map(suspects => Group { suspects, needed: 1 })
+}
+
+test "a search that gives up rules nobody out, and spoils no other part" {
+  expect solve([[0, 1], [0, 2], [0, 3], [4]], [1, 1, 1, 1, 1], 2)
+    == [Group { suspects: [4], needed: 1 }, Group { suspects: [0, 1, 2, 3], needed: none }]
+}
+
+// Tries every set of suspects. A set is a number with a bit for each.
+fn cheapest_covers(clues: [Clue], costs: [Int]) -> List<List<Size>> {
+  var best = List<List<Size>>(), best_cost = Int.max_value()
+  for bits in 0..(1 << costs.size) {
+    var chosen = List<Size>()
+    for suspect in 0..costs.size {
+      if ((bits >> suspect) & 1) == 1 { chosen.push(suspect) }
+    }
+
+    if not clues.all(clue => clue.any(suspect => chosen.has(suspect))) { continue }
+    cost = chosen.sum(suspect => costs[suspect])
+    if cost < best_cost { best.clear() }
+    best_cost = min(cost, best_cost)
+    if cost == best_cost { best.push(chosen) }
+  }
+
+  best
+}
+
+test "the groups sum up just the covers that trying every set finds" (seed: u64) {
+  var rng = random.new(seed)
+  count = 1 + rng.below(10)
+
+  // As in a diagnosis, fewer suspects always cost less.
+  costs = List.filled_by(count, _ => 100 + rng.below(2))
+  var clues = List<Clue>()
+  for _ in 0..rng.below(16) {
+    clues.push(
+      Set.of(List.filled_by(2 + rng.below(3), _ => Size(rng.below(count)))).keys().sorted()
+    )
+  }
+
+  covers = cheapest_covers(clues, costs)
+  groups = solve(clues, costs, plenty)
+  expect groups.flat_map(group => group.suspects).sorted()
+    == Set.of(covers.flat_map(chosen => chosen)).keys().sorted()
+  for group in groups {
+    for chosen in covers {
+      expect group.needed == chosen.count(x => group.suspects.has(x))
+    }
+
+    is_certain = group.suspects.any(suspect => covers.all(chosen => chosen.has(suspect)))
+    expect is_certain == (group.suspects.size == 1)
+  }
+}
