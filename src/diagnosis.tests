@@ -1,0 +1,163 @@
+import random
+import ./worlds { observe, samples_of, spell }
+
+const tags: [Str] = ["", "f", "g", "h", "fg", "gh", "fgh"]
+const a = 0
+const b = 1
+const c = 2
+const d = 3
+
+fn summary(findings: [Finding]) -> List<Text> {
+  findings.map(finding => {
+    names = finding.suspects.map(spell).join(" ")
+    needed = finding.needed else return "some of {names}"
+    if finding.suspects.size == 1 { names } else { "{needed} of {names}" }
+  })
+}
+
+fn among_four(breaks: fn(Int, Int, Str) -> Bool) -> List<Text> {
+  summary(diagnose(samples_of(tags), observe(4, tags, breaks)))
+}
+
+test "no failures, no findings" { expect among_four((_, _, _) => false).is_empty() }
+
+test "a row is a writer's fault, and a column a reader's" {
+  expect among_four((w, r, s) => (w == a and s.contains("f")) or (r == c and s.contains("g")))
+    == ["c.reader:g", "a.writer:f"]
+}
+
+test "a reader that reads nothing is one fault, and hides no other" {
+  expect among_four((w, r, s) => r == b or (w == a and s.contains("f")))
+    == ["b.reader:*", "a.writer:f"]
+}
+
+test "a writer is still found if one reader is lenient" {
+  expect among_four((w, r, s) => w == a and r != d and s.contains("f")) == ["a.writer:f"]
+}
+
+test "a member with a dialect of its own has to fix both sides" {
+  expect among_four((w, r, s) => (w == a) != (r == a) and s.contains("f"))
+    == ["a.writer:f", "a.reader:f"]
+}
+
+test "if one pair fails, both sides are named" {
+  expect among_four((w, r, s) => w == a and r == b and s.contains("f"))
+    == ["1 of a.writer:f b.reader:f"]
+}
+
+test "an unrelated fault doesn't tip a tie" {
+  found = among_four((w, r, s) => {
+    (w == a and r == b and s.contains("f")) or w == c or (r == b and s.contains("h"))
+  })
+
+  expect found == ["c.writer:*", "b.reader:h", "1 of a.writer:f b.reader:f"]
+}
+
+test "two writers against two readers is a tie" {
+  expect among_four((w, r, s) => w <= b and r >= c and s.contains("f"))
+    == ["2 of a.writer:f b.writer:f c.reader:f d.reader:f"]
+}
+
+test "a fault that nobody copes with beats one that somebody does" {
+  found = observe(2, tags, (w, r, s) => (w == a or r == a) and s.contains("f"))
+  expect summary(diagnose(samples_of(tags), found)) == ["a.writer:f", "a.reader:f"]
+}
+
+test "features that always come together are both named" {
+  found = observe(3, ["", "fg"], (w, _, s) => w == a and s.contains("f"))
+  expect summary(diagnose(samples_of(["", "fg"]), found)) == ["1 of a.writer:f a.writer:g"]
+}
+
+test "samples that no one feature accounts for are reported together, and keep their ties" {
+  found = among_four((w, r, s) => r == b and (s.contains("fg") or (w == a and s == "h")))
+  expect found == ["b.reader:[4, 6]", "1 of a.writer:[3] b.reader:[3]"]
+}
+
+test "the example is the simplest failure that no other finding explains" {
+  mixed: [Str] = ["fgh", "fh", "f", "g", "h"]
+  found = observe(3, mixed, (w, r, s) => (w == b and s.contains("f")) or r == a)
+  findings = diagnose(samples_of(mixed), found)
+  expect summary(findings) == ["a.reader:*", "b.writer:f"]
+  expect findings[1].example == Failure { sample: 2, writer: b, reader: b, how: "broke" }
+}
+
+test "a search that gives up names every suspect" {
+  found = observe(2, ["", "f"], (w, _, s) => w == a and s == "f")
+  expect summary(diagnose(samples_of(["", "f"]), found, effort: 0))
+    == ["some of a.writer:f a.reader:f b.reader:f"]
+}
+
+// Breaks some rows, columns and single pairs, each on one feature or on one sample.
+data Defect { writer: Int?, reader: Int?, letters: Text, is_exact: Bool }
+
+fn Defect.hits(self, writer: Int, reader: Int, letters: Str) -> Bool {
+  (@writer else writer) == writer
+    and (@reader else reader) == reader
+    and if @is_exact { letters == @letters } else { letters.contains(@letters) }
+}
+
+fn random_defects(edit rng: random.Rng, member_count: Int) -> List<Defect> {
+  List.filled_by(rng.below(7), _ => Defect {
+    writer: if rng.below(3) == 0 { none } else { rng.below(member_count) },
+    reader: if rng.below(3) == 0 { none } else { rng.below(member_count) },
+    letters: tags[rng.below(tags.size)],
+    is_exact: rng.below(4) == 0,
+  })
+}
+
+fn has_part(fault: Fault, failure: Failure) -> Bool {
+  member = if fault.side is :writer { failure.writer } else { failure.reader else return false }
+  member == fault.member and match fault.trigger {
+    :every_sample => true
+    :feature(name) => tags[failure.sample].contains(name)
+    :samples(numbers) => numbers.has(failure.sample)
+  }
+}
+
+test "every failure is in a finding, and every suspect had a part in one" (seed: u64, hurry: Bool) {
+  var rng = random.new(seed)
+  count = 1 + rng.below(5)
+  (breaks, crashes) = (random_defects(edit rng, count), random_defects(edit rng, count))
+  found = observe(
+    count,
+    tags,
+    (w, r, s) => breaks.any(defect => defect.hits(w, r, s)),
+    (w, s) => crashes.any(defect => defect.writer is not none and defect.hits(w, 0, s)),
+  )
+
+  findings = diagnose(samples_of(tags), found, if hurry { 5 } else { default_effort })
+  for failure in found.failures() {
+    expect findings.any(finding => finding.failures.has(failure))
+  }
+
+  for finding in findings {
+    expect finding.failures.has(finding.example)
+    for failure in finding.failures {
+      expect found.failures().has(failure)
+      expect finding.suspects.any(fault => has_part(fault, failure))
+    }
+
+    for fault in finding.suspects {
+      expect finding.failures.any(failure => has_part(fault, failure))
+    }
+  }
+}
+
+// Each suspect, and whether it's blamed alone.
+fn verdicts(findings: [Finding], is_mirrored: Bool) -> Set<(Text, Bool)> {
+  Set.of(findings.flat_map(finding => finding.suspects.map(fault => {
+    side: faults.Side = if (fault.side is :writer) == is_mirrored { :reader } else { :writer }
+    (spell(Fault { ..fault, side }), finding.suspects.size == 1)
+  })))
+}
+
+// This knows nothing of how faults are scored. If ties favored a side, the mirror would show it.
+test "swapping the roles of writers and readers swaps the blame" (seed: u64) {
+  var rng = random.new(seed)
+  count = 1 + rng.below(5)
+  defects = random_defects(edit rng, count)
+  found = observe(count, tags, (w, r, s) => defects.any(defect => defect.hits(w, r, s)))
+  mirrored = observe(count, tags, (w, r, s) => defects.any(defect => defect.hits(r, w, s)))
+  expect verdicts(diagnose(samples_of(tags), found), false)
+    == verdicts(diagnose(samples_of(tags), mirrored), true)
+}
