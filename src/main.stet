@@ -3,6 +3,7 @@ import cli
 import cores
 import io
 import system
+import ./diagnosis
 import ./report
 import ./shell { Shell }
 import ./suite
@@ -27,8 +28,9 @@ fn run(folder: Path, options: RunOptions) -> u8 {
   loaded = suite.load(folder)
   runner = Shell { suite_path: io.real_path(folder), limits: loaded.limits }
   found = Trial { suite: loaded, shell: runner, jobs: options.jobs else cores.count() }.run()
-  io.write_stdout(report.text(loaded, found))
-  if found.failures().is_empty() { 0 } else { 1 }
+  findings = diagnosis.diagnose(loaded.samples, found)
+  io.write_stdout(report.text(loaded, found, findings))
+  if findings.is_empty() { 0 } else { 1 }
 }
 
 fn complain(message: Str) -> u8 { io.report(2, "crosscheck: {system.unquoted_line(message)}") }

@@ -19,6 +19,8 @@ fn play(line: Str, input: [u8]) -> u8 {
       "crash" => return 139
       "hang" => _ = tasks.sleep(24h)
       "garble" => output = "[]".bytes
+      "mark" => output = concat([output, "\t"])
+      "reject-marks" => if input.contains("\t") { return 1 }
       // Writes different bytes on every run.
       "stamp" => output = concat([output, " ".repeat(add_line("/stamps", "x"))])
       "record" => _ = add_line("/offered", input)
@@ -94,6 +96,8 @@ test "members that agree get a full table, and exit code 0" with scenarios {
         acme              4/4   4/4
         bolt              4/4   4/4
 
+        No findings: every sample came back from every pair.
+
         """,
     }
   })
@@ -103,6 +107,44 @@ test "a writer's failures fill its row, and a reader's its column" with scenario
   with_members([("acme", "crash:kit", "copy"), ("bolt", "copy", "garble:plain")], () => {
     result = run_command("run suite")
     expect result.exit_code == 1 and cells(result.stdout) == ["2/4 1/4", "4/4 3/4"]
+  })
+}
+
+// Only bolt rejects what acme marks, so either of them may be wrong.
+const mixed: [(Str, Str, Str)] = [
+  ("acme", "mark:inch", "garble:kit-inch"),
+  ("bolt", "copy", "reject-marks"),
+  ("cog", "crash:plain", "copy"),
+]
+
+test "the report names each fault, and both sides of a tie" with scenarios {
+  with_members(mixed, () => {
+    expect run_command("run suite") == CommandResult {
+      exit_code: 1,
+      stdout: """
+        Samples that came back
+
+        writer \\ reader  acme  bolt  cog
+        acme              3/4   2/4  4/4
+        bolt              3/4   4/4  4/4
+        cog               2/4   3/4  3/4
+
+        Finding 1. Most likely at fault: acme's reader, on kit-inch (perhaps kits together with units)
+          Explains 3 failures: acme -> acme; bolt -> acme; cog -> acme
+          Example: kit-inch from acme: acme's reader printed [] where the sample has "kit-inch"
+
+        Finding 2. Most likely at fault: cog's writer, on plain (no feature accounts for it)
+          Explains 1 failure: cog (while writing)
+          Example: plain: cog's writer exited with 139
+
+        Finding 3. One of these is at fault, and the evidence fits each equally well:
+            - acme's writer, on samples that use units
+            - bolt's reader, on samples that use units
+          Explains 2 failures: acme -> bolt
+          Example: inch from acme: bolt's reader exited with 1
+
+        """,
+    }
   })
 }
 
