@@ -4,9 +4,10 @@
 - **What is a sample, and when has it come back?** The spec doesn't say. Here a sample is a JSON
   file, a reader prints JSON, and the two have to be the same value. A suite can ask for the same
   bytes instead.
-- **When does evidence fit "equally well"?** Here, when two explanations need the same number of
-  faults, and the same number of those faults are ones that some partner copes with. How many
-  partners cope isn't counted, since an unrelated fault elsewhere would then tip the balance.
+- **When does evidence fit "equally well"?** Here the best explanation has the fewest faults that
+  some partner copes with, and then the fewest faults in all. Two that are level on both counts fit
+  equally well. How many partners cope isn't counted, since an unrelated fault elsewhere would then
+  tip the balance.
 - **Are the members' commands trusted?** Here they may be buggy but aren't hostile. They run with
   the user's rights, so one that sets out to damage another's files or processes can.
 

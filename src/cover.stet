@@ -11,6 +11,8 @@ pub type Clue = List<Size>
 // Every cheapest cover has `needed` of these suspects, and each of them is in at least one. So a
 // suspect that's alone in its group is in all of them.
 //
+// That count assumes that covers of one cost are of one size, which the caller's costs ensure.
+//
 // If the search gave up, `needed` is none, and no suspect of these clues has been ruled out.
 pub data Group { suspects: List<Size>, needed: Int? }
 

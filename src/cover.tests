@@ -54,9 +54,10 @@ fn cheapest_covers(clues: [Clue], costs: [Int]) -> List<List<Size>> {
 test "the groups sum up just the covers that trying every set finds" (seed: u64) {
   var rng = random.new(seed)
   count = 1 + rng.below(10)
+  (base, step) = if rng.below(2) == 0 { (1, 100) } else { (100, 1) }
 
-  // As in a diagnosis, fewer suspects always cost less.
-  costs = List.filled_by(count, _ => 100 + rng.below(2))
+  // As in a diagnosis, covers that cost the same have the same number of suspects.
+  costs = List.filled_by(count, _ => base + step * rng.below(2))
   var clues = List<Clue>()
   for _ in 0..rng.below(16) {
     clues.push(

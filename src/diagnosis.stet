@@ -1,5 +1,6 @@
-// Looks for the smallest set of faults that explains every failure. Of two sets that are as small,
-// the one with fewer faults that some partner copes with is better. Any other tie is reported.
+// Looks for a small set of faults that explains every failure. A fault that some partner copes with
+// fits the evidence less well than one that nobody does, so the best set has the fewest of those,
+// and then the fewest in all. Any other tie is reported.
 import ./cover { Clue, Group }
 import ./evidence { Evidence, Failure }
 import ./faults { Fault, Pattern }
@@ -30,9 +31,9 @@ fn Case.new(pattern: Pattern, take failures: List<Failure>) -> Case {
   Case { failures, clues, suspects: numbers.keys() }
 }
 
-// One more fault costs more than all the tie-breaks together.
+// Being tolerated costs more than any number of faults that aren't.
 fn Case.costs(self, pattern: Pattern) -> List<Int> {
-  @suspects.map(fault => @suspects.size + 1 + if pattern.is_tolerated(fault) { 1 } else { 0 })
+  @suspects.map(fault => 1 + if pattern.is_tolerated(fault) { @suspects.size } else { 0 })
 }
 
 // How well a failure shows a finding, where less is better: no other finding should explain it, all

@@ -63,6 +63,13 @@ test "a fault that nobody copes with beats one that somebody does" {
   expect summary(diagnose(samples_of(tags), found)) == ["a.writer:f", "a.reader:f"]
 }
 
+test "the one member that supports a feature isn't blamed for the many that don't" {
+  found =
+    observe(3, tags, (_, r, s) => r != a and s.contains("f"), (w, s) => w != a and s.contains("f"))
+  expect summary(diagnose(samples_of(tags), found))
+    == ["b.writer:f", "c.writer:f", "b.reader:f", "c.reader:f"]
+}
+
 test "features that always come together are both named" {
   found = observe(3, ["", "fg"], (w, _, s) => w == a and s.contains("f"))
   expect summary(diagnose(samples_of(["", "fg"]), found)) == ["1 of a.writer:f a.writer:g"]
