@@ -3,7 +3,7 @@ stet 55 sha384:26ddffcae810c9e652173bd82c143449b901fbec22662ef3d37be99e9c436ea6b
 // All that this program may access. The members' commands have all of the user's rights.
 limits src/main.stet
   may read args
-  may edit $TMPDIR, /tmp
+  may edit $--out, $TMPDIR, /tmp
   may run sh -c *
   only src/shell may use programs
   only src/shell may use exec.any_program

@@ -1,4 +1,5 @@
 // These tests run the real main on a simulated machine, whose `sh` plays the members' commands.
+import exec
 import json
 import tasks
 import server/scenarios { CommandResult, read_file, run_command, write_file }
@@ -88,7 +89,7 @@ fn cells(report: Str) -> List<Text> {
 
 test "members that agree get a full table, and exit code 0" with scenarios {
   with_members([("acme", "copy", "copy"), ("bolt", "copy", "copy")], () => {
-    expect run_command("run suite") == CommandResult {
+    expect run_command("run suite -o out") == CommandResult {
       stdout: """
         Samples that came back
 
@@ -105,7 +106,7 @@ test "members that agree get a full table, and exit code 0" with scenarios {
 
 test "a writer's failures fill its row, and a reader's its column" with scenarios {
   with_members([("acme", "crash:kit", "copy"), ("bolt", "copy", "garble:plain")], () => {
-    result = run_command("run suite")
+    result = run_command("run suite -o out")
     expect result.exit_code == 1 and cells(result.stdout) == ["2/4 1/4", "4/4 3/4"]
   })
 }
@@ -119,7 +120,7 @@ const mixed: [(Str, Str, Str)] = [
 
 test "the report names each fault, and both sides of a tie" with scenarios {
   with_members(mixed, () => {
-    expect run_command("run suite") == CommandResult {
+    expect run_command("run suite -o out") == CommandResult {
       exit_code: 1,
       stdout: """
         Samples that came back
@@ -155,7 +156,7 @@ test "all readers are offered one run's bytes, on a second try too" with scenari
     ("cog", "crash", "record"),
   ]
   with_members(members, () => {
-    _ = run_command("run suite --jobs 3")
+    _ = run_command("run suite -o out --jobs 3")
     offered = (read_file("/offered") else "").lines().map(line => "{line}")
     expect offered == [`"plain" `, `"kit"  `, `"inch"   `, `"kit-inch"    `].flat_map(written => {
       List.filled(4, "{written}")
@@ -169,27 +170,74 @@ test "however a reader goes wrong, the readers beside it keep their results" wit
   with_members(
     [("acme", "copy", "frail"), ("bolt", "copy", wild), ("cog", "copy", "garble:kit")],
     () => {
-      expect cells(run_command("run suite -j {jobs}").stdout) == List.filled(3, "4/4 0/4 2/4")
+      expect cells(run_command("run suite -o out -j {jobs}").stdout)
+        == List.filled(3, "4/4 0/4 2/4")
     },
   )
 }
 
 test "a failure that a neighbor caused is listed, but isn't counted" with scenarios {
   with_members([("acme", "frail", "copy"), ("bolt", "hog:plain", "copy")], () => {
-    result = run_command("run suite -j 2")
+    result = run_command("run suite -o out -j 2")
     expect result.exit_code == 0
     expect result.stdout.ends_with("aren't counted:\n  plain: acme's writer exited with 1\n")
   })
 }
 
+test "the folder has the report, and each example has the very bytes that failed" with scenarios {
+  with_members([("acme", "stamp", "crash:kit"), ("bolt", "crash:inch", "copy")], () => {
+    printed = run_command("run suite -o out").stdout
+    expect read_file("out/report.txt") == printed
+
+    // The second of acme's runs ends with two spaces.
+    expect read_file("out/finding-1/written") == `"kit"  `
+    expect read_file("out/finding-1/sample") == `"kit"`
+    expect json.equals(
+      read_file("out/finding-1/example.json") else "",
+      `{"sample": "kit", "writer": "acme", "reader": "acme", "failure": "exited with 139"}`,
+    )
+
+    expect read_file("out/finding-2/sample") == `"inch"`
+    expect read_file("out/finding-2/written") is none
+    expect io.list_names("out") == ["finding-1", "finding-2", "report.txt"]
+  })
+}
+
+test "a folder that exists is left alone" with scenarios {
+  with_members([("acme", "copy", "copy")], () => {
+    write_file("out/report.txt", "last week's")
+    expect run_command("run suite -o out").exit_code == 2
+    expect read_file("out/report.txt") == "last week's"
+  })
+}
+
+test "of two runs into one folder, just one goes ahead" with scenarios {
+  with_members([("acme", "frail", "copy")], () => {
+    codes = tasks.map_index(2, _ => run_command("run suite -o out").exit_code)
+    expect codes.sorted() == [0, 2] and read_file("out/report.txt") is not none
+  })
+}
+
+test "a shell that can't start blames nobody, and leaves no folder" with scenarios {
+  with_members([("acme", "copy", "copy")], () => {
+    Exec.register("sh", exec.Script { runnable: false })
+    expect run_command("run suite -o out") == CommandResult {
+      exit_code: 2,
+      stderr: "crosscheck: couldn't run a command: sh isn't a program\n",
+    }
+
+    expect not io.exists("out")
+  })
+}
+
 test "a suite that can't be used ends the program with 2" with scenarios {
   with_members([], () => {
-    expect run_command("run nowhere") == CommandResult {
+    expect run_command("run nowhere -o out") == CommandResult {
       exit_code: 2,
       stderr: "crosscheck: nowhere/suite.json: no such file or folder\n",
     }
 
-    expect run_command("run suite") == CommandResult {
+    expect run_command("run suite -o out") == CommandResult {
       exit_code: 2,
       stderr: "crosscheck: suite.json: there has to be at least one member\n",
     }

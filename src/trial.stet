@@ -84,7 +84,8 @@ fn Trial.deliver(
   verdicts
 }
 
-pub fn Trial.run(self) -> Evidence {
+// `keep` is given the sample, the writer and the bytes of each run that some reader failed on.
+pub fn Trial.run<E>(self, keep: fn(Size, Size, [u8]) fails E) -> Evidence {
   writers = @suite.members.map(member => member.writer)
   var found = Evidence {}
   for sample, given in @suite.samples {
@@ -95,7 +96,11 @@ pub fn Trial.run(self) -> Evidence {
       }
 
       by_writer.push(match run.ending {
-        :printed(written) => :delivered(@deliver(sample, writer, written, edit found.unsteady))
+        :printed(written) => {
+          verdicts = @deliver(sample, writer, written, edit found.unsteady)
+          if verdicts.any(verdict => verdict is :failed(_)) { keep(sample, writer, written) }
+          :delivered(verdicts)
+        }
         :failed(how) => :unwritten(how)
       })
     }
