@@ -6,7 +6,7 @@
 import io
 import json { Json }
 import ./diagnosis { Finding }
-import ./suite { Suite }
+import ./suite { Invalid, Suite }
 
 // `reader` is none if the writer itself failed.
 data Example is Json { sample: Text, writer: Text, reader: Text?, failure: Text }
@@ -44,4 +44,19 @@ pub fn save_all(out: Path, tried: Suite, findings: [Finding]) {
   }
 
   io.remove_tree("{out}/held")
+}
+
+// `reading` has the reader's name and the bytes that it was offered, unless the writer failed.
+pub data Saved { writer: Text, sample: List<u8>, reading: (Text, List<u8>)? }
+
+pub fn load(folder: Path) -> Saved {
+  example = json.decode_strict<Example>(io.read("{folder}/example.json")) catch json.Error(e) {
+    fail Invalid { message: "example.json: {e}" }
+  }
+
+  Saved {
+    writer: example.writer,
+    sample: io.read("{folder}/sample"),
+    reading: example.reader.map(reader => (reader, io.read("{folder}/written"))),
+  }
 }

@@ -1,4 +1,8 @@
 // crosscheck run SUITE --out FOLDER [--jobs N]
+// crosscheck replay SUITE EXAMPLE [--rewrite]
+//
+// Exits with 0 if all is well, with 1 if a member's command is at fault, and with 2 if it can't
+// tell.
 import cli
 import cores
 import file_details
@@ -6,46 +10,59 @@ import io
 import system
 import ./diagnosis
 import ./examples
+import ./replay
 import ./report
 import ./shell { Shell }
-import ./suite
+import ./suite { Suite }
 import ./trial { Trial }
 
 // Pipes each member's writer into every member's reader, and says which side needs fixing.
 data Options { command: Command }
 
 type Command =
-  | run(suite: cli.File, RunOptions)  // try every pair on every sample
+  | run(suite: cli.File, RunOptions)                           // try every pair on every sample
+  | replay(suite: cli.File, example: cli.File, ReplayOptions)  // try one finding's example again
 
 data RunOptions {
   out: cli.File,  // a new folder, for the report and the examples
   jobs: Jobs?,    // how many commands to run at once (default: one for each core)
 }
 
+data ReplayOptions {
+  rewrite: Bool,  // run the writer again, in place of using the bytes that were saved
+}
+
 type Jobs = Int where it >= 1
 
 Options is cli.Cli { command as "COMMAND" }
 RunOptions is cli.Cli { out as "-o --out FOLDER", jobs as "-j --jobs" }
+ReplayOptions is cli.Cli
+
+fn prepare(folder: Path, loaded: Suite, jobs: Int) -> Trial {
+  runner = Shell { suite_path: io.real_path(folder), limits: loaded.limits }
+  Trial { suite: loaded, shell: runner, jobs }
+}
 
 // Returns the report and the number of findings.
-fn fill_folder(out: Path, trial: Trial) -> (Text, Int) {
+fn fill_folder(out: Path, trial: Trial, folders: report.Folders) -> (Text, Int) {
   found = trial.run((sample, writer, written) => examples.hold(out, sample, writer, written))
   findings = diagnosis.diagnose(trial.suite.samples, found)
   examples.save_all(out, trial.suite, findings)
-  text = report.text(trial.suite, found, findings)
+  text = report.text(trial.suite, found, findings, folders)
 
   // This comes last, so that a folder with a report in it is complete.
   io.save("{out}/report.txt", text)
   (text, findings.size)
 }
 
-fn run(folder: Path, out: Path, jobs: Int) -> u8 {
+fn run_suite(folder: Path, out: Path, jobs: Int) -> u8 {
   loaded = suite.load(folder)
-  runner = Shell { suite_path: io.real_path(folder), limits: loaded.limits }
+  trial = prepare(folder, loaded, jobs)
+  folders = report.Folders { suite: folder.display(), out: out.display() }
 
   // This fails if the folder exists, so nothing that was there is replaced or removed.
   file_details.make_folder(out, 0o777)
-  (text, finding_count) = fill_folder(out, Trial { suite: loaded, shell: runner, jobs }) catch e {
+  (text, finding_count) = fill_folder(out, trial, folders) catch e {
     as_cleanup(() => io.remove_tree(out))
     fail e
   }
@@ -54,12 +71,27 @@ fn run(folder: Path, out: Path, jobs: Int) -> u8 {
   if finding_count == 0 { 0 } else { 1 }
 }
 
+fn replay_example(folder: Path, example: Path, rewrite: Bool) -> u8 {
+  loaded = suite.load(folder)
+  outcome = replay.run(prepare(folder, loaded, 1), examples.load(example), rewrite)
+  io.write_stdout("{outcome.message}\n")
+  if outcome.has_failed { 1 } else { 0 }
+}
+
+fn perform(command: Command) -> u8 {
+  match command {
+    :run(folder, options) =>
+      run_suite(folder.path(), options.out.path(), options.jobs else cores.count())
+    :replay(folder, example, options) =>
+      replay_example(folder.path(), example.path(), options.rewrite)
+  }
+}
+
 fn complain(message: Str) -> u8 { io.report(2, "crosscheck: {system.unquoted_line(message)}") }
 
 fn main() -> u8 {
   options = cli.read<Options>("crosscheck") catch e { return cli.report(e) }
-  :run(folder, run_options) = options.command
-  run(folder.path(), run_options.out.path(), run_options.jobs else cores.count()) catch e {
+  perform(options.command) catch e {
     match e {
       suite.Invalid(invalid) => complain(invalid.message)
       shell.NotRun(not_run) => complain("couldn't run a command: {not_run.reason}")

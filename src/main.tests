@@ -133,16 +133,19 @@ test "the report names each fault, and both sides of a tie" with scenarios {
         Finding 1. Most likely at fault: acme's reader, on kit-inch (perhaps kits together with units)
           Explains 3 failures: acme -> acme; bolt -> acme; cog -> acme
           Example: kit-inch from acme: acme's reader printed [] where the sample has "kit-inch"
+          To reproduce: crosscheck replay suite out/finding-1
 
         Finding 2. Most likely at fault: cog's writer, on plain (no feature accounts for it)
           Explains 1 failure: cog (while writing)
           Example: plain: cog's writer exited with 139
+          To reproduce: crosscheck replay suite out/finding-2
 
         Finding 3. One of these is at fault, and the evidence fits each equally well:
             - acme's writer, on samples that use units
             - bolt's reader, on samples that use units
           Explains 2 failures: acme -> bolt
           Example: inch from acme: bolt's reader exited with 1
+          To reproduce: crosscheck replay suite out/finding-3
 
         """,
     }
@@ -200,6 +203,44 @@ test "the folder has the report, and each example has the very bytes that failed
     expect read_file("out/finding-2/sample") == `"inch"`
     expect read_file("out/finding-2/written") is none
     expect io.list_names("out") == ["finding-1", "finding-2", "report.txt"]
+  })
+}
+
+fn replayed(arguments: Str) -> (Int, Text) {
+  result = run_command("replay suite {arguments}")
+  (result.exit_code, result.stdout + result.stderr)
+}
+
+test "each example fails again as it did, and passes once its reader or writer is fixed"
+    with scenarios {
+  with_members(mixed, () => {
+    _ = run_command("run suite -o out")
+    expect replayed("out/finding-1")
+      == (1, "Fails: acme's reader printed [] where the sample has \"kit-inch\"\n")
+    expect replayed("out/finding-2") == (1, "Fails: cog's writer exited with 139\n")
+    expect replayed("out/finding-3") == (1, "Fails: bolt's reader exited with 1\n")
+    expect replayed("out/finding-3 --rewrite") == (1, "Fails: bolt's reader exited with 1\n")
+
+    write_suite([
+      ("acme", "copy", "copy"),
+      ("bolt", "copy", "reject-marks"),
+      ("cog", "copy", "copy"),
+    ])
+    expect replayed("out/finding-1") == (0, "Passes: acme's reader printed the sample\n")
+    expect replayed("out/finding-2") == (0, "Passes: cog's writer ran without failing\n")
+
+    // The saved bytes are from before acme's writer was fixed.
+    expect replayed("out/finding-3") == (1, "Fails: bolt's reader exited with 1\n")
+    expect replayed("out/finding-3 --rewrite") == (0, "Passes: bolt's reader printed the sample\n")
+  })
+}
+
+test "a member can replay its reader's example with a suite that has only itself" with scenarios {
+  with_members(mixed, () => {
+    _ = run_command("run suite -o out")
+    write_suite([("bolt", "copy", "reject-marks")])
+    expect replayed("out/finding-3") == (1, "Fails: bolt's reader exited with 1\n")
+    expect replayed("out/finding-1") == (2, "crosscheck: suite.json has no member called acme\n")
   })
 }
 

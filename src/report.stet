@@ -1,13 +1,18 @@
 // The report for people to read.
 import printf
+import shlex
 import unicode
 import ./diagnosis { Finding }
 import ./evidence { Evidence, Failure }
+import ./examples
 import ./faults { Fault, Trigger }
 import ./suite { Suite }
 
 // How many of a fault's samples are named, before "and 7 more".
 const max_files_named = 3
+
+// The two folders, as the user named them.
+pub data Folders { suite: Text, out: Text }
 
 fn compatibility_table(tried: Suite, found: Evidence) -> Text {
   var rows: List<List<Text>> = [["writer \\ reader"] + tried.members.map(member => member.name)]
@@ -26,7 +31,7 @@ fn compatibility_table(tried: Suite, found: Evidence) -> Text {
 }
 
 // `how` has a command's own words in it, which mustn't be able to control the terminal.
-pub fn describe_failure(tried: Suite, failure: Failure) -> Text {
+fn describe_failure(tried: Suite, failure: Failure) -> Text {
   file = tried.samples[failure.sample].file
   writer = tried.members[failure.writer].name
   how = printf.replace_control_chars(failure.how)
@@ -96,20 +101,29 @@ fn describe_pairs(tried: Suite, failures: [Failure]) -> Text {
   parts.join("; ")
 }
 
-fn describe_finding(tried: Suite, number: Int, finding: Finding) -> Text {
+fn replay_command(folders: Folders, number: Int) -> Text {
+  example = "{folders.out.trim_suffix("/")}/{examples.folder_name(number)}"
+  shlex.join(["crosscheck", "replay", folders.suite, example])
+}
+
+fn describe_finding(tried: Suite, number: Int, finding: Finding, folders: Folders) -> Text {
   count = finding.failures.size.with_noun("failure", "failures")
   "Finding {number}. {describe_blame(tried, finding)}"
     + "  Explains {count}: {describe_pairs(tried, finding.failures)}\n"
     + "  Example: {describe_failure(tried, finding.example)}\n"
+    + "  To reproduce: {replay_command(folders, number)}\n"
 }
 
-pub fn text(tried: Suite, found: Evidence, findings: [Finding]) -> Text {
+pub fn text(tried: Suite, found: Evidence, findings: [Finding], folders: Folders) -> Text {
   var out = "Samples that came back\n\n{compatibility_table(tried, found)}"
   if findings.is_empty() {
     out.add("\nNo findings: every sample came back from every pair.\n")
   }
 
-  for at, finding in findings { out.add("\n{describe_finding(tried, at + 1, finding)}") }
+  for at, finding in findings {
+    out.add("\n{describe_finding(tried, at + 1, finding, folders)}")
+  }
+
   if not found.unsteady.is_empty() {
     out.add("\nThese failed once, but not when run again alone, so they aren't counted:\n")
     for failure in found.unsteady { out.add("  {describe_failure(tried, failure)}\n") }
