@@ -7,7 +7,9 @@ import cli
 import cores
 import file_details
 import io
+import sockets
 import system
+import tasks
 import ./diagnosis
 import ./examples
 import ./replay
@@ -89,13 +91,25 @@ fn perform(command: Command) -> u8 {
 
 fn complain(message: Str) -> u8 { io.report(2, "crosscheck: {system.unquoted_line(message)}") }
 
-fn main() -> u8 {
-  options = cli.read<Options>("crosscheck") catch e { return cli.report(e) }
-  perform(options.command) catch e {
+fn perform_or_complain(command: Command) -> u8 {
+  perform(command) catch e {
+    // An interruption makes whatever was under way fail, which isn't worth reporting.
+    if tasks.is_canceled() { return 2 }
     match e {
       suite.Invalid(invalid) => complain(invalid.message)
       shell.NotRun(not_run) => complain("couldn't run a command: {not_run.reason}")
       io.Error(failure) => complain(failure.unquoted())
     }
   }
+}
+
+fn main() -> u8 {
+  options = cli.read<Options>("crosscheck") catch e { return cli.report(e) }
+
+  // A signal cancels the work, which then needs time to stop its commands and remove its folders.
+  (exit_code, received) =
+    sockets.until_signal([:int, :term, :hup], 10s, () => { perform_or_complain(options.command) })
+
+  if received is some(signal) { Signals.exit_with_signal(signal) }
+  exit_code
 }

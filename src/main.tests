@@ -2,7 +2,7 @@
 import exec
 import json
 import tasks
-import server/scenarios { CommandResult, read_file, run_command, write_file }
+import server/scenarios { CommandResult, read_file, run_command, start_command, write_file }
 
 // A command copies its input to its output, but for what its words say. A word such as
 // "crash:kit" only applies to an input that has "kit" in it.
@@ -256,6 +256,17 @@ test "of two runs into one folder, just one goes ahead" with scenarios {
   with_members([("acme", "frail", "copy")], () => {
     codes = tasks.map_index(2, _ => run_command("run suite -o out").exit_code)
     expect codes.sorted() == [0, 2] and read_file("out/report.txt") is not none
+  })
+}
+
+test "an interrupted run blames nobody, and leaves nothing behind" with scenarios {
+  with_members([("acme", "frail", "crash"), ("bolt", "copy", "hang")], () => {
+    process = start_command("run suite -o out")
+    _ = tasks.sleep(each(500ms, 5s, 15s, 25s))
+    process.signal(:term)
+    expect process.wait_for_exit(5s) == 143
+    expect process.stdout() == "" and process.stderr() == ""
+    expect not io.exists("out") and io.list_names("/tmp") == ["other"]
   })
 }
 

@@ -1,0 +1,107 @@
+#!/usr/bin/env python3
+"""Tries the built program on real commands that misbehave in every way that we know of."""
+import json
+import os
+import pathlib
+import signal
+import subprocess
+import time
+
+PROGRAM = os.environ["PROGRAM"]
+HERE = pathlib.Path.cwd()
+SCRATCH = HERE / "scratch"
+SCRATCH.mkdir()
+os.environ.update(TMPDIR=str(SCRATCH), NOTES=str(HERE))
+
+
+def make_suite(name, members, sample, **limits):
+    folder = HERE / name
+    folder.mkdir()
+    (folder / "sample").write_bytes(sample)
+    listing = {
+        "members": [{"name": n, "writer": w, "reader": r} for n, w, r in members],
+        "samples": [{"file": "sample"}],
+        "compare": "bytes",
+        "limits": limits,
+    }
+    (folder / "suite.json").write_text(json.dumps(listing))
+    return [PROGRAM, "run", name, "--out", f"{name}.out"]
+
+
+def first_row(command, notices=0):
+    done = subprocess.run(command, capture_output=True, text=True)
+    assert done.returncode == 1, done.stderr
+
+    # The runtime says so the first time that it kills a process that a command left behind.
+    lines = done.stderr.splitlines()
+    assert len(lines) == notices and all("left running were killed" in line for line in lines), lines
+    assert "aren't counted" not in done.stdout, done.stdout
+    return done.stdout.splitlines()[3].split()[1:]
+
+
+def is_running(pid_file):
+    try:
+        stat = pathlib.Path(f"/proc/{pid_file.read_text().split()[-1]}/stat").read_text()
+    except FileNotFoundError:
+        return False
+    return stat.rpartition(") ")[2][0] != "Z"
+
+
+def wild_readers_spare_the_others():
+    wild = [
+        "kill -SEGV $$",
+        "kill -KILL 0",  # its whole process group
+        "kill -KILL $PPID; exit 1",
+        "kill -STOP $$",
+        'touch lock "$TMPDIR/lock"; head -c 10 > /dev/null; exit 1',
+        "trap '' TERM; exec sleep 60",
+        "yes",
+        "yes >&2",
+        "setsid sh -c 'echo $$ > \"$NOTES/stray\"; exec sleep 60' > /dev/null 2>&1 & cat",
+        "dd if=/dev/zero of=/dev/null bs=400M count=1 && cat",  # over the limit on memory
+    ]
+    careful = 'test ! -e lock && test ! -e "$TMPDIR/lock" && sleep 0.2 && cat'
+    members = [("first", "cat", careful)]
+    members += [(f"wild{at}", "false", line) for at, line in enumerate(wild)]
+    members += [("hasty", "false", 'cat "$SUITE/sample"')]  # It needn't read all of its input.
+    members += [("last", "false", careful)]
+
+    # Far more than a pipe holds, so a reader that stops reading could block the others.
+    sample = os.urandom(2 << 20)
+    command = make_suite("wild", members, sample, timeout_seconds=4, output_mib=8, memory_mib=200)
+    row = first_row(command + ["--jobs", "13"], notices=1)
+    assert row == ["1/1"] + ["0/1"] * len(wild) + ["1/1", "1/1"], row
+    assert not is_running(HERE / "stray")
+
+
+def readers_get_the_same_random_bytes():
+    reader = 'sha256sum >> "$NOTES/sums"'
+    members = [("a", "head -c 3000000 /dev/urandom", reader)]
+    members += [(name, "false", reader) for name in "bcd"]
+    assert first_row(make_suite("random", members, b"x")) == ["0/1"] * 4
+
+    saved = [path.read_bytes() for path in HERE.glob("random.out/*/written")]
+    sums = (HERE / "sums").read_bytes().splitlines(keepends=True)
+    assert len(sums) == 8 and len(set(sums)) == 1, sums
+    assert saved and all(
+        subprocess.run("sha256sum", input=written, capture_output=True).stdout == sums[0]
+        for written in saved
+    )
+
+
+def an_interruption_cleans_up():
+    reader = """trap '' TERM; cd "$NOTES"; echo $$ > pid.new; mv pid.new pid; sleep 60"""
+    running = subprocess.Popen(make_suite("stopped", [("a", "cat", reader)], b"x"))
+    while not (HERE / "pid").exists():
+        assert running.poll() is None
+        time.sleep(0.05)
+
+    running.send_signal(signal.SIGTERM)
+    assert running.wait(30) == -signal.SIGTERM
+    assert not is_running(HERE / "pid") and not (HERE / "stopped.out").exists()
+
+
+wild_readers_spare_the_others()
+readers_get_the_same_random_bytes()
+an_interruption_cleans_up()
+assert not list(SCRATCH.iterdir())
