@@ -168,3 +168,39 @@ test "swapping the roles of writers and readers swaps the blame" (seed: u64) {
   expect verdicts(diagnose(samples_of(tags), found), false)
     == verdicts(diagnose(samples_of(tags), mirrored), true)
 }
+
+// Samples with up to four of 26 features each.
+fn random_tags(edit rng: random.Rng, count: Int) -> List<Text> {
+  List.filled_by(count, _ => {
+    Set.of(List.filled_by(rng.below(5), _ => any_feature(edit rng))).keys().join("")
+  })
+}
+
+fn any_feature(edit rng: random.Rng) -> Text { "{Char(u8('a' + rng.below(26)))}" }
+
+test "sixty faults among twenty members are found, and so are the ties between them" {
+  set_time_limit(120s)
+  var rng = random.new(each(1, 2, 3))
+  owned_tags = random_tags(edit rng, 300)
+  many_tags = owned_tags.map(features => features[..])
+
+  var defects = List<Defect>(), planted = Set<Text>()
+  for at in 0..60 {
+    (member, feature) = (Size(at % 20), any_feature(edit rng))
+    side: faults.Side = if rng.below(2) == 0 { :writer } else { :reader }
+    (writer, reader): (Int?, Int?) = if side is :writer { (member, none) } else { (none, member) }
+    defects.push(Defect { writer, reader, letters: feature, is_exact: false })
+    planted.add(spell(Fault { member, side, trigger: :feature(feature) }))
+  }
+
+  for at in 0..10 {
+    feature = any_feature(edit rng)
+    defects.push(Defect { writer: at, reader: at + 10, letters: feature, is_exact: false })
+    writer = spell(Fault { member: at, side: :writer, trigger: :feature(feature) })
+    reader = spell(Fault { member: at + 10, side: :reader, trigger: :feature(feature) })
+    if not planted.has(writer) and not planted.has(reader) { planted.add("1 of {writer} {reader}") }
+  }
+
+  found = observe(20, many_tags, (w, r, s) => defects.any(defect => defect.hits(w, r, s)))
+  expect summary(diagnose(samples_of(many_tags), found)).sorted() == planted.keys().sorted()
+}
