@@ -50,6 +50,7 @@ fn fill_folder(out: Path, trial: Trial, folders: report.Folders) -> (Text, Int) 
   found = trial.run((sample, writer, written) => examples.hold(out, sample, writer, written))
   findings = diagnosis.diagnose(trial.suite.samples, found)
   examples.save_all(out, trial.suite, findings)
+  io.save("{out}/failures.txt", report.all_failures(trial.suite, found))
   text = report.text(trial.suite, found, findings, folders)
 
   // This comes last, so that a folder with a report in it is complete.

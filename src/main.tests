@@ -18,6 +18,10 @@ fn play(line: Str, input: [u8]) -> u8 {
     match action {
       "copy" => {}
       "crash" => return 139
+      "shout" => {
+        _ = Stderr.write("\u{1b}[2Jno\n")
+        return 1
+      }
       "hang" => _ = tasks.sleep(24h)
       "garble" => output = "[]".bytes
       "mark" => output = concat([output, "\t"])
@@ -131,7 +135,7 @@ test "the report names each fault, and both sides of a tie" with scenarios {
         cog               2/4   3/4  3/4
 
         Finding 1. Most likely at fault: acme's reader, on kit-inch (perhaps kits together with units)
-          Explains 3 failures: acme -> acme; bolt -> acme; cog -> acme
+          Explains 3 failures: acme, bolt, cog -> acme
           Example: kit-inch from acme: acme's reader printed [] where the sample has "kit-inch"
           To reproduce: crosscheck replay suite out/finding-1
 
@@ -149,6 +153,19 @@ test "the report names each fault, and both sides of a tie" with scenarios {
 
         """,
     }
+  })
+}
+
+test "failures.txt lists every failure, and a command's words can't control the terminal"
+    with scenarios {
+  with_members([("acme", "crash:plain", "shout:kit")], () => {
+    _ = run_command("run suite -o out")
+    expect read_file("out/failures.txt") == """
+      plain: acme's writer exited with 139
+      kit from acme: acme's reader exited with 1: \u{fffd}[2Jno
+      kit-inch from acme: acme's reader exited with 1: \u{fffd}[2Jno
+
+      """
   })
 }
 
@@ -202,7 +219,7 @@ test "the folder has the report, and each example has the very bytes that failed
 
     expect read_file("out/finding-2/sample") == `"inch"`
     expect read_file("out/finding-2/written") is none
-    expect io.list_names("out") == ["finding-1", "finding-2", "report.txt"]
+    expect io.list_names("out") == ["failures.txt", "finding-1", "finding-2", "report.txt"]
   })
 }
 
