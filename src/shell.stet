@@ -38,6 +38,30 @@ fn Shell.start_options(self, scratch: Path) -> exec.Start {
   }
 }
 
+// Runs `line` with `input` on a pipe of its own, in a new, empty folder that's then removed. So a
+// crash leaves no lock, half-written file or process for a later run to meet.
+fn Shell.execute(self, line: Str, input: [u8]) -> exec.RunResult {
+  claim before exec.run(_, _, _, _, offered, _) { offered is some(bytes) and bytes == input }
+
+  io.with_temp_folder(scratch => {
+    exec.run(
+      exec.any_program("sh", ["-c", line]),
+      @start_options(scratch),
+      timeout: @limits.timeout_seconds,
+      max_output_bytes: @limits.output_mib << 20,
+      input: input,
+    ) catch exec.RunError(e) {
+      e.result
+    }
+  }) catch e {
+    fail NotRun { reason: e.unquoted() }
+  }
+}
+
+// A command that kills its parent quickly enough looks like a failure to start. That mustn't end
+// everyone's run, so the machine is only blamed if it can't run an empty command either.
+fn Shell.is_working(self) -> Bool { @execute(":", []).status is :exited(0) }
+
 fn last_words(errors: [u8]) -> Text {
   words = errors.trim_end()
   (whole, last_line) = words.cut_last('\n')
@@ -61,30 +85,18 @@ fn Shell.ending(self, take run: exec.RunResult) -> Ending {
     :needs_terminal => "tried to use the terminal"
     :canceled => fail NotRun { reason: "interrupted" }
     :not_runnable => fail NotRun { reason: "sh isn't a program" }
+    :failed(cause) if @is_working() => "broke down as it started ({cause})"
     :failed(cause) => fail NotRun { reason: "sh: {cause}" }
   }
 
   :failed("{how}{last_words(run.error)}")
 }
 
-// Runs `line` with `input` on a pipe of its own, in a new, empty folder that's then removed. So a
-// crash leaves no lock, half-written file or process for a later run to meet.
 pub fn Shell.run(self, line: Str, input: [u8]) -> Ending {
-  claim before exec.run(_, _, _, _, offered, _) { offered is some(bytes) and bytes == input }
-
-  run = io.with_temp_folder(scratch => {
-    exec.run(
-      exec.any_program("sh", ["-c", line]),
-      @start_options(scratch),
-      timeout: @limits.timeout_seconds,
-      max_output_bytes: @limits.output_mib << 20,
-      input: input,
-    ) catch exec.RunError(e) {
-      e.result
-    }
-  }) catch e {
-    fail NotRun { reason: e.unquoted() }
+  // Only the empty command that tests the machine gets any other input.
+  claim before Shell.execute(_, started, offered) {
+    (started == line and offered == input) or started == ":"
   }
 
-  @ending(run)
+  @ending(@execute(line, input))
 }

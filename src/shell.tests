@@ -39,6 +39,14 @@ test "a shell that can't start is no fault of the member's" {
   expect play(Script { runnable: false }) fails NotRun { reason: "sh isn't a program" }
 }
 
+test "a start that breaks is the member's fault, unless an empty command's does too" {
+  Exec.spawn.answer_next(:failed(:other))
+  expect play(Script {}) == :failed("broke down as it started (the system reported an error)")
+
+  for _ in 0..2 { Exec.spawn.answer_next(:failed(:other)) }
+  expect play(Script {}) fails NotRun { reason: "sh: the system reported an error" }
+}
+
 test "each run has a folder of its own, which is gone afterward" {
   for _ in 0..2 { _ = play(Script {}) }
   folders = Exec.start_settings.filter_map(start => start.folder?.display())

@@ -1,0 +1,1 @@
+{"name": "Müller screw", "length_mm": 30}

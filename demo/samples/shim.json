@@ -1,0 +1,1 @@
+{"name": "shim", "length_mm": 0.25}

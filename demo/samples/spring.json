@@ -1,0 +1,1 @@
+{"name": "spring", "length_mm": 18, "supplier": "Coilco"}

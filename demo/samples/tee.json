@@ -1,0 +1,1 @@
+{"name": "tee in|out", "length_mm": 40}

@@ -1,0 +1,1 @@
+{"name": "washer", "length_mm": 2}
