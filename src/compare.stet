@@ -44,6 +44,7 @@ fn first_difference(a: [u8], b: [u8]) -> Size {
 // sample's canonical spelling.
 pub fn mismatch(mode: Mode, expected: [u8], output: [u8]) -> Text? {
   claim if mode is :bytes { (result is none) == (output == expected) }
+  claim if mode is :json and result is none { json.normalize(output).bytes == expected }
 
   got = canonical(mode, output) catch e { return "didn't print JSON ({e}): {excerpt(output, 0)}" }
   if got == expected { return none }

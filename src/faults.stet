@@ -38,7 +38,7 @@ pub spec fn took_part(fault: Fault, failure: Failure) -> Bool {
 
 // The fault on each side that a failure involves.
 fn both_sides(failure: Failure, trigger: Trigger) -> List<Fault> {
-  claim every fault in result { took_part(fault, failure) }
+  claim every fault in result { took_part(fault, failure) and fault.trigger == trigger }
   claim result.has(Fault { member: failure.writer, side: :writer, trigger })
   claim if failure.reader is some(member) { result.has(Fault { member, side: :reader, trigger }) }
 
@@ -89,6 +89,14 @@ fn Pattern.accounts_for(self, trigger: Trigger, failure: Failure) -> Bool {
 
 fn Pattern.tagged_suspects(self, failure: Failure) -> List<Fault> {
   claim every fault in result { took_part(fault, failure) }
+
+  // If a reader was involved, neither side is suspected of a feature without the other.
+  claim if failure.reader is some(reader) {
+    every fault in result {
+      result.has(Fault { member: failure.writer, side: :writer, trigger: fault.trigger })
+        and result.has(Fault { member: reader, side: :reader, trigger: fault.trigger })
+    }
+  }
 
   var suspects = List<Fault>()
   for trigger in @tags[failure.sample] {

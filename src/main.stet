@@ -59,6 +59,9 @@ fn fill_folder(out: Path, trial: Trial, folders: report.Folders) -> (Text, Int) 
 }
 
 fn run_suite(folder: Path, out: Path, jobs: Int) -> u8 {
+  // Nothing is put in `out` unless this run made that folder.
+  claim before fill_folder(filled, _, _) { file_details.make_folder(filled, _, _) returned _ }
+
   loaded = suite.load(folder)
   trial = prepare(folder, loaded, jobs)
   folders = report.Folders { suite: folder.display(), out: out.display() }

@@ -41,13 +41,20 @@ pub fn Trial.attempt(self, line: Str, input: [u8], wanted: Wanted) -> Ending {
 fn Trial.fan_out(self, lines: [Text], input: [u8], wanted: Wanted) -> List<Run> {
   claim before Shell.run(_, _, offered) { offered == input }
   claim if succeeds { result.size == lines.size }
+  claim if succeeds {
+    every run in result { is_acceptable(run.ending, @suite.compare, wanted) }
+  }
 
   first_tries: List<Ending> = tasks.map(lines, max_tasks: @jobs, line => {
     @attempt(line, input, wanted) catch e { :failed("couldn't be run: {e.reason}") }
   })
 
+  prove every ending in first_tries { is_acceptable(ending, @suite.compare, wanted) }
+
   var runs = List<Run>()
   for at, first_try in take first_tries {
+    invariant every run in runs { is_acceptable(run.ending, @suite.compare, wanted) }
+
     if first_try is :failed(how) {
       ending = @attempt(lines[at], input, wanted)
       runs.push(Run { ending, false_alarm: if ending is :printed(_) { how } else { none } })
