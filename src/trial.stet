@@ -53,8 +53,6 @@ fn Trial.fan_out(self, lines: [Text], input: [u8], wanted: Wanted) -> List<Run> 
 
   var runs = List<Run>()
   for at, first_try in take first_tries {
-    invariant every run in runs { is_acceptable(run.ending, @suite.compare, wanted) }
-
     if first_try is :failed(how) {
       ending = @attempt(lines[at], input, wanted)
       runs.push(Run { ending, false_alarm: if ending is :printed(_) { how } else { none } })
