@@ -134,12 +134,12 @@ test "the report names each fault, and both sides of a tie" with scenarios {
         bolt              3/4   4/4  4/4
         cog               2/4   3/4  3/4
 
-        Finding 1. Most likely at fault: acme's reader, on kit-inch (perhaps kits together with units)
+        Finding 1. Most likely at fault: acme's reader, on kit-inch (no one feature accounts for it; kits with units is a lead)
           Explains 3 failures: acme, bolt, cog -> acme
           Example: kit-inch from acme: acme's reader printed [] where the sample has "kit-inch"
           To reproduce: crosscheck replay suite out/finding-1
 
-        Finding 2. Most likely at fault: cog's writer, on plain (no feature accounts for it)
+        Finding 2. Most likely at fault: cog's writer, on plain (no one feature accounts for it)
           Explains 1 failure: cog (while writing)
           Example: plain: cog's writer exited with 139
           To reproduce: crosscheck replay suite out/finding-2

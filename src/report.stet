@@ -49,11 +49,8 @@ fn describe_samples(tried: Suite, numbers: [Size]) -> Text {
   common = tried.samples[numbers[0]].features.filter(
     feature => numbers.all(at => tried.samples[at].features.has(feature))
   )
-  if common.size > 1 {
-    "{words} (perhaps {common.join(" together with ")})"
-  } else {
-    "{words} (no feature accounts for it)"
-  }
+  hint: Text = if common.size > 1 { "; {common.join(" with ")} is a lead" } else { "" }
+  "{words} (no one feature accounts for it{hint})"
 }
 
 fn describe_trigger(tried: Suite, trigger: Trigger) -> Text {
