@@ -19,3 +19,24 @@
 5. Every failure is explained by a finding, and nobody is blamed for a failure that they had no
    part in.
 6. Every finding has an example that can be run again, with the very bytes that failed.
+
+## Other rules
+- A failure only counts if it happens again with no other command running. One that doesn't is listed
+  at the end of the report, and doesn't change the exit code. So each failure is run twice, and a
+  command that hangs costs its time limit twice.
+- A writer that succeeded is never run again on that sample, and its output isn't judged by itself.
+- If a writer fails, that sample counts as not having come back from any reader, and only the writer
+  is blamed.
+- A command fails if something that it started is still running a second after it exits, since its
+  output may be incomplete. That process is killed.
+- The limit on output applies to standard output and standard error, each on its own. The limit on
+  memory applies to each of a command's processes.
+- A command gets the user's variables, with TMPDIR set to its own folder. It can't write a core file.
+- The report shows the last line of a failed command's standard error, up to 200 bytes.
+- In JSON, a repeated name is a failure, and numbers have to be exactly equal.
+- A sample's file has to be inside the suite, and no link may lead out of it.
+- An example uses its saved sample, and the suite's commands and limits as they are now.
+- If a tangle of failures takes more than a few seconds' search, the finding says so and names every
+  suspect in it.
+- If the machine can't run a command at all, or the run is interrupted, nobody is blamed and the
+  output folder is removed. A folder without report.txt is from a run that was killed.
