@@ -28,13 +28,14 @@ def make_suite(name, members, sample, **limits):
     return [PROGRAM, "run", name, "--out", f"{name}.out"]
 
 
-def first_row(command, notices=0):
+def first_row(command, has_stray=False):
     done = subprocess.run(command, capture_output=True, text=True)
     assert done.returncode == 1, done.stderr
 
-    # The runtime says so the first time that it kills a process that a command left behind.
+    # Only a development build prints a notice when it kills a process that a command left behind.
+    notice = "Exec: a child started with group: :tree exited" if has_stray else None
     lines = done.stderr.splitlines()
-    assert len(lines) == notices and all("left running were killed" in line for line in lines), lines
+    assert [line.partition(",")[0] for line in lines] in ([], [notice]), lines
     assert "aren't counted" not in done.stdout, done.stdout
     return done.stdout.splitlines()[3].split()[1:]
 
@@ -69,7 +70,7 @@ def wild_readers_spare_the_others():
     # Far more than a pipe holds, so a reader that stops reading could block the others.
     sample = os.urandom(2 << 20)
     command = make_suite("wild", members, sample, timeout_seconds=4, output_mib=8, memory_mib=200)
-    row = first_row(command + ["--jobs", "13"], notices=1)
+    row = first_row(command + ["--jobs", "13"], has_stray=True)
     assert row == ["1/1"] + ["0/1"] * len(wild) + ["1/1", "1/1"], row
     assert not is_running(HERE / "stray")
 
