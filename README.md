@@ -72,11 +72,12 @@ fault that's in any of them.
 Proved:
 - When a writer's bytes are fanned out, every run of a reader is given those same bytes.
 - A command's output only counts if it exited with 0 and all of the output was read.
-- A reader's run is only accepted if its output is the sample's expected form, byte for byte or as
-  normalized JSON. Loading the samples, and tallying the runs into the table, are only tested.
-- The suspects for a failure all took part in it. If a reader took part, a feature is suspected on
-  both sides or on neither. Choosing among the suspects is only tested.
-- Results are only saved in a folder that the run made itself.
+- A run that has an expected output is only accepted if it printed that, byte for byte or as
+  normalized JSON. Giving each reader's run the right sample to match, and tallying the runs into the
+  table, are only tested.
+- The suspects for a failure all took part in it. If a reader took part, the step that matches
+  features to the failure names both sides or neither. Choosing among the suspects is only tested.
+- The trial doesn't begin, and so saves nothing, until the run has made the output folder itself.
 
 Only tested:
 - That one reader's crash doesn't change another's result. Real commands crash, hang, flood their
