@@ -10,6 +10,10 @@
   tip the balance.
 - **Are the members' commands trusted?** Here they may be buggy but aren't hostile. They run with
   the user's rights, so one that sets out to damage another's files or processes can.
+- **How far apart do commands have to be kept?** Each run has its own working, home and temporary
+  folder. That keeps rule 2 for a library that finds its folders by the usual variables, but not for
+  one that leaves a lock at a fixed path. Closing that would take a sandbox. README.md lists what
+  stays shared. The price is that a command no longer finds what's installed in the user's home.
 
 ## Rules that must always hold
 1. All readers are offered identical bytes from a given writer's run.
@@ -31,7 +35,7 @@
   output may be incomplete. That process is killed.
 - The limit on output applies to standard output and standard error, each on its own. The limit on
   memory applies to each of a command's processes.
-- A command gets the user's variables, with TMPDIR set to its own folder. It can't write a core file.
+- A command can't write a core file.
 - The report shows the last line of a failed command's standard error, up to 200 bytes.
 - In JSON, a repeated name is a failure, and numbers have to be exactly equal.
 - A sample's file has to be inside the suite, and no link may lead out of it.

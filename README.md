@@ -61,6 +61,24 @@ A suite is a folder with samples and a suite.json:
   limit unless you set one. Do set one if a command might take all that the machine has.
 - Blame is sharpest if there's a sample with no features, and one with each feature alone.
 
+## What commands share
+Each run of a command has its own input, its own processes and its own folder, which is removed
+afterward. It gets your variables, except that `HOME`, `TMPDIR`, `TMP`, `TEMP`, `TEMPDIR`,
+`XDG_RUNTIME_DIR` and the four `XDG_…_HOME` variables for caches, settings, data and state all lead
+into that folder. So a command that needs something from your home folder has to be told where it
+is, as in `PYTHONUSERBASE=/home/me/.local acme-pdx encode`.
+
+All the rest is shared. **A reader that crashes and leaves a lock or a damaged file in one of these
+places can still make another fail, and get it blamed:**
+- `$SUITE`, and any folder that a command names by a fixed path, such as /tmp, /var/tmp or /dev/shm.
+- Your real home folder, for a program that looks it up by your account and ignores `HOME`, as Java
+  does.
+- Any folder that another of your variables names, such as `CARGO_HOME`.
+- Whatever else outlives a process: named semaphores, shared memory, servers and devices.
+
+Memory, processors, disk space and network ports are shared too. So a failure only counts if it
+happens again with no other command running.
+
 ## How blame is worked out
 A fault is one member's writer or reader, on one feature or on every sample. It can explain a pair's
 failure if no sample with that feature got through that pair. Where no feature fits, the fault is on

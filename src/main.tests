@@ -39,6 +39,9 @@ fn play(line: Str, input: [u8]) -> u8 {
         _ = tasks.sleep(1s)
         if io.exists("/hogged") { return 1 }
       }
+      // A library that locks its cache, and one that gets as far as unlocking it.
+      "lock" => io.save_new(lock_file(), "") catch io.Error { reason: :exists, .. } { return 1 }
+      "unlock" => io.remove(lock_file())
       else => panic("no such action")
     }
   }
@@ -46,6 +49,8 @@ fn play(line: Str, input: [u8]) -> u8 {
   io.write_stdout(output)
   0
 }
+
+fn lock_file() -> Path { "{Env.get("HOME") else "/tmp"}/.pdx.lock" }
 
 // Returns how many lines the file then has.
 fn add_line(path: Path, line: [u8]) -> Int {
@@ -194,6 +199,14 @@ test "however a reader goes wrong, the readers beside it keep their results" wit
         == List.filled(3, "4/4 0/4 2/4")
     },
   )
+}
+
+test "a reader that crashes with a lock in its home folder doesn't lock out another"
+    with scenarios {
+  with_members([("acme", "copy", "lock crash"), ("bolt", "copy", "lock unlock")], () => {
+    report = run_command("run suite -o out -j {each(1, 2)}").stdout
+    expect cells(report) == ["0/4 4/4", "0/4 4/4"] and not report.contains("bolt's")
+  })
 }
 
 test "a failure that a neighbor caused is listed, but isn't counted" with scenarios {

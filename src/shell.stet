@@ -18,6 +18,23 @@ const linger = 1s
 // How much of a failed command's standard error is kept.
 const last_words_bytes = 200
 
+// These tell programs where to keep their caches, locks and temporary files. A reader that crashed
+// would leave its lock for the next one, if any of them led to a folder that both use.
+fn own_folder_variables(folder: Str) -> List<exec.Variable> {
+  [
+    exec.Variable { name: "HOME", value: folder },
+    exec.Variable { name: "TMPDIR", value: folder },
+    exec.Variable { name: "TMP", value: folder },
+    exec.Variable { name: "TEMP", value: folder },
+    exec.Variable { name: "TEMPDIR", value: folder },
+    exec.Variable { name: "XDG_RUNTIME_DIR", value: folder },
+    exec.Variable { name: "XDG_CACHE_HOME", value: "{folder}/.cache" },
+    exec.Variable { name: "XDG_CONFIG_HOME", value: "{folder}/.config" },
+    exec.Variable { name: "XDG_DATA_HOME", value: "{folder}/.local/share" },
+    exec.Variable { name: "XDG_STATE_HOME", value: "{folder}/.local/state" },
+  ]
+}
+
 fn Shell.start_options(self, scratch: Path) -> exec.Start {
   // A core file would take time and disk space from the runs beside this one.
   var limits: List<exec.ResourceLimit> = [exec.ResourceLimit { resource: :core, soft: 0, hard: 0 }]
@@ -27,10 +44,8 @@ fn Shell.start_options(self, scratch: Path) -> exec.Start {
 
   exec.Start {
     folder: scratch,
-    env: [
-      exec.Variable { name: "SUITE", value: @suite_path },
-      exec.Variable { name: "TMPDIR", value: io.real_path(scratch) },
-    ],
+    env: own_folder_variables(io.real_path(scratch))
+      + [exec.Variable { name: "SUITE", value: @suite_path }],
     // A tree has its own process group, and nothing that the command starts outlives it.
     group: :tree(linger),
     limits,
@@ -39,7 +54,7 @@ fn Shell.start_options(self, scratch: Path) -> exec.Start {
 }
 
 // Runs `line` with `input` on a pipe of its own, in a new, empty folder that's then removed. So a
-// crash leaves no lock, half-written file or process for a later run to meet.
+// crash leaves no process, and no lock or half-written file there, for a later run to meet.
 fn Shell.execute(self, line: Str, input: [u8]) -> exec.RunResult {
   claim before exec.run(_, _, _, _, offered, _) { offered is some(bytes) and bytes == input }
 

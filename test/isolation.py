@@ -13,6 +13,22 @@ SCRATCH = HERE / "scratch"
 SCRATCH.mkdir()
 os.environ.update(TMPDIR=str(SCRATCH), NOTES=str(HERE))
 
+# The variables that tell a library where to keep its files, and where it goes if one isn't set.
+PLACES = {
+    "HOME": "",
+    "XDG_CACHE_HOME": "$HOME/.cache",
+    "XDG_CONFIG_HOME": "$HOME/.config",
+    "XDG_DATA_HOME": "$HOME/.local/share",
+    "XDG_STATE_HOME": "$HOME/.local/state",
+    "XDG_RUNTIME_DIR": "",
+    "TMP": "",
+    "TEMP": "",
+    "TEMPDIR": "",
+}
+USERS_FOLDER = HERE / "home"
+USERS_FOLDER.mkdir()
+os.environ.update({name: str(USERS_FOLDER) for name in PLACES})
+
 
 def make_suite(name, members, sample, **limits):
     folder = HERE / name
@@ -55,6 +71,7 @@ def wild_readers_spare_the_others():
         "kill -KILL $PPID; exit 1",
         "kill -STOP $$",
         'touch lock "$TMPDIR/lock"; head -c 10 > /dev/null; exit 1',
+        'rm -r "$TMPDIR"; exit 1',
         "trap '' TERM; exec sleep 60",
         "yes",
         "yes >&2",
@@ -70,9 +87,23 @@ def wild_readers_spare_the_others():
     # Far more than a pipe holds, so a reader that stops reading could block the others.
     sample = os.urandom(2 << 20)
     command = make_suite("wild", members, sample, timeout_seconds=4, output_mib=8, memory_mib=200)
-    row = first_row(command + ["--jobs", "13"], has_stray=True)
+    row = first_row(command + ["--jobs", "14"], has_stray=True)
     assert row == ["1/1"] + ["0/1"] * len(wild) + ["1/1", "1/1"], row
     assert not is_running(HERE / "stray")
+
+
+def a_crash_leaves_no_lock_for_the_next_reader():
+    for name, default in PLACES.items():
+        lock = f'dir="${{{name}:-{default}}}"; mkdir -p "$dir" && mkdir "$dir/.pdx.lock" || exit 1'
+        crashes, tidy = f"{lock}; kill -SEGV $$", f'{lock}; cat; rmdir "$dir/.pdx.lock"'
+        for jobs in "1", "2":
+            members = [("a", "cat", crashes), ("b", "cat", tidy)]
+            row = first_row(make_suite(f"{name}-{jobs}", members, b"x") + ["--jobs", jobs])
+            assert row == ["0/1", "1/1"], (name, row)
+            report = (HERE / f"{name}-{jobs}.out/report.txt").read_text()
+            assert "a's reader" in report and "b's" not in report, report
+
+    assert not list(USERS_FOLDER.iterdir())
 
 
 def readers_get_the_same_random_bytes():
@@ -103,6 +134,7 @@ def an_interruption_cleans_up():
 
 
 wild_readers_spare_the_others()
+a_crash_leaves_no_lock_for_the_next_reader()
 readers_get_the_same_random_bytes()
 an_interruption_cleans_up()
 assert not list(SCRATCH.iterdir())
