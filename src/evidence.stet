@@ -16,12 +16,23 @@ pub data Evidence {
   unsteady: List<Failure> = [],
 }
 
+pub spec fn Evidence.came_back(self, sample: Int, writer: Int, reader: Int) -> Bool {
+  @deliveries.get(sample) is some(by_writer)
+    and by_writer.get(writer) is some(:delivered(verdicts))
+    and verdicts.get(reader) is some(:passed)
+}
+
 pub fn Evidence.passed(self, sample: Size, writer: Size, reader: Size) -> Bool {
+  claim result == @came_back(sample, writer, reader)
+
   @deliveries[sample][writer] is :delivered(verdicts) and verdicts[reader] is :passed
 }
 
 // How many samples came back from this pair.
 pub fn Evidence.pass_count(self, writer: Size, reader: Size) -> Int {
+  claim result
+    == range_list(0, @deliveries.size).count(sample => @came_back(sample, writer, reader))
+
   var count = 0
   for sample in 0..@deliveries.size {
     if @passed(sample, writer, reader) { count += 1 }

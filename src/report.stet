@@ -14,7 +14,21 @@ const max_files_named = 3
 // The two folders, as the user named them.
 pub data Folders { suite: Text, out: Text }
 
-fn compatibility_table(tried: Suite, found: Evidence) -> Text {
+fn table_rows(tried: Suite, found: Evidence) -> List<List<Text>> {
+  claim result.size == tried.members.size + 1
+  claim every row in result { row.size == tried.members.size + 1 }
+  claim every at, member in tried.members {
+    result[at + 1][0] == member.name and result[0][at + 1] == member.name
+  }
+
+  // The corner says that rows are writers and columns are readers, and so they are.
+  claim result[0][0] == "writer \\ reader"
+  claim every writer in 0..tried.members.size {
+    every reader in 0..tried.members.size {
+      result[writer + 1][reader + 1] == "{found.pass_count(writer, reader)}/{tried.samples.size}"
+    }
+  }
+
   var rows: List<List<Text>> = [["writer \\ reader"] + tried.members.map(member => member.name)]
   for writer, member in tried.members {
     var row: List<Text> = [member.name]
@@ -25,9 +39,17 @@ fn compatibility_table(tried: Suite, found: Evidence) -> Text {
     rows.push(row)
   }
 
+  rows
+}
+
+fn compatibility_table(tried: Suite, found: Evidence) -> Text {
+  claim any unicode.format_table(rows, _) returned laid_out {
+    rows == table_rows(tried, found) and result == laid_out
+  }
+
   var alignments: List<unicode.Align> = [:left]
   alignments.grow_by(tried.members.size, :right)
-  unicode.format_table(rows, alignments)
+  unicode.format_table(table_rows(tried, found), alignments)
 }
 
 // `how` has a command's own words in it, which mustn't be able to control the terminal.
@@ -119,6 +141,8 @@ fn describe_finding(tried: Suite, number: Int, finding: Finding, folders: Folder
 }
 
 pub fn text(tried: Suite, found: Evidence, findings: [Finding], folders: Folders) -> Text {
+  claim result.contains(compatibility_table(tried, found))
+
   var out = "Samples that came back\n\n{compatibility_table(tried, found)}"
   if findings.is_empty() {
     out.add("\nNo findings: every sample came back from every pair.\n")

@@ -14,6 +14,68 @@ pub type Wanted = anything | sample([u8])
 // `false_alarm` is how the first try failed, if the second went well.
 data Run { ending: Ending, false_alarm: Text? = none }
 
+// Whether `line` was really run on `input`, and printed `output`.
+spec fn has_printed(line: Str, input: [u8], output: [u8]) -> Bool {
+  any Shell.run(_, started, offered) returned :printed(bytes) {
+    started == line and offered == input and bytes == output
+  }
+}
+
+// Whether `line` was really run on `input`, and failed in this way.
+spec fn has_failed(line: Str, input: [u8], how: Str) -> Bool {
+  any Shell.run(_, started, offered) returned :failed(words) {
+    started == line and offered == input and words == how
+  }
+}
+
+// Whether `line` was really run on `input`, and `flaw` is what was wrong with its output. That's
+// none if it printed the sample.
+spec fn Trial.has_read(self, line: Str, input: [u8], expected: [u8], flaw: Text?) -> Bool {
+  any Shell.run(_, started, offered) returned :printed(bytes) {
+    started == line
+      and offered == input
+      and compare.mismatch(@suite.compare, expected, bytes) == flaw
+  }
+}
+
+spec fn Trial.has_ended(self, line: Str, input: [u8], wanted: Wanted, ending: Ending) -> Bool {
+  match ending {
+    :printed(output) => has_printed(line, input, output)
+    :failed(how) => has_failed(line, input, how)
+      or (wanted is :sample(expected) and @has_read(line, input, expected, how))
+  }
+}
+
+// Whether each verdict is on a run of that member's reader, on these bytes and against this sample.
+spec fn Trial.are_verdicts_on(self, sample: Int, written: [u8], verdicts: [Verdict]) -> Bool {
+  expected = @suite.samples[sample].expected
+  verdicts.size == @suite.members.size and every reader, verdict in verdicts {
+    line = @suite.members[reader].reader
+    match verdict {
+      :passed => @has_read(line, written, expected, none)
+      :failed(how) => has_failed(line, written, how) or @has_read(line, written, expected, how)
+    }
+  }
+}
+
+// Whether this member's writer was run on this sample, and either failed as the delivery says, or
+// printed the bytes that all of its verdicts are on.
+spec fn Trial.has_delivered(self, sample: Int, writer: Int, delivery: Delivery) -> Bool {
+  line = @suite.members[writer].writer
+  contents = @suite.samples[sample].contents
+  match delivery {
+    :unwritten(how) => has_failed(line, contents, how)
+    :delivered(verdicts) => any Shell.run(_, started, offered) returned :printed(written) {
+      started == line and offered == contents and @are_verdicts_on(sample, written, verdicts)
+    }
+  }
+}
+
+spec fn Trial.has_tried(self, sample: Int, by_writer: [Delivery]) -> Bool {
+  by_writer.size == @suite.members.size
+    and every writer, delivery in by_writer { @has_delivered(sample, writer, delivery) }
+}
+
 spec fn is_acceptable(ending: Ending, mode: compare.Mode, wanted: Wanted) -> Bool {
   if ending is :printed(output) and wanted is :sample(expected) {
     compare.mismatch(mode, expected, output) is none
@@ -25,6 +87,7 @@ spec fn is_acceptable(ending: Ending, mode: compare.Mode, wanted: Wanted) -> Boo
 // Runs a command once. Output that isn't what was wanted is a failure.
 pub fn Trial.attempt(self, line: Str, input: [u8], wanted: Wanted) -> Ending {
   claim if succeeds { is_acceptable(result, @suite.compare, wanted) }
+  claim if succeeds { @has_ended(line, input, wanted, result) }
 
   ending = @shell.run(line, input)
   if ending is :printed(output) and wanted is :sample(expected) {
@@ -45,14 +108,24 @@ fn Trial.fan_out(self, lines: [Text], input: [u8], wanted: Wanted) -> List<Run> 
     every run in result { is_acceptable(run.ending, @suite.compare, wanted) }
   }
 
+  claim if succeeds {
+    every at, run in result { @has_ended(lines[at], input, wanted, run.ending) }
+  }
+
   first_tries: List<Ending> = tasks.map(lines, max_tasks: @jobs, line => {
     @attempt(line, input, wanted) catch e { :failed("couldn't be run: {e.reason}") }
   })
 
   prove every ending in first_tries { is_acceptable(ending, @suite.compare, wanted) }
+  prove every at, ending in first_tries {
+    if ending is :printed(output) { has_printed(lines[at], input, output) }
+  }
 
   var runs = List<Run>()
   for at, first_try in take first_tries {
+    invariant runs.size == at
+      and every i, run in runs { @has_ended(lines[i], input, wanted, run.ending) }
+
     if first_try is :failed(how) {
       ending = @attempt(lines[at], input, wanted)
       runs.push(Run { ending, false_alarm: if ending is :printed(_) { how } else { none } })
@@ -75,6 +148,7 @@ fn Trial.deliver(
   // Every reader is offered the same bytes, on a second try too.
   claim before Shell.run(_, _, offered) { offered == written }
   claim if succeeds { result.size == @suite.members.size }
+  claim if succeeds { @are_verdicts_on(sample, written, result) }
 
   readers = @suite.members.map(member => member.reader)
   var verdicts = List<Verdict>()
@@ -89,27 +163,43 @@ fn Trial.deliver(
   verdicts
 }
 
+// Runs every writer on one sample, and delivers what each wrote.
+fn Trial.try_sample<E>(
+  self,
+  sample: Size,
+  edit unsteady: List<Failure>,
+  keep: fn(Size, Size, [u8]) fails E,
+) -> List<Delivery> {
+  claim if succeeds { @has_tried(sample, result) }
+
+  writers = @suite.members.map(member => member.writer)
+  var by_writer = List<Delivery>()
+  for writer, run in @fan_out(writers, @suite.samples[sample].contents, :anything) {
+    if run.false_alarm is some(how) { unsteady.push(Failure { sample, writer, reader: none, how }) }
+    by_writer.push(match run.ending {
+      :printed(written) => {
+        verdicts = @deliver(sample, writer, written, edit unsteady)
+        if verdicts.any(verdict => verdict is :failed(_)) { keep(sample, writer, written) }
+        :delivered(verdicts)
+      }
+      :failed(how) => :unwritten(how)
+    })
+  }
+
+  by_writer
+}
+
 // `keep` is given the sample, the writer and the bytes of each run that some reader failed on.
 pub fn Trial.run<E>(self, keep: fn(Size, Size, [u8]) fails E) -> Evidence {
-  writers = @suite.members.map(member => member.writer)
+  // Every writer is tried on every sample, and each result is filed under the two of them.
+  claim if succeeds { result.deliveries.size == @suite.samples.size }
+  claim if succeeds {
+    every sample, by_writer in result.deliveries { @has_tried(sample, by_writer) }
+  }
+
   var found = Evidence {}
-  for sample, given in @suite.samples {
-    var by_writer = List<Delivery>()
-    for writer, run in @fan_out(writers, given.contents, :anything) {
-      if run.false_alarm is some(how) {
-        found.unsteady.push(Failure { sample, writer, reader: none, how })
-      }
-
-      by_writer.push(match run.ending {
-        :printed(written) => {
-          verdicts = @deliver(sample, writer, written, edit found.unsteady)
-          if verdicts.any(verdict => verdict is :failed(_)) { keep(sample, writer, written) }
-          :delivered(verdicts)
-        }
-        :failed(how) => :unwritten(how)
-      })
-    }
-
+  for sample in 0..@suite.samples.size {
+    by_writer = @try_sample(sample, edit found.unsteady, keep)
     found.deliveries.push(by_writer)
   }
 
