@@ -6,6 +6,7 @@
 import io
 import json { Json }
 import ./diagnosis { Finding }
+import ./evidence { Failure }
 import ./suite { Invalid, Suite }
 
 // `reader` is none if the writer itself failed.
@@ -13,9 +14,25 @@ data Example is Json { sample: Text, writer: Text, reader: Text?, failure: Text 
 
 // A writer needn't write the same bytes twice, and any failure may become an example. So the bytes
 // of each wait here, and not in memory, until the findings are known.
-fn held_file(out: Path, sample: Size, writer: Size) -> Path { "{out}/held/{sample}-{writer}" }
+fn held_file(out: Path, sample: Size, writer: Size) -> Path {
+  "{out}/held/{held_name(sample, writer)}"
+}
+
+fn held_name(sample: Size, writer: Size) -> Text { "{sample}-{writer}" }
+
+pub proof fn held_names_differ(sample: Size, writer: Size, other_sample: Size, other_writer: Size) {
+  claim if held_name(sample, writer) == held_name(other_sample, other_writer) {
+    sample == other_sample and writer == other_writer
+  }
+}
 
 pub fn hold(out: Path, sample: Size, writer: Size, written: [u8]) {
+  claim before io.save(path, bytes, _) {
+    path == held_file(out, sample, writer) and bytes == written
+  }
+
+  claim if succeeds { io.save returned _ }
+
   io.make_folders("{out}/held", durable: false)
   io.save(held_file(out, sample, writer), written, durable: false)
 }
@@ -23,26 +40,59 @@ pub fn hold(out: Path, sample: Size, writer: Size, written: [u8]) {
 // Findings are numbered from 1.
 pub fn folder_name(number: Int) -> Text { "finding-{number}" }
 
-pub fn save_all(out: Path, tried: Suite, findings: [Finding]) {
-  for at, finding in findings {
-    failure = finding.example
-    sample = tried.samples[failure.sample]
-    example = Example {
-      sample: sample.file,
-      writer: tried.members[failure.writer].name,
-      reader: failure.reader.map(reader => tried.members[reader].name),
-      failure: failure.how,
-    }
+fn listing_file(folder: Path) -> Path { "{folder}/example.json" }
+fn sample_file(folder: Path) -> Path { "{folder}/sample" }
+fn written_file(folder: Path) -> Path { "{folder}/written" }
 
-    folder: Path = "{out}/{folder_name(at + 1)}"
-    io.make_folders(folder)
-    io.save("{folder}/example.json", "{json.pretty(json.encode(example))}\n")
-    io.save("{folder}/sample", sample.contents)
-    if failure.reader is not none {
-      io.copy_file(held_file(out, failure.sample, failure.writer), "{folder}/written")
+fn example_of(tried: Suite, failure: Failure) -> Example {
+  claim result.writer == tried.members[failure.writer].name
+  claim (result.reader is none) == (failure.reader is none)
+  claim if failure.reader is some(reader) { result.reader == tried.members[reader].name }
+
+  Example {
+    sample: tried.samples[failure.sample].file,
+    writer: tried.members[failure.writer].name,
+    reader: failure.reader.map(reader => tried.members[reader].name),
+    failure: failure.how,
+  }
+}
+
+fn listing(example: Example) -> Text { "{json.pretty(json.encode(example))}\n" }
+
+fn save(out: Path, folder: Path, tried: Suite, failure: Failure) {
+  claim if succeeds {
+    io.save(listing_file(folder), listing(example_of(tried, failure))) returned _
+      and io.save(sample_file(folder), tried.samples[failure.sample].contents) returned _
+      and io.save.calls.size == 2
+  }
+
+  // The example gets the bytes that were held for this very sample and writer.
+  claim before io.copy_file(from, to, _) {
+    from == held_file(out, failure.sample, failure.writer) and to == written_file(folder)
+  }
+
+  claim if succeeds and failure.reader is not none { io.copy_file returned _ }
+
+  io.make_folders(folder)
+  io.save(listing_file(folder), listing(example_of(tried, failure)))
+  io.save(sample_file(folder), tried.samples[failure.sample].contents)
+  if failure.reader is not none {
+    io.copy_file(held_file(out, failure.sample, failure.writer), written_file(folder))
+  }
+}
+
+fn folder_of(out: Path, number: Int) -> Path { "{out}/{folder_name(number)}" }
+
+pub fn save_all(out: Path, tried: Suite, findings: [Finding]) {
+  claim if succeeds {
+    every at, finding in findings {
+      save(out, folder_of(out, at + 1), tried, finding.example) returned _
     }
   }
 
+  claim if succeeds { save.calls.size == findings.size }
+
+  for at, finding in findings { save(out, folder_of(out, at + 1), tried, finding.example) }
   io.remove_tree("{out}/held")
 }
 
@@ -50,13 +100,21 @@ pub fn save_all(out: Path, tried: Suite, findings: [Finding]) {
 pub data Saved { writer: Text, sample: List<u8>, reading: (Text, List<u8>)? }
 
 pub fn load(folder: Path) -> Saved {
-  example = json.decode_strict<Example>(io.read("{folder}/example.json")) catch json.Error(e) {
+  claim if succeeds {
+    any io.read(path, _) returned bytes { path == sample_file(folder) and bytes == result.sample }
+  }
+
+  claim if succeeds and result.reading is some((_, written)) {
+    any io.read(path, _) returned bytes { path == written_file(folder) and bytes == written }
+  }
+
+  example = json.decode_strict<Example>(io.read(listing_file(folder))) catch json.Error(e) {
     fail Invalid { message: "example.json: {e}" }
   }
 
   Saved {
     writer: example.writer,
-    sample: io.read("{folder}/sample"),
-    reading: example.reader.map(reader => (reader, io.read("{folder}/written"))),
+    sample: io.read(sample_file(folder)),
+    reading: example.reader.map(reader => (reader, io.read(written_file(folder)))),
   }
 }

@@ -47,7 +47,27 @@ fn prepare(folder: Path, loaded: Suite, jobs: Int) -> Trial {
 
 // Returns the report and the number of findings.
 fn fill_folder(out: Path, trial: Trial, folders: report.Folders) -> (Text, Int) {
-  found = trial.run((sample, writer, written) => examples.hold(out, sample, writer, written))
+  // The examples and the report are made of one trial's evidence, and of its diagnosis.
+  claim if succeeds and result is (text, finding_count) {
+    any Trial.run(ran, held_in) returned found {
+      ran == trial
+        and held_in == out
+        and any diagnosis.diagnose(samples, judged, _) returned findings {
+          samples == trial.suite.samples
+            and judged == found
+            and examples.save_all(out, trial.suite, findings) returned _
+            and report.text(trial.suite, found, findings, folders) returned text
+            and finding_count == findings.size
+        }
+    }
+  }
+
+  claim Trial.run.calls.size <= 1
+  claim if succeeds {
+    any io.save(_, saved, _) returned _ { saved == result.0.bytes }
+  }
+
+  found = trial.run(out)
   findings = diagnosis.diagnose(trial.suite.samples, found)
   examples.save_all(out, trial.suite, findings)
   io.save("{out}/failures.txt", report.all_failures(trial.suite, found))
@@ -61,6 +81,13 @@ fn fill_folder(out: Path, trial: Trial, folders: report.Folders) -> (Text, Int) 
 fn run_suite(folder: Path, out: Path, jobs: Int) -> u8 {
   // Nothing is put in `out` unless this run made that folder.
   claim before fill_folder(filled, _, _) { file_details.make_folder(filled, _, _) returned _ }
+
+  // What's printed is the report, and the exit code is only 0 if it has no findings.
+  claim if succeeds {
+    any fill_folder(_, _, _) returned (text, finding_count) {
+      io.printed() == text.bytes and (result == 0) == (finding_count == 0)
+    }
+  }
 
   loaded = suite.load(folder)
   trial = prepare(folder, loaded, jobs)

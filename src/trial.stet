@@ -2,6 +2,7 @@
 import tasks
 import ./compare
 import ./evidence { Delivery, Evidence, Failure, Verdict }
+import ./examples
 import ./shell { Ending, Shell }
 import ./suite { Suite }
 
@@ -59,21 +60,25 @@ spec fn Trial.are_verdicts_on(self, sample: Int, written: [u8], verdicts: [Verdi
 }
 
 // Whether this member's writer was run on this sample, and either failed as the delivery says, or
-// printed the bytes that all of its verdicts are on.
-spec fn Trial.has_delivered(self, sample: Int, writer: Int, delivery: Delivery) -> Bool {
+// printed the bytes that all of its verdicts are on. If a reader failed, those bytes are held.
+spec fn Trial.has_delivered(self, out: Path, sample: Int, writer: Int, delivery: Delivery) -> Bool {
   line = @suite.members[writer].writer
   contents = @suite.samples[sample].contents
   match delivery {
     :unwritten(how) => has_failed(line, contents, how)
     :delivered(verdicts) => any Shell.run(_, started, offered) returned :printed(written) {
-      started == line and offered == contents and @are_verdicts_on(sample, written, verdicts)
+      started == line
+        and offered == contents
+        and @are_verdicts_on(sample, written, verdicts)
+        and (verdicts.all(verdict => verdict is :passed)
+          or examples.hold(out, sample, writer, written) returned _)
     }
   }
 }
 
-spec fn Trial.has_tried(self, sample: Int, by_writer: [Delivery]) -> Bool {
+spec fn Trial.has_tried(self, out: Path, sample: Int, by_writer: [Delivery]) -> Bool {
   by_writer.size == @suite.members.size
-    and every writer, delivery in by_writer { @has_delivered(sample, writer, delivery) }
+    and every writer, delivery in by_writer { @has_delivered(out, sample, writer, delivery) }
 }
 
 spec fn is_acceptable(ending: Ending, mode: compare.Mode, wanted: Wanted) -> Bool {
@@ -164,22 +169,25 @@ fn Trial.deliver(
 }
 
 // Runs every writer on one sample, and delivers what each wrote.
-fn Trial.try_sample<E>(
-  self,
-  sample: Size,
-  edit unsteady: List<Failure>,
-  keep: fn(Size, Size, [u8]) fails E,
-) -> List<Delivery> {
-  claim if succeeds { @has_tried(sample, result) }
+fn Trial.try_sample(self, out: Path, sample: Size, edit unsteady: List<Failure>) -> List<Delivery> {
+  claim if succeeds { @has_tried(out, sample, result) }
+  claim every examples.hold(_, held, _, _) returned _ { held == sample }
 
   writers = @suite.members.map(member => member.writer)
   var by_writer = List<Delivery>()
   for writer, run in @fan_out(writers, @suite.samples[sample].contents, :anything) {
+    invariant every examples.hold(_, held, by_whom, _) returned _ {
+      held != sample or by_whom < writer
+    }
+
     if run.false_alarm is some(how) { unsteady.push(Failure { sample, writer, reader: none, how }) }
     by_writer.push(match run.ending {
       :printed(written) => {
         verdicts = @deliver(sample, writer, written, edit unsteady)
-        if verdicts.any(verdict => verdict is :failed(_)) { keep(sample, writer, written) }
+        if verdicts.any(verdict => verdict is :failed(_)) {
+          examples.hold(out, sample, writer, written)
+        }
+
         :delivered(verdicts)
       }
       :failed(how) => :unwritten(how)
@@ -189,17 +197,26 @@ fn Trial.try_sample<E>(
   by_writer
 }
 
-// `keep` is given the sample, the writer and the bytes of each run that some reader failed on.
-pub fn Trial.run<E>(self, keep: fn(Size, Size, [u8]) fails E) -> Evidence {
+// The bytes that some reader failed on are held in `out`, for the examples.
+pub fn Trial.run(self, out: Path) -> Evidence {
+  // Nothing that's held is replaced.
+  claim before examples.hold(_, sample, writer, _) {
+    every examples.hold(_, earlier, by_whom, _) returned _ {
+      earlier != sample or by_whom != writer
+    }
+  }
+
   // Every writer is tried on every sample, and each result is filed under the two of them.
   claim if succeeds { result.deliveries.size == @suite.samples.size }
   claim if succeeds {
-    every sample, by_writer in result.deliveries { @has_tried(sample, by_writer) }
+    every sample, by_writer in result.deliveries { @has_tried(out, sample, by_writer) }
   }
 
   var found = Evidence {}
   for sample in 0..@suite.samples.size {
-    by_writer = @try_sample(sample, edit found.unsteady, keep)
+    invariant every examples.hold(_, earlier, _, _) returned _ { earlier < sample }
+
+    by_writer = @try_sample(out, sample, edit found.unsteady)
     found.deliveries.push(by_writer)
   }
 
