@@ -108,6 +108,12 @@ pub fn load(folder: Path) -> Saved {
     any io.read(path, _) returned bytes { path == written_file(folder) and bytes == written }
   }
 
+  claim if succeeds {
+    any json.decode_strict<Example>(_) returned example {
+      result.writer == example.writer and result.reading?.0 == example.reader
+    }
+  }
+
   example = json.decode_strict<Example>(io.read(listing_file(folder))) catch json.Error(e) {
     fail Invalid { message: "example.json: {e}" }
   }

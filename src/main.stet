@@ -105,6 +105,14 @@ fn run_suite(folder: Path, out: Path, jobs: Int) -> u8 {
 }
 
 fn replay_example(folder: Path, example: Path, rewrite: Bool) -> u8 {
+  claim before replay.run(_, saved, afresh) {
+    afresh == rewrite and examples.load(example) returned saved
+  }
+
+  claim if succeeds {
+    any replay.run(_, _, _) returned outcome { (result == 0) == not outcome.has_failed }
+  }
+
   loaded = suite.load(folder)
   outcome = replay.run(prepare(folder, loaded, 1), examples.load(example), rewrite)
   io.write_stdout("{outcome.message}\n")

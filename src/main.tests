@@ -265,6 +265,18 @@ test "each example fails again as it did, and passes once its reader or writer i
   })
 }
 
+test "replay offers the bytes that failed, though the writer would now write others"
+    with scenarios {
+  with_members([("acme", "stamp", "record crash:kit")], () => {
+    _ = run_command("run suite -o out")
+    write_file("/offered", "")
+    expect replayed("out/finding-1").0 == 1 and replayed("out/finding-1 --rewrite").0 == 1
+
+    // The example is from the second of the writer's four runs, and the rewrite is its fifth.
+    expect read_file("/offered") == "\"kit\"  \n\"kit\"     \n"
+  })
+}
+
 test "a member can replay its reader's example with a suite that has only itself" with scenarios {
   with_members(mixed, () => {
     _ = run_command("run suite -o out")

@@ -2,12 +2,16 @@
 import printf
 import ./compare
 import ./examples { Saved }
+import ./shell { Shell }
 import ./suite { Invalid, Member, Suite }
 import ./trial { Trial }
 
 pub data Outcome { has_failed: Bool, message: Text }
 
 fn member_named(loaded: Suite, name: Str) -> Member {
+  claim succeeds == loaded.members.any(member => member.name == name)
+  claim if succeeds { result.name == name and loaded.members.has(result) }
+
   loaded.members.first_where(member => member.name == name)
     else fail Invalid { message: "suite.json has no member called {name}" }
 }
@@ -17,6 +21,16 @@ fn failed(who: Str, how: Str) -> Outcome {
 }
 
 fn read_back(runner: Trial, reader: Member, written: [u8], sample: [u8]) -> Outcome {
+  claim if succeeds {
+    any Trial.attempt(_, line, offered, wanted) returned ending {
+      line == reader.reader
+        and offered == written
+        and wanted is :sample(expected)
+        and compare.canonical(runner.suite.compare, sample) == expected
+        and result.has_failed == (ending is :failed(_))
+    }
+  }
+
   expected = compare.canonical(runner.suite.compare, sample) catch e {
     fail Invalid { message: "the example's sample isn't JSON: {e}" }
   }
@@ -30,6 +44,40 @@ fn read_back(runner: Trial, reader: Member, written: [u8], sample: [u8]) -> Outc
 
 // The reader is offered the saved bytes, unless `rewrite` asks for the writer to be run again.
 pub fn run(runner: Trial, saved: Saved, rewrite: Bool) -> Outcome {
+  // Nothing is run but the example's reader, on the saved bytes, and the outcome is that run's.
+  claim before Shell.run(_, line, offered) {
+    if not rewrite and saved.reading is some((name, written)) {
+      offered == written
+        and runner.suite.members.any(member => member.name == name and member.reader == line)
+    }
+  }
+
+  claim if succeeds and not rewrite and saved.reading is some((name, written)) {
+    any read_back(_, reader, offered, sample) returned outcome {
+      reader.name == name and offered == written and sample == saved.sample and outcome == result
+    }
+  }
+
+  // Otherwise the example's writer is given the saved sample, and the reader gets what it wrote.
+  claim if succeeds and (rewrite or saved.reading is none) {
+    any Trial.attempt(_, line, offered, _) returned ending {
+      offered == saved.sample
+        and runner.suite.members.any(
+          member => member.name == saved.writer and member.writer == line
+        )
+        and if ending is :printed(rewritten) and saved.reading is some((name, _)) {
+          any read_back(_, reader, bytes, sample) returned outcome {
+            reader.name == name
+              and bytes == rewritten
+              and sample == saved.sample
+              and outcome == result
+          }
+        } else {
+          result.has_failed == (ending is :failed(_))
+        }
+    }
+  }
+
   if not rewrite and saved.reading is some((reader, written)) {
     return read_back(runner, member_named(runner.suite, reader), written, saved.sample)
   }
