@@ -1,5 +1,6 @@
 // Which faults could explain a failure.
-import ./evidence { Evidence, Failure }
+import ./evidence { Evidence, Failure, Pass }
+import ./fit { Facts, is_on_sample, took_part }
 import ./suite { Sample }
 
 pub type Side = writer | reader
@@ -23,17 +24,39 @@ pub type Pattern {
   last_resorts: Set<Fault> = Set(),
 }
 
+// Whether the pattern has these facts' tags and passes.
+spec fn Pattern.has_passes_of(self, facts: Facts) -> Bool {
+  @has_tags_of(facts)
+    and (every link: Link {
+      @working.has(link)
+        == (link.trigger is not :samples(_)
+          and facts.got_through(link.writer, link.reader, link.trigger))
+    })
+    and every fault: Fault { @tolerated.has(fault) == facts.tolerates(fault) }
+}
+
+spec fn Pattern.has_tags_of(self, facts: Facts) -> Bool {
+  @tags.size == facts.samples.size and every sample, tags in @tags {
+    every trigger: Trigger {
+      tags.has(trigger) == (trigger is not :samples(_) and facts.triggers(sample, trigger))
+    }
+  }
+}
+
+pub spec fn Pattern.is_of(self, facts: Facts) -> Bool {
+  @has_passes_of(facts)
+    and every fault: Fault { @last_resorts.has(fault) == facts.is_last_resort(fault) }
+}
+
 fn tags_of(sample: Sample) -> List<Trigger> {
+  claim every trigger: Trigger {
+    result.has(trigger)
+      == (trigger is :every_sample or (trigger is :feature(name) and sample.features.has(name)))
+  }
+
   var tags: List<Trigger> = [:every_sample]
   for feature in sample.features { tags.push(:feature(feature)) }
   tags
-}
-
-pub spec fn took_part(fault: Fault, failure: Failure) -> Bool {
-  match fault.side {
-    :writer => fault.member == failure.writer
-    :reader => failure.reader == fault.member
-  }
 }
 
 // The fault on each side that a failure involves.
@@ -47,27 +70,93 @@ fn both_sides(failure: Failure, trigger: Trigger) -> List<Fault> {
   [writer, Fault { member, side: :reader, trigger }]
 }
 
-fn Pattern.add_pass(edit self, sample: Size, writer: Size, reader: Size) {
-  for trigger in @tags[sample] + [:samples([sample])] {
+spec fn is_link_of(link: Link, pass: Pass, triggers: [Trigger]) -> Bool {
+  link.writer == pass.writer
+    and link.reader == pass.reader
+    and link.trigger is not :samples(_)
+    and triggers.has(link.trigger)
+}
+
+spec fn is_fault_of(fault: Fault, pass: Pass, triggers: [Trigger]) -> Bool {
+  triggers.has(fault.trigger)
+    and fault.member == if fault.side is :writer { pass.writer } else { pass.reader }
+}
+
+// Whether this is `earlier` with one more pass, as far as `triggers` go.
+spec fn Pattern.adds(self, earlier: Pattern, pass: Pass, triggers: [Trigger]) -> Bool {
+  (every link: Link {
+    @working.has(link) == (earlier.working.has(link) or is_link_of(link, pass, triggers))
+  })
+    and every fault: Fault {
+      @tolerated.has(fault) == (earlier.tolerated.has(fault) or is_fault_of(fault, pass, triggers))
+    }
+}
+
+fn Pattern.add_pass(edit self, pass: Pass) {
+  claim @tags == old @tags and identical(@last_resorts, old @last_resorts)
+  claim pass.sample < @tags.size
+    and @adds(old self, pass, @tags[pass.sample] + [:samples([pass.sample])])
+
+  Pass { sample, writer, reader } = pass
+  triggers = @tags[sample] + [:samples([sample])]
+  for at, trigger in triggers {
+    invariant @adds(old self, pass, triggers[..at])
+
     if trigger is not :samples(_) { @working.add(Link { writer, reader, trigger }) }
     @tolerated.add(Fault { member: writer, side: :writer, trigger })
     @tolerated.add(Fault { member: reader, side: :reader, trigger })
   }
 }
 
-pub fn Pattern.new(samples: [Sample], found: Evidence) -> Pattern {
+fn Pattern.of_passes(samples: [Sample], found: Evidence) -> Pattern {
+  spec facts = Facts { samples, found }
+  claim result.has_passes_of(facts) and result.last_resorts.is_empty()
+
   var pattern = Pattern { tags: samples.map(tags_of) }
-  for sample, by_writer in found.deliveries {
-    for writer in 0..by_writer.size {
-      for reader in 0..by_writer.size {
-        if found.passed(sample, writer, reader) { pattern.add_pass(sample, writer, reader) }
+  passes = found.passes()
+  for at, pass in passes {
+    invariant pattern.has_tags_of(facts) and pattern.last_resorts.is_empty()
+    invariant every link: Link {
+      pattern.working.has(link)
+        == (link.trigger is not :samples(_) and any earlier in passes[..at] {
+          facts.is_pass_on(earlier, link.trigger)
+            and earlier.writer == link.writer
+            and earlier.reader == link.reader
+        })
+    }
+
+    invariant every fault: Fault {
+      pattern.tolerated.has(fault) == any earlier in passes[..at] {
+        facts.is_pass_on(earlier, fault.trigger)
+          and fault.member == if fault.side is :writer { earlier.writer } else { earlier.reader }
       }
     }
+
+    pattern.add_pass(pass)
   }
 
-  for failure in found.failures() {
+  pattern
+}
+
+pub fn Pattern.new(samples: [Sample], found: Evidence) -> Pattern {
+  spec facts = Facts { samples, found }
+  claim result.is_of(facts)
+
+  var pattern = Pattern.of_passes(samples, found)
+  failures = found.failures()
+  for at, failure in failures {
+    invariant pattern.has_passes_of(facts)
+    invariant every fault: Fault {
+      pattern.last_resorts.has(fault) == any earlier in failures[..at] {
+        facts.no_tag_fits(earlier) and is_on_sample(fault, earlier)
+      }
+    }
+
     if pattern.tagged_suspects(failure).is_empty() {
+      prove facts.no_tag_fits(failure)
       pattern.last_resorts.extend(both_sides(failure, :samples([failure.sample])))
+    } else {
+      prove not facts.no_tag_fits(failure)
     }
   }
 
@@ -80,6 +169,14 @@ pub fn Pattern.is_tolerated(self, fault: Fault) -> Bool { @tolerated.has(fault) 
 // partners may do better, since readers can be lenient, and a member often shares a mistake between
 // its own writer and reader.
 fn Pattern.accounts_for(self, trigger: Trigger, failure: Failure) -> Bool {
+  claim every facts: Facts {
+    if @has_passes_of(facts)
+        and trigger is not :samples(_)
+        and facts.triggers(failure.sample, trigger) {
+      result == facts.tag_fits(trigger, failure)
+    }
+  }
+
   if failure.reader is some(reader) {
     not @working.has(Link { writer: failure.writer, reader, trigger })
   } else {
@@ -88,6 +185,18 @@ fn Pattern.accounts_for(self, trigger: Trigger, failure: Failure) -> Bool {
 }
 
 fn Pattern.tagged_suspects(self, failure: Failure) -> List<Fault> {
+  claim every facts: Facts {
+    if @has_passes_of(facts) {
+      every fault: Fault {
+        result.has(fault) == (took_part(fault, failure) and facts.tag_fits(fault.trigger, failure))
+      }
+    }
+  }
+
+  claim every facts: Facts {
+    if @has_passes_of(facts) { result.is_empty() == facts.no_tag_fits(failure) }
+  }
+
   claim every fault in result { took_part(fault, failure) }
 
   // If a reader was involved, neither side is suspected of a feature without the other.
@@ -99,7 +208,14 @@ fn Pattern.tagged_suspects(self, failure: Failure) -> List<Fault> {
   }
 
   var suspects = List<Fault>()
-  for trigger in @tags[failure.sample] {
+  for at, trigger in @tags[failure.sample] {
+    invariant every fault: Fault {
+      suspects.has(fault)
+        == (took_part(fault, failure)
+          and @tags[failure.sample][..at].has(fault.trigger)
+          and @accounts_for(fault.trigger, failure))
+    }
+
     if @accounts_for(trigger, failure) { suspects.append(both_sides(failure, trigger)) }
   }
 
@@ -111,6 +227,17 @@ fn Pattern.tagged_suspects(self, failure: Failure) -> List<Fault> {
 pub fn Pattern.suspects(self, failure: Failure) -> List<Fault> {
   // Nobody is suspected of a failure that they had no part in.
   claim every fault in result { took_part(fault, failure) }
+  claim every facts: Facts {
+    if @is_of(facts) {
+      every fault: Fault { result.has(fault) == facts.could_explain(fault, failure) }
+    }
+  }
+
+  claim every facts: Facts {
+    if @is_of(facts) and facts.found.shows(failure) { not result.is_empty() }
+  } by {
+    fit.some_fault_fits(facts, failure)
+  }
 
   on_this_sample = both_sides(failure, :samples([failure.sample]))
   @tagged_suspects(failure) + on_this_sample.filter(fault => @last_resorts.has(fault))

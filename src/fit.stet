@@ -1,0 +1,112 @@
+// What it means for evidence to fit a fault. These definitions are only for claims. They go by the
+// samples and the verdicts alone, and share nothing with the code that works out the blame.
+import ./evidence { Evidence, Failure, Pass }
+import ./faults { Fault, Trigger }
+import ./suite { Sample }
+
+// All that a diagnosis has to go on.
+pub spec data Facts { samples: List<Sample>, found: Evidence }
+
+pub spec fn took_part(fault: Fault, failure: Failure) -> Bool {
+  match fault.side {
+    :writer => fault.member == failure.writer
+    :reader => failure.reader == fault.member
+  }
+}
+
+pub spec fn Facts.triggers(self, sample: Int, trigger: Trigger) -> Bool {
+  @samples.get(sample) is some(given) and match trigger {
+    :every_sample => true
+    :feature(name) => given.features.has(name)
+    :samples(numbers) => numbers.size == 1 and numbers[0] == sample
+  }
+}
+
+pub spec fn Facts.is_pass_on(self, pass: Pass, trigger: Trigger) -> Bool {
+  @found.came_back(pass.sample, pass.writer, pass.reader) and @triggers(pass.sample, trigger)
+}
+
+pub spec fn Facts.got_through(self, writer: Int, reader: Int, trigger: Trigger) -> Bool {
+  any pass: Pass {
+    @is_pass_on(pass, trigger) and pass.writer == writer and pass.reader == reader
+  }
+}
+
+// Whether some partner copes with the fault, if it's real.
+pub spec fn Facts.tolerates(self, fault: Fault) -> Bool {
+  any pass: Pass {
+    @is_pass_on(pass, fault.trigger)
+      and fault.member == if fault.side is :writer { pass.writer } else { pass.reader }
+  }
+}
+
+// Whether the failure's sample has this tag, and no sample with it ever got through the same way.
+pub spec fn Facts.tag_fits(self, trigger: Trigger, failure: Failure) -> Bool {
+  trigger is not :samples(_)
+    and @triggers(failure.sample, trigger)
+    and if failure.reader is some(reader) {
+      not @got_through(failure.writer, reader, trigger)
+    } else {
+      not @tolerates(Fault { member: failure.writer, side: :writer, trigger })
+    }
+}
+
+pub spec fn Facts.no_tag_fits(self, failure: Failure) -> Bool {
+  every trigger: Trigger { not @tag_fits(trigger, failure) }
+}
+
+// Whether it's a fault on one sample, and took part in a failure there that no tag fits.
+pub spec fn Facts.is_last_resort(self, fault: Fault) -> Bool {
+  any failure: Failure {
+    @found.shows(failure) and @no_tag_fits(failure) and is_on_sample(fault, failure)
+  }
+}
+
+pub spec fn is_on_sample(fault: Fault, failure: Failure) -> Bool {
+  took_part(fault, failure)
+    and fault.trigger is :samples(numbers)
+    and numbers.size == 1
+    and numbers[0] == failure.sample
+}
+
+pub spec fn Facts.could_explain(self, fault: Fault, failure: Failure) -> Bool {
+  (took_part(fault, failure) and @tag_fits(fault.trigger, failure))
+    or (is_on_sample(fault, failure) and @is_last_resort(fault))
+}
+
+// Every failure has an explanation.
+pub proof fn some_fault_fits(facts: Facts, failure: Failure) {
+  require facts.found.shows(failure)
+  claim any fault: Fault { facts.could_explain(fault, failure) }
+
+  if facts.no_tag_fits(failure) {
+    both_sides_fit_a_sample(facts, failure)
+  } else {
+    prove every trigger: Trigger {
+      if facts.tag_fits(trigger, failure) {
+        facts.could_explain(Fault { member: failure.writer, side: :writer, trigger }, failure)
+      }
+    }
+  }
+}
+
+spec fn Facts.fits_both_sides(self, trigger: Trigger, failure: Failure) -> Bool {
+  @could_explain(Fault { member: failure.writer, side: :writer, trigger }, failure)
+    and if failure.reader is some(member) {
+      @could_explain(Fault { member, side: :reader, trigger }, failure)
+    } else {
+      true
+    }
+}
+
+// Neither side is suspected of a feature without the other.
+pub proof fn both_sides_fit_a_tag(facts: Facts, fault: Fault, failure: Failure) {
+  require facts.could_explain(fault, failure), fault.trigger is not :samples(_)
+  claim facts.fits_both_sides(fault.trigger, failure)
+}
+
+// Where no feature accounts for a failure, both sides are suspected on that sample.
+pub proof fn both_sides_fit_a_sample(facts: Facts, failure: Failure) {
+  require facts.found.shows(failure), facts.no_tag_fits(failure)
+  claim facts.fits_both_sides(:samples([failure.sample]), failure)
+}
