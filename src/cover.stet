@@ -3,10 +3,27 @@
 // failure, and a *cover* is a set with a suspect from every clue.
 //
 // There may be exponentially many cheapest covers, so they're summed up and never listed.
+part proofs/cover
+
 import graph
 
 // In rising order, and never empty.
 pub type Clue = List<Size>
+
+pub type Cost = Int where it > 0
+
+// Any set of suspects, for claims to speak of. One that's listed twice is paid for twice.
+pub spec data Choice { suspects: List<Size> }
+
+pub spec fn cost_of(suspect: Size, costs: [Cost]) -> Int { costs.get(suspect) else 1 }
+
+pub spec fn Choice.cost(self, costs: [Cost]) -> Int { @suspects.sum(x => cost_of(x, costs)) }
+
+pub spec fn Choice.covers(self, clues: [Clue]) -> Bool {
+  every clue in clues {
+    any suspect in clue { @suspects.has(suspect) }
+  }
+}
 
 // Every cheapest cover has `needed` of these suspects, and each of them is in at least one. So a
 // suspect that's alone in its group is in all of them.
@@ -44,9 +61,17 @@ fn cheaper(take a: Cheapest, take b: Cheapest) -> Cheapest {
 // Drops each clue that has all of another's suspects, since whatever covers that one covers it too.
 // The shortest come first in the result.
 fn essential(take clues: List<Clue>) -> List<Clue> {
+  claim every clue in result { (old clues).has(clue) }
+  claim every clue in old clues { implies(result, clue) }
+  claim have_same_covers(result, old clues)
+
   clues.sort_by(clue => clue.size)
   var kept = List<Clue>(), by_first = Map<Size, List<Int>>()
-  for clue in take clues {
+  spec sorted = clues
+  for done, clue in take clues {
+    invariant every shorter in kept { sorted.has(shorter) }
+    invariant every earlier in sorted[..done] { implies(kept, earlier) }
+
     is_implied = clue.any(suspect => {
       by_first.get(suspect) is some(others) and others.any(at => kept[at].all(x => clue.has(x)))
     })
@@ -61,23 +86,71 @@ fn essential(take clues: List<Clue>) -> List<Clue> {
 
 // Splits clues into parts that have no suspect in common, and so can be covered separately.
 fn independent_parts(take clues: List<Clue>) -> List<List<Clue>> {
+  claim is_split_into(old clues, result)
+
   var links = graph.UnionFind.new(), first_clue = Map<Size, Size>()
   for at, clue in clues {
-    for suspect in clue { _ = links.union(at, first_clue.get_or_insert(suspect, at)) }
+    invariant every i in 0..at {
+      is_linked(links, first_clue, clues[i], links.smallest_in_set(i))
+    }
+
+    for done, suspect in clue {
+      invariant every i in 0..at {
+        is_linked(links, first_clue, clues[i], links.smallest_in_set(i))
+      }
+
+      invariant is_linked(links, first_clue, clue[..done], links.smallest_in_set(at))
+
+      _ = links.union(at, first_clue.get_or_insert(suspect, at))
+    }
   }
 
+  spec linked = links
   var parts = Map<Size, List<Clue>>()
-  for at, clue in take clues { parts.get_or_insert(links.find(at), []).push(clue) }
+  for at, clue in take clues {
+    invariant every i: Int { links.smallest_in_set(i) == linked.smallest_in_set(i) }
+    invariant every i in 0..at {
+      parts.get(linked.smallest_in_set(i)) is some(part) and part.has((old clues)[i])
+    }
+
+    invariant every root, part in parts {
+      every kept in part {
+        (old clues).has(kept) and is_linked(linked, first_clue, kept, root)
+      }
+    }
+
+    parts.get_or_insert(links.find(at), []).push(clue)
+  }
+
   parts.values()
 }
 
 // No cover costs less than this. Each clue in turn is charged all that its suspects can still pay.
-fn lower_bound(clues: [Clue], costs: [Int]) -> Int {
+fn lower_bound(clues: [Clue], costs: [Cost]) -> Int {
+  claim costs_at_least(clues, costs, result)
+
   var unspent = Map<Size, Int>(), total = 0
-  for clue in clues {
-    charge = clue.map(x => unspent.get(x) else costs[x]).min() else panic("a clue is never empty")
-    for suspect in clue { unspent.get_or_insert(suspect, costs[suspect]) -= charge }
+  for done, clue in clues {
+    invariant has_charged(unspent, costs, clues[..done], total)
+
+    spec earlier = unspent
+    left: List<Int> = clue.map(x => unspent.get(x) else costs[x])
+    charge = left.min() else panic("a clue is never empty")
+    for at, suspect in clue {
+      invariant is_charged(earlier, unspent, costs, clue[..at], charge)
+
+      unspent[suspect] = left[at] - charge
+    }
+
     total += charge
+    prove every choice: Choice {
+      if choice.covers(clues[..done + 1]) {
+        choice.cost(costs) >= total + choice.suspects.sum(x => can_pay(unspent, costs, x))
+      }
+    } by {
+      someone_pays(earlier, unspent, costs, clue, charge, choice.suspects)
+      prove choice.covers(clues[..done])
+    }
   }
 
   total
@@ -95,7 +168,7 @@ fn commonest_suspect(clues: [Clue]) -> Size {
 data OutOfEffort {}
 
 // A branch-and-bound search. `effort` is how many more clues it may look at.
-type Search { costs: [Int], effort: Int }
+type Search { costs: [Cost], effort: Int }
 
 // Returns none if every cover costs more than `limit`. One that costs just that is kept, since it
 // may tie with the best so far.
@@ -148,9 +221,7 @@ fn Cheapest.groups(self, clues: [Clue]) -> List<Group> {
 }
 
 // The problem is NP-hard, so each independent part of it only gets `effort`.
-pub fn solve(take clues: List<Clue>, costs: [Int], effort: Int) -> List<Group> {
-  require every cost in costs { cost > 0 }
-
+pub fn solve(take clues: List<Clue>, costs: [Cost], effort: Int) -> List<Group> {
   var groups = List<Group>()
   cost_of_all = costs.sum()
   for part in independent_parts(essential(clues)) {

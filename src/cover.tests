@@ -23,7 +23,7 @@ test "a hundred separate ties don't multiply" {
     clue
   })
 
-  expect solve(clues, List.filled(200, 1), 10)
+  expect solve(clues, List.filled(200, Cost(1)), 10)
     == clues.map(suspects => Group { suspects, needed: 1 })
 }
 
@@ -33,7 +33,7 @@ test "a search that gives up rules nobody out, and spoils no other part" {
 }
 
 // Tries every set of suspects. A set is a number with a bit for each.
-fn cheapest_covers(clues: [Clue], costs: [Int]) -> List<List<Size>> {
+fn cheapest_covers(clues: [Clue], costs: [Cost]) -> List<List<Size>> {
   var best = List<List<Size>>(), best_cost = Int.max_value()
   for bits in 0..(1 << costs.size) {
     var chosen = List<Size>()
@@ -57,7 +57,7 @@ test "the groups sum up just the covers that trying every set finds" (seed: u64)
   (base, step) = if rng.below(2) == 0 { (1, 100) } else { (100, 1) }
 
   // As in a diagnosis, covers that cost the same have the same number of suspects.
-  costs = List.filled_by(count, _ => base + step * rng.below(2))
+  costs = List.filled_by(count, _ => Cost(base + step * rng.below(2)))
   var clues = List<Clue>()
   for _ in 0..rng.below(16) {
     clues.push(

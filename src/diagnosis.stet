@@ -1,7 +1,7 @@
 // Looks for a small set of faults that explains every failure. A fault that some partner copes with
 // fits the evidence less well than one that nobody does, so the best set has the fewest of those,
 // and then the fewest in all. Any other tie is reported.
-import ./cover { Clue, Group }
+import ./cover { Clue, Cost, Group }
 import ./evidence { Evidence, Failure }
 import ./faults { Fault, Pattern }
 import ./suite { Sample }
@@ -32,7 +32,7 @@ fn Case.new(pattern: Pattern, take failures: List<Failure>) -> Case {
 }
 
 // Being tolerated costs more than any number of faults that aren't.
-fn Case.costs(self, pattern: Pattern) -> List<Int> {
+fn Case.costs(self, pattern: Pattern) -> List<Cost> {
   @suspects.map(fault => 1 + if pattern.is_tolerated(fault) { @suspects.size } else { 0 })
 }
 
