@@ -41,8 +41,36 @@ data Cheapest {
   in_all: Set<Size> = Set(),
 }
 
+spec fn Cheapest.has_example(self, clues: [Clue], costs: [Cost]) -> Bool {
+  example = Choice { suspects: @example }
+  example.covers(clues) and example.cost(costs) == @cost
+}
+
+// Whether the choice costs more, or else is a tie that's been kept.
+spec fn Cheapest.allows(self, choice: Choice, costs: [Cost]) -> Bool {
+  choice.cost(costs) > @cost
+    or (choice.cost(costs) == @cost
+      and (every x in choice.suspects { @in_any.has(x) })
+      and every x in @in_all { choice.suspects.has(x) })
+}
+
+spec fn Cheapest.sums_up(self, clues: [Clue], costs: [Cost]) -> Bool {
+  @has_example(clues, costs) and every choice: Choice {
+    if choice.covers(clues) { @allows(choice, costs) }
+  }
+}
+
+spec fn Cheapest.is_join_of(self, a: Cheapest, b: Cheapest) -> Bool {
+  @cost == a.cost + b.cost
+    and @example == a.example + b.example
+    and (every x: Size { @in_any.has(x) == (a.in_any.has(x) or b.in_any.has(x)) })
+    and every x: Size { @in_all.has(x) == (a.in_all.has(x) or b.in_all.has(x)) }
+}
+
 // Adds the covers of other clues, which have no suspect in common with these.
 fn Cheapest.join(edit self, other: Cheapest) {
+  claim @is_join_of(old self, other)
+
   @cost += other.cost
   @example.extend(other.example)
   @in_any.add_all(other.in_any)
@@ -52,6 +80,17 @@ fn Cheapest.join(edit self, other: Cheapest) {
 // Takes the cheaper of two ways to cover the same clues, or both if they tie.
 fn cheaper(take a: Cheapest, take b: Cheapest) -> Cheapest {
   claim result.cost == min((old a).cost, (old b).cost)
+  claim result.example
+    == if (old b).cost < (old a).cost { (old b).example } else { (old a).example }
+
+  // A tie keeps the suspects of both, and is only certain of those that both are certain of.
+  claim every x: Size {
+    (from_a, from_b) = ((old a).cost == result.cost, (old b).cost == result.cost)
+    result.in_any.has(x)
+        == ((from_a and (old a).in_any.has(x)) or (from_b and (old b).in_any.has(x)))
+      and result.in_all.has(x)
+        == ((not from_a or (old a).in_all.has(x)) and (not from_b or (old b).in_all.has(x)))
+  }
 
   if a.cost < b.cost { return a }
   if b.cost < a.cost { return b }
@@ -170,38 +209,101 @@ data OutOfEffort {}
 // A branch-and-bound search. `effort` is how many more clues it may look at.
 type Search { costs: [Cost], effort: Int }
 
+spec fn is_answer(answer: Cheapest?, clues: [Clue], costs: [Cost], limit: Int) -> Bool {
+  match answer {
+    some(best) => best.cost <= limit and best.sums_up(clues, costs)
+    none => costs_at_least(clues, costs, limit + 1)
+  }
+}
+
 // Returns none if every cover costs more than `limit`. One that costs just that is kept, since it
 // may tie with the best so far.
 fn Search.cover(edit self, take clues: List<Clue>, limit: Int) -> Cheapest? {
+  claim @costs == old @costs
+  claim if succeeds { is_answer(result, old clues, @costs, limit) }
+
   @effort -= clues.size
   if @effort < 0 { fail OutOfEffort {} }
 
   parts = independent_parts(clues)
   bounds = parts.map(part => lower_bound(part, @costs))
   var slack = limit - bounds.sum(), whole = Cheapest {}
+  proof nothing_sums_up(whole, @costs)
+  proof rest_costs_its_bounds(old clues, parts, bounds, @costs, 0, 0)
   if slack < 0 { return none }
   for at, part in parts {
+    invariant @costs == old @costs and whole.sums_up(joined(parts, 0, at), @costs)
+    invariant slack >= 0 and slack == limit - whole.cost - bounds[at..].sum()
+
+    proof ranges_are_apart(old clues, parts, 0, at, at + 1)
+    prove are_apart(joined(parts, 0, at), part)
+    prove if costs_at_least(part, @costs, bounds[at] + slack + 1) {
+      costs_at_least(old clues, @costs, limit + 1)
+    } by {
+      bounds_add_up(joined(parts, 0, at), part, @costs, whole.cost, bounds[at] + slack + 1)
+      rest_costs_its_bounds(
+        old clues,
+        parts,
+        bounds,
+        @costs,
+        at + 1,
+        whole.cost + bounds[at] + slack + 1,
+      )
+    }
+
     best = try @cover_part(part, bounds[at] + slack)
     slack -= best.cost - bounds[at]
+    spec earlier = whole
     whole.join(best)
+    proof summaries_join(whole, earlier, best, joined(parts, 0, at), part, @costs)
   }
 
+  proof parts_have_same_covers(old clues, parts)
   whole
 }
 
 // Tries the covers that have one suspect, and then those that don't.
 fn Search.cover_part(edit self, clues: [Clue], limit: Int) -> Cheapest? {
+  claim @costs == old @costs
+  claim if succeeds { is_answer(result, clues, @costs, limit) }
+
   pivot = commonest_suspect(clues)
-  cost = @costs[pivot]
-  var having = @cover(clues.filter(clue => not clue.has(pivot)), limit - cost)
-  if edit having is some(rest) {
-    rest.join(Cheapest { cost, example: [pivot], in_any: Set.of([pivot]), in_all: Set.of([pivot]) })
+  having = @cover_with(pivot, clues, limit)
+  if clues.any(clue => clue == [pivot]) {
+    prove have_same_covers(clues, clues + [[pivot]])
+    return having
   }
 
-  if clues.any(clue => clue == [pivot]) { return having }
-  others = essential(clues.map(clue => clue.filter(suspect => suspect != pivot)))
+  others = essential(without(pivot, clues))
+  prove is_either(clues, clues + [[pivot]], others)
   lacking = @cover(others, having?.cost else limit) else return having
   cheaper(having else return lacking, lacking)
+}
+
+// Only tries the covers that have `pivot`, as if it were a clue by itself.
+fn Search.cover_with(edit self, pivot: Size, clues: [Clue], limit: Int) -> Cheapest? {
+  claim @costs == old @costs
+  claim if succeeds { is_answer(result, clues + [[pivot]], @costs, limit) }
+
+  alone = Cheapest {
+    cost: @costs[pivot],
+    example: [pivot],
+    in_any: Set.of([pivot]),
+    in_all: Set.of([pivot]),
+  }
+
+  proof pivot_adds_its_cost(clues, pivot, @costs, limit + 1)
+  var best = try @cover(clues.filter(clue => not clue.has(pivot)), limit - alone.cost)
+  spec rest = best
+  best.join(alone)
+  proof pivot_joins(best, rest, alone, clues, pivot, @costs)
+  best
+}
+
+fn without(pivot: Size, clues: [Clue]) -> List<Clue> {
+  claim is_either(clues, clues + [[pivot]], result)
+
+  clues.map(clue => clue.filter(suspect => suspect != pivot))
 }
 
 fn suspects_of(clues: [Clue]) -> List<Size> { Set.of(clues.flat_map(clue => clue)).keys().sorted() }

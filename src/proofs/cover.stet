@@ -13,6 +13,13 @@ spec fn have_same_covers(a: [Clue], b: [Clue]) -> Bool {
   every choice: Choice { choice.covers(a) == choice.covers(b) }
 }
 
+// Whether the covers of `clues` are those of `a` together with those of `b`.
+spec fn is_either(clues: [Clue], a: [Clue], b: [Clue]) -> Bool {
+  every choice: Choice {
+    choice.covers(clues) == (choice.covers(a) or choice.covers(b))
+  }
+}
+
 spec fn costs_at_least(clues: [Clue], costs: [Cost], least: Int) -> Bool {
   every choice: Choice {
     if choice.covers(clues) { choice.cost(costs) >= least }
@@ -87,4 +94,181 @@ proof fn someone_pays(
   claim chosen.sum(x => can_pay(later, costs, x))
     <= chosen.sum(x => can_pay(earlier, costs, x))
       - if chosen.any(x => clue.has(x)) { charge } else { 0 }
+}
+
+spec fn Choice.within(self, clues: [Clue]) -> Choice {
+  Choice { suspects: @suspects.filter(x => mentions(clues, x)) }
+}
+
+spec fn Choice.outside(self, clues: [Clue]) -> Choice {
+  Choice { suspects: @suspects.filter(x => not mentions(clues, x)) }
+}
+
+proof fn splits_in_two(choice: Choice, clues: [Clue], costs: [Cost]) {
+  claim choice.cost(costs) == choice.within(clues).cost(costs) + choice.outside(clues).cost(costs)
+  claim every x: Size {
+    choice.within(clues).suspects.has(x) == (choice.suspects.has(x) and mentions(clues, x))
+  }
+
+  claim every x: Size {
+    choice.outside(clues).suspects.has(x) == (choice.suspects.has(x) and not mentions(clues, x))
+  }
+}
+
+// A cover of two lists of clues that are apart is a cover of each, with nothing paid for twice.
+proof fn covers_each(choice: Choice, a: [Clue], b: [Clue], costs: [Cost]) {
+  require are_apart(a, b), choice.covers(a + b)
+  claim choice.within(a).covers(a) and choice.outside(a).covers(b)
+
+  splits_in_two(choice, a, costs)
+  prove every clue in a { (a + b).has(clue) }
+  prove every clue in b { (a + b).has(clue) }
+}
+
+proof fn bounds_add_up(a: [Clue], b: [Clue], costs: [Cost], for_a: Int, for_b: Int) {
+  require are_apart(a, b), costs_at_least(a, costs, for_a), costs_at_least(b, costs, for_b)
+  claim costs_at_least(a + b, costs, for_a + for_b)
+
+  prove every choice: Choice {
+    if choice.covers(a + b) { choice.cost(costs) >= for_a + for_b }
+  } by {
+    covers_each(choice, a, b, costs)
+    splits_in_two(choice, a, costs)
+  }
+}
+
+proof fn summaries_join(
+  whole: Cheapest,
+  first: Cheapest,
+  second: Cheapest,
+  a: [Clue],
+  b: [Clue],
+  costs: [Cost],
+) {
+  require whole.is_join_of(first, second), are_apart(a, b)
+  require first.sums_up(a, costs), second.sums_up(b, costs)
+  claim whole.sums_up(a + b, costs)
+
+  sum_join(first.example, second.example, x => cost_of(x, costs))
+  prove whole.has_example(a + b, costs)
+  prove every choice: Choice {
+    if choice.covers(a + b) { whole.allows(choice, costs) }
+  } by {
+    covers_each(choice, a, b, costs)
+    splits_in_two(choice, a, costs)
+    prove first.allows(choice.within(a), costs) and second.allows(choice.outside(a), costs)
+  }
+}
+
+// The clues of the parts in a range.
+spec fn joined(parts: [List<Clue>], from: Int, to: Int) -> [Clue] {
+  require 0 <= from, to <= parts.size
+  decreases to - from
+  claim every clue in result {
+    any at in from..to { parts[at].has(clue) }
+  }
+
+  claim every at in from..to {
+    every clue in parts[at] { result.has(clue) }
+  }
+
+  if to <= from { [] } else { joined(parts, from, to - 1) + parts[to - 1] }
+}
+
+proof fn ranges_are_apart(clues: [Clue], parts: [List<Clue>], from: Int, middle: Int, to: Int) {
+  require is_split_into(clues, parts), 0 <= from <= middle <= to <= parts.size
+  claim are_apart(joined(parts, from, middle), joined(parts, middle, to))
+}
+
+spec fn are_bounds_of(bounds: [Int], parts: [List<Clue>], costs: [Cost]) -> Bool {
+  bounds.size == parts.size and every at, part in parts { costs_at_least(part, costs, bounds[at]) }
+}
+
+// If the parts before `from` cost `spent`, the rest add at least their bounds.
+proof fn rest_costs_its_bounds(
+  clues: [Clue],
+  parts: [List<Clue>],
+  bounds: [Int],
+  costs: [Cost],
+  from: Int,
+  spent: Int,
+) {
+  require is_split_into(clues, parts), are_bounds_of(bounds, parts, costs), 0 <= from <= parts.size
+  require costs_at_least(joined(parts, 0, from), costs, spent)
+  decreases parts.size - from
+  claim costs_at_least(clues, costs, spent + bounds[from..].sum())
+
+  if from < parts.size {
+    ranges_are_apart(clues, parts, 0, from, from + 1)
+    bounds_add_up(joined(parts, 0, from), parts[from], costs, spent, bounds[from])
+    rest_costs_its_bounds(clues, parts, bounds, costs, from + 1, spent + bounds[from])
+  } else {
+    parts_have_same_covers(clues, parts)
+  }
+}
+
+proof fn parts_have_same_covers(clues: [Clue], parts: [List<Clue>]) {
+  require is_split_into(clues, parts)
+  claim have_same_covers(clues, joined(parts, 0, parts.size))
+}
+
+proof fn nothing_sums_up(empty: Cheapest, costs: [Cost]) {
+  require empty.cost == 0, empty.example.is_empty(), empty.in_all.is_empty()
+  claim empty.sums_up([], costs)
+
+  prove every choice: Choice { empty.allows(choice, costs) } by {
+    costs_its_members(choice.suspects, 0, costs)
+  }
+}
+
+spec fn left_by(pivot: Size, clues: [Clue]) -> [Clue] { clues.filter(clue => not clue.has(pivot)) }
+
+proof fn pivot_covers_the_others(clues: [Clue], pivot: Size) {
+  claim have_same_covers(clues + [[pivot]], left_by(pivot, clues) + [[pivot]])
+  claim are_apart(left_by(pivot, clues), [[pivot]])
+}
+
+proof fn pivot_adds_its_cost(clues: [Clue], pivot: Size, costs: [Cost], least: Int) {
+  cost = cost_of(pivot, costs)
+  claim if costs_at_least(left_by(pivot, clues), costs, least - cost) {
+    costs_at_least(clues + [[pivot]], costs, least)
+  } by {
+    pivot_covers_the_others(clues, pivot)
+    prove every choice: Choice {
+      if choice.covers([[pivot]]) { choice.cost(costs) >= cost }
+    } by {
+      costs_its_members(choice.suspects, pivot, costs)
+    }
+
+    bounds_add_up(left_by(pivot, clues), [[pivot]], costs, least - cost, cost)
+  }
+}
+
+proof fn pivot_joins(
+  whole: Cheapest,
+  rest: Cheapest,
+  alone: Cheapest,
+  clues: [Clue],
+  pivot: Size,
+  costs: [Cost],
+) {
+  require whole.is_join_of(rest, alone), rest.sums_up(left_by(pivot, clues), costs)
+  require alone.cost == cost_of(pivot, costs), alone.example == [pivot]
+  require alone.in_any.has(pivot), every x in alone.in_all { x == pivot }
+  claim whole.sums_up(clues + [[pivot]], costs)
+
+  prove every choice: Choice {
+    if choice.covers([[pivot]]) { alone.allows(choice, costs) }
+  } by {
+    costs_its_members(choice.suspects, pivot, costs)
+  }
+
+  pivot_covers_the_others(clues, pivot)
+  summaries_join(whole, rest, alone, left_by(pivot, clues), [[pivot]], costs)
+}
+
+proof fn costs_its_members(chosen: [Size], member: Size, costs: [Cost]) {
+  claim chosen.sum(x => cost_of(x, costs))
+    >= (if chosen.has(member) { cost_of(member, costs) } else { 0 })
+      + if chosen.any(x => x != member) { 1 } else { 0 }
 }
