@@ -25,6 +25,12 @@ pub spec fn Choice.covers(self, clues: [Clue]) -> Bool {
   }
 }
 
+pub spec fn Choice.is_cheapest(self, clues: [Clue], costs: [Cost]) -> Bool {
+  @covers(clues) and every other: Choice {
+    if other.covers(clues) { other.cost(costs) >= @cost(costs) }
+  }
+}
+
 // Every cheapest cover has `needed` of these suspects, and each of them is in at least one. So a
 // suspect that's alone in its group is in all of them.
 //
@@ -32,6 +38,36 @@ pub spec fn Choice.covers(self, clues: [Clue]) -> Bool {
 //
 // If the search gave up, `needed` is none, and no suspect of these clues has been ruled out.
 pub data Group { suspects: List<Size>, needed: Int? }
+
+pub spec fn are_naming(groups: [Group], suspect: Size) -> Bool {
+  any group in groups { group.suspects.has(suspect) }
+}
+
+// Whether the choice has each suspect that's blamed alone.
+pub spec fn are_sure_only_of(groups: [Group], choice: Choice) -> Bool {
+  every group in groups {
+    if group.needed is not none and group.suspects is [only] { choice.suspects.has(only) }
+  }
+}
+
+// Whether the groups name all of the choice's suspects, and blame no other alone.
+pub spec fn agree_with(groups: [Group], choice: Choice) -> Bool {
+  (every suspect in choice.suspects { are_naming(groups, suspect) })
+    and are_sure_only_of(groups, choice)
+}
+
+pub spec fn are_covering(groups: [Group], clues: [Clue]) -> Bool {
+  every clue in clues {
+    any suspect in clue { are_naming(groups, suspect) }
+  }
+}
+
+// Whether no cheapest cover is lost, and no clue is left unexplained.
+pub spec fn is_solution(groups: [Group], clues: [Clue], costs: [Cost]) -> Bool {
+  (every choice: Choice {
+    if choice.is_cheapest(clues, costs) { agree_with(groups, choice) }
+  }) and (clues.has([]) or are_covering(groups, clues))
+}
 
 // Sums up the cheapest covers of some clues.
 data Cheapest {
@@ -306,15 +342,40 @@ fn without(pivot: Size, clues: [Clue]) -> List<Clue> {
   clues.map(clue => clue.filter(suspect => suspect != pivot))
 }
 
-fn suspects_of(clues: [Clue]) -> List<Size> { Set.of(clues.flat_map(clue => clue)).keys().sorted() }
+fn suspects_of(clues: [Clue]) -> List<Size> {
+  claim every suspect: Size { result.has(suspect) == mentions(clues, suspect) }
 
-// Suspects that all cheapest covers have stand alone. The rest are grouped by the clues left over.
-fn Cheapest.groups(self, clues: [Clue]) -> List<Group> {
-  var found = @in_all.keys().sorted().map(suspect => Group { suspects: [suspect], needed: 1 })
+  Set.of(clues.flat_map(clue => clue)).keys().sorted()
+}
+
+// The clues that no certain suspect covers, with only the suspects that are still in question.
+fn Cheapest.open_clues(self, clues: [Clue]) -> List<Clue> {
+  claim @leaves_open(clues, result)
+
   open = clues
     .filter(clue => not clue.any(suspect => @in_all.has(suspect)))
     .map(clue => clue.filter(suspect => @in_any.has(suspect)))
-  for part in independent_parts(essential(open)) {
+  prove every clue in clues {
+    (any x in clue { @in_all.has(x) }) or implies(open, clue)
+  } by {
+    prove (any x in clue { @in_all.has(x) })
+      or open.has(clue.filter(suspect => @in_any.has(suspect)))
+  }
+
+  essential(open)
+}
+
+// Suspects that all cheapest covers have stand alone. The rest are grouped by the clues left over.
+fn Cheapest.groups(self, open: [Clue]) -> List<Group> {
+  claim @is_shown_by(result, open)
+
+  var found = @in_all.keys().sorted().map(suspect => Group { suspects: [suspect], needed: 1 })
+  parts = independent_parts(open)
+  for at, part in parts {
+    invariant every suspect in @in_all { are_naming(found, suspect) }
+    invariant every i in 0..at { are_naming_all(found, parts[i]) }
+    invariant @is_as_sure_as(found, open)
+
     suspects = suspects_of(part)
     found.push(Group { suspects, needed: @example.count(suspect => suspects.has(suspect)) })
   }
@@ -322,19 +383,40 @@ fn Cheapest.groups(self, clues: [Clue]) -> List<Group> {
   found
 }
 
-// The problem is NP-hard, so each independent part of it only gets `effort`.
-pub fn solve(take clues: List<Clue>, costs: [Cost], effort: Int) -> List<Group> {
-  var groups = List<Group>()
-  cost_of_all = costs.sum()
-  for part in independent_parts(essential(clues)) {
-    var search = Search { costs, effort }
-    best = search.cover(part, cost_of_all) catch OutOfEffort {} {
-      groups.push(Group { suspects: suspects_of(part), needed: none })
-      continue
-    }
+fn solve_part(part: [Clue], costs: [Cost], limit: Int, effort: Int) -> List<Group> {
+  claim is_solution(result, part, costs)
 
-    groups.append((best else panic("all the suspects together are a cover")).groups(part))
+  var search = Search { costs, effort }
+  found = search.cover(part, limit) catch OutOfEffort {} {
+    everyone = Group { suspects: suspects_of(part), needed: none }
+    proof giving_up_agrees(everyone, part, costs)
+    return [everyone]
   }
 
+  best = found else panic("all the suspects together are a cover")
+  open = best.open_clues(part)
+  groups = best.groups(open)
+  proof groups_agree(best, groups, part, open, costs)
+  groups
+}
+
+// The problem is NP-hard, so each independent part of it only gets `effort`.
+pub fn solve(take clues: List<Clue>, costs: [Cost], effort: Int) -> List<Group> {
+  claim is_solution(result, old clues, costs)
+
+  var groups = List<Group>()
+  cost_of_all = costs.sum()
+  shortest = essential(clues)
+  spec kept = shortest
+  parts = independent_parts(shortest)
+  for at, part in parts {
+    invariant agree_on(groups, kept, joined(parts, 0, at), costs)
+
+    more = solve_part(part, costs, cost_of_all, effort)
+    proof part_agrees(groups, more, kept, parts, at, costs)
+    groups.append(more)
+  }
+
+  proof parts_agree(groups, old clues, kept, parts, costs)
   groups
 }

@@ -272,3 +272,190 @@ proof fn costs_its_members(chosen: [Size], member: Size, costs: [Cost]) {
     >= (if chosen.has(member) { cost_of(member, costs) } else { 0 })
       + if chosen.any(x => x != member) { 1 } else { 0 }
 }
+
+// A cheapest cover has no suspect to spare.
+proof fn has_no_spare(choice: Choice, clues: [Clue], costs: [Cost], suspect: Size) {
+  require choice.is_cheapest(clues, costs), choice.suspects.has(suspect)
+  claim any clue in clues {
+    clue.has(suspect) and every x in clue { x == suspect or not choice.suspects.has(x) }
+  }
+
+  splits_in_two(choice, [[suspect]], costs)
+  costs_its_members(choice.within([[suspect]]).suspects, suspect, costs)
+  prove not choice.outside([[suspect]]).covers(clues)
+}
+
+// If it were dearer than need be in one part, it could be made cheaper there.
+proof fn is_cheapest_in_part(
+  choice: Choice,
+  clues: [Clue],
+  parts: [List<Clue>],
+  at: Int,
+  costs: [Cost],
+) {
+  require choice.is_cheapest(clues, costs), is_split_into(clues, parts), 0 <= at < parts.size
+  claim choice.within(parts[at]).is_cheapest(parts[at], costs)
+
+  part = parts[at]
+  splits_in_two(choice, part, costs)
+  prove choice.within(part).covers(part)
+  prove every clue in clues {
+    part.has(clue) or every x in clue { not mentions(part, x) }
+  }
+
+  prove every other: Choice {
+    if other.covers(part) { other.cost(costs) >= choice.within(part).cost(costs) }
+  } by {
+    swapped = Choice { suspects: other.suspects + choice.outside(part).suspects }
+    sum_join(other.suspects, choice.outside(part).suspects, x => cost_of(x, costs))
+    prove every x: Size {
+      swapped.suspects.has(x) == (other.suspects.has(x) or choice.outside(part).suspects.has(x))
+    }
+
+    prove every clue in clues {
+      part.has(clue) or any x in clue { choice.outside(part).suspects.has(x) }
+    }
+
+    prove swapped.covers(clues)
+  }
+}
+
+proof fn has_only_suspects(clues: [Clue], costs: [Cost]) {
+  claim every choice: Choice {
+    if choice.is_cheapest(clues, costs) {
+      every x in choice.suspects { mentions(clues, x) }
+    }
+  } by {
+    prove every x in choice.suspects { mentions(clues, x) } by {
+      has_no_spare(choice, clues, costs, x)
+    }
+  }
+}
+
+proof fn giving_up_agrees(group: Group, clues: [Clue], costs: [Cost]) {
+  require group.needed is none, every x: Size { group.suspects.has(x) == mentions(clues, x) }
+  claim is_solution([group], clues, costs)
+
+  has_only_suspects(clues, costs)
+  prove every clue in clues { clue == [] or are_naming([group], clue[0]) }
+}
+
+spec fn Cheapest.leaves_open(self, clues: [Clue], open: [Clue]) -> Bool {
+  (every clue in clues {
+    (any x in clue { @in_all.has(x) }) or implies(open, clue)
+  })
+    and every choice: Choice {
+      if choice.covers(clues) and (every x in choice.suspects { @in_any.has(x) }) {
+        choice.covers(open)
+      }
+    }
+}
+
+spec fn are_naming_all(groups: [Group], clues: [Clue]) -> Bool {
+  every clue in clues {
+    every suspect in clue { are_naming(groups, suspect) }
+  }
+}
+
+spec fn Cheapest.is_as_sure_as(self, groups: [Group], open: [Clue]) -> Bool {
+  every choice: Choice {
+    if choice.covers(open) and (every x in @in_all { choice.suspects.has(x) }) {
+      are_sure_only_of(groups, choice)
+    }
+  }
+}
+
+spec fn Cheapest.is_shown_by(self, groups: [Group], open: [Clue]) -> Bool {
+  (every suspect in @in_all { are_naming(groups, suspect) })
+    and are_naming_all(groups, open)
+    and @is_as_sure_as(groups, open)
+}
+
+// Each suspect of a cheapest cover has a clue to itself. So it's certain, or else that clue is
+// open.
+proof fn groups_agree(best: Cheapest, groups: [Group], clues: [Clue], open: [Clue], costs: [Cost]) {
+  require best.sums_up(clues, costs), best.leaves_open(clues, open), best.is_shown_by(groups, open)
+  claim is_solution(groups, clues, costs)
+
+  example = Choice { suspects: best.example }
+  prove every choice: Choice {
+    if choice.is_cheapest(clues, costs) { agree_with(groups, choice) }
+  } by {
+    prove choice.cost(costs) == best.cost and best.allows(choice, costs)
+    prove choice.covers(open)
+    prove every x in choice.suspects { are_naming(groups, x) } by {
+      has_no_spare(choice, clues, costs, x)
+    }
+  }
+
+  prove example.is_cheapest(clues, costs)
+  prove agree_with(groups, example)
+}
+
+// Whether the groups solve `clues` as far as those that are `done` go.
+spec fn agree_on(groups: [Group], clues: [Clue], done: [Clue], costs: [Cost]) -> Bool {
+  (clues.has([]) or are_covering(groups, done)) and every choice: Choice {
+    if choice.is_cheapest(clues, costs) {
+      (every x in choice.suspects { not mentions(done, x) or are_naming(groups, x) })
+        and are_sure_only_of(groups, choice)
+    }
+  }
+}
+
+proof fn part_agrees(
+  groups: [Group],
+  more: [Group],
+  clues: [Clue],
+  parts: [List<Clue>],
+  at: Int,
+  costs: [Cost],
+) {
+  require is_split_into(clues, parts), 0 <= at < parts.size
+  require agree_on(groups, clues, joined(parts, 0, at), costs), is_solution(more, parts[at], costs)
+  claim agree_on(groups + more, clues, joined(parts, 0, at + 1), costs)
+
+  prove every x: Size {
+    are_naming(groups + more, x) == (are_naming(groups, x) or are_naming(more, x))
+  }
+
+  prove every x: Size {
+    mentions(joined(parts, 0, at + 1), x)
+      == (mentions(joined(parts, 0, at), x) or mentions(parts[at], x))
+  }
+
+  prove every choice: Choice {
+    if choice.is_cheapest(clues, costs) {
+      (every x in choice.suspects { not mentions(parts[at], x) or are_naming(more, x) })
+        and are_sure_only_of(more, choice)
+    }
+  } by {
+    is_cheapest_in_part(choice, clues, parts, at, costs)
+    splits_in_two(choice, parts[at], costs)
+  }
+}
+
+proof fn parts_agree(
+  groups: [Group],
+  clues: [Clue],
+  kept: [Clue],
+  parts: [List<Clue>],
+  costs: [Cost],
+) {
+  require have_same_covers(kept, clues), is_split_into(kept, parts)
+  require every clue in kept { clues.has(clue) }, every clue in clues { implies(kept, clue) }
+  require agree_on(groups, kept, joined(parts, 0, parts.size), costs)
+  claim is_solution(groups, clues, costs)
+
+  has_only_suspects(kept, costs)
+  prove every x: Size {
+    if mentions(kept, x) { mentions(joined(parts, 0, parts.size), x) }
+  }
+
+  prove every choice: Choice {
+    if choice.is_cheapest(clues, costs) { agree_with(groups, choice) }
+  } by {
+    prove choice.is_cheapest(kept, costs)
+  }
+
+  prove clues.has([]) or are_covering(groups, kept)
+}
