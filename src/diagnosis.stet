@@ -1,9 +1,12 @@
 // Looks for a small set of faults that explains every failure. A fault that some partner copes with
 // fits the evidence less well than one that nobody does, so the best set has the fewest of those,
 // and then the fewest in all. Any other tie is reported.
+part proofs/diagnosis
+
 import ./cover { Clue, Cost, Group }
 import ./evidence { Evidence, Failure }
 import ./faults { Fault, Pattern }
+import ./fit { Facts, took_part }
 import ./suite { Sample }
 
 // A few seconds' search for each tangle of failures.
@@ -13,22 +16,69 @@ const default_effort = 5_000_000
 // search gave up. `example` is one of `failures`.
 pub data Finding { suspects: List<Fault>, needed: Int?, failures: List<Failure>, example: Failure }
 
+// Whether its failures really happened, and one of its suspects took part in each.
+pub spec fn Finding.is_borne_out(self, found: Evidence) -> Bool {
+  @failures.has(@example)
+    and every failure in @failures { found.shows(failure) and @involves(failure) }
+}
+
+pub spec fn Finding.involves(self, failure: Failure) -> Bool {
+  any suspect in @suspects { took_part(suspect, failure) }
+}
+
+pub spec fn are_listing(findings: [Finding], failure: Failure) -> Bool {
+  any finding in findings { finding.failures.has(failure) }
+}
+
 // The failures, with a clue for each. A clue's numbers are positions in `suspects`.
 data Case { failures: List<Failure>, clues: List<Clue>, suspects: List<Fault> }
 
 fn Case.new(pattern: Pattern, take failures: List<Failure>) -> Case {
+  claim result.failures == old failures and result.clues.size == result.failures.size
+  claim every facts: Facts {
+    if pattern.is_of(facts) { result.has_clues_of(facts) }
+  }
+
   var numbers = Map<Fault, Size>(), clues = List<Clue>()
-  for failure in failures {
-    var clue: Clue = []
-    for fault in pattern.suspects(failure) {
-      next = numbers.size
-      clue.push(numbers.get_or_insert(fault, next))
+  for done, failure in failures {
+    invariant clues.size == done and are_positions(numbers)
+    invariant every facts: Facts {
+      if pattern.is_of(facts) {
+        every at, clue in clues { is_clue_for(clue, numbers.keys(), facts, failures[at]) }
+      }
     }
 
-    clues.push(clue.sorted())
+    suspects = pattern.suspects(failure)
+    spec earlier = numbers.keys()
+    clues.push(number(suspects, edit numbers))
+    prove every facts: Facts {
+      if pattern.is_of(facts) { is_clue_for(clues[done], numbers.keys(), facts, failure) }
+    }
   }
 
   Case { failures, clues, suspects: numbers.keys() }
+}
+
+// A fault that's new gets the next number.
+fn number(suspects: [Fault], edit numbers: Map<Fault, Size>) -> Clue {
+  proved require are_positions(numbers)
+  claim are_positions(numbers) and (old numbers).keys().is_prefix_of(numbers.keys())
+  claim every at in result { at < numbers.size and suspects.has(numbers.keys()[at]) }
+  claim every fault in suspects {
+    any at in result { numbers.keys()[at] == fault }
+  }
+
+  var clue: Clue = []
+  for done, fault in suspects {
+    invariant are_positions(numbers) and (old numbers).keys().is_prefix_of(numbers.keys())
+    invariant clue.size == done
+      and every i, at in clue { at < numbers.size and numbers.keys()[at] == suspects[i] }
+
+    next = numbers.size
+    clue.push(numbers.get_or_insert(fault, next))
+  }
+
+  clue.sorted()
 }
 
 // Being tolerated costs more than any number of faults that aren't.
@@ -43,18 +93,31 @@ data Rank is Ordered { others: Int, left_out: Int, features: Int, bytes: Int }
 // For each group, the positions of its failures and how well each one shows it. A failure that's
 // explained for certain is no evidence for a tie.
 fn Case.share_out(self, groups: [Group], samples: [Sample]) -> List<List<(Int, Rank)>> {
-  var group_of = Map<Size, Int>()
-  for at, group in groups {
-    for suspect in group.suspects { group_of[suspect] = at }
-  }
+  proved require cover.are_covering(groups, @clues)
+  claim result.size == groups.size and @are_fair(result, groups)
+  claim every at in 0..@clues.size { is_shared(result, at) }
 
+  group_of = group_by_suspect(groups)
   var shares = List.filled(groups.size, List<(Int, Rank)>())
   for at, clue in @clues {
+    invariant shares.size == groups.size and @are_fair(shares, groups)
+    invariant every earlier in 0..at { is_shared(shares, earlier) }
+
     named = clue.filter_map(suspect => group_of.get(suspect))
+    prove every group in named {
+      0 <= group < groups.size and any x in clue { groups[group].suspects.has(x) }
+    }
+
+    prove not named.is_empty()
     certain = named.filter(group => groups[group].suspects.size == 1)
-    if named.is_empty() { panic("the groups cover every clue") }
     sample = samples[@failures[at].sample]
-    for group in Set.of(if certain.is_empty() { named } else { certain }) {
+    sharing = Set.of(if certain.is_empty() { named } else { certain }).into_list()
+    prove not sharing.is_empty() and every group in sharing { named.has(group) }
+    for done, group in sharing {
+      invariant shares.size == groups.size and @are_fair(shares, groups)
+      invariant every earlier in 0..at { is_shared(shares, earlier) }
+      invariant done == 0 or is_shared(shares, at)
+
       own = named.count(other => other == group)
       rank = Rank {
         others: named.size - own,
@@ -70,8 +133,66 @@ fn Case.share_out(self, groups: [Group], samples: [Sample]) -> List<List<(Int, R
   shares
 }
 
+fn group_by_suspect(groups: [Group]) -> Map<Size, Int> {
+  claim every suspect, at in result { 0 <= at < groups.size and groups[at].suspects.has(suspect) }
+  claim every group in groups {
+    every suspect in group.suspects { result.has(suspect) }
+  }
+
+  var group_of = Map<Size, Int>()
+  for at, group in groups {
+    for suspect in group.suspects { group_of[suspect] = at }
+  }
+
+  group_of
+}
+
+fn Case.finding(self, group: Group, share: [(Int, Rank)]) -> Finding {
+  claim @is_finding_for(result, group, share)
+
+  (example, _) = share.min_by(((_, rank)) => rank) else panic("no group is needless")
+  suspects = group.suspects.map(suspect => @suspects[suspect])
+  Finding {
+    suspects: suspects.sorted_by(fault => (Int(fault.side), fault.member)),
+    needed: group.needed,
+    failures: share.map(((failure, _)) => @failures[failure]),
+    example: @failures[example],
+  }
+}
+
+fn Case.findings(self, groups: [Group], samples: [Sample]) -> List<Finding> {
+  proved require cover.are_covering(groups, @clues) and @clues.size == @failures.size
+  claim result.size == groups.size
+    and every at, finding in result { @has_suspects_of(finding, groups[at]) }
+  claim every failure in @failures { are_listing(result, failure) }
+  claim every facts: Facts {
+    if @is_of(facts) {
+      every finding in result { finding.is_borne_out(facts.found) }
+    }
+  }
+
+  shares = @share_out(groups, samples)
+  var findings = List<Finding>()
+  for at, share in shares {
+    invariant findings.size == at
+      and every i, finding in findings { @is_finding_for(finding, groups[i], shares[i]) }
+
+    findings.push(@finding(groups[at], share))
+  }
+
+  prove every at in 0..@failures.size { are_listing(findings, @failures[at]) } by {
+    prove is_shared(shares, at)
+  }
+
+  findings
+}
+
 // Whether both findings are about untagged samples, and point at the same writers and readers.
 fn Finding.is_like(self, other: Finding) -> Bool {
+  claim if result {
+    @has_sides_of(other) and @is_untagged() and other.is_untagged()
+  }
+
   if @needed != other.needed or @suspects.size != other.suspects.size { return false }
   for at, fault in @suspects {
     twin = other.suspects[at]
@@ -83,6 +204,10 @@ fn Finding.is_like(self, other: Finding) -> Bool {
 }
 
 fn Finding.absorb(edit self, take other: Finding) {
+  proved require @has_sides_of(other) and @is_untagged() and other.is_untagged()
+  claim @has_sides_of(old self) and @example == old @example
+  claim @failures == old @failures + (old other).failures
+
   for at, twin in other.suspects {
     if edit @suspects[at].trigger is :samples(mine) and twin.trigger is :samples(theirs) {
       mine.extend(theirs)
@@ -96,8 +221,12 @@ fn Finding.absorb(edit self, take other: Finding) {
 // Untagged samples are diagnosed one by one, so that blame for one can't settle a tie on another.
 // Those that came out alike are reported together.
 fn merge_alike(take findings: List<Finding>) -> List<Finding> {
+  claim is_merged(old findings, result)
+
   var merged = List<Finding>()
-  for finding in take findings {
+  for done, finding in take findings {
+    invariant is_merged((old findings)[..done], merged)
+
     if merged.find_where(earlier => earlier.is_like(finding)) is some(at) {
       merged[at].absorb(finding)
     } else {
@@ -110,21 +239,17 @@ fn merge_alike(take findings: List<Finding>) -> List<Finding> {
 
 // The findings that name one suspect come first, and then those that explain most.
 pub fn diagnose(samples: [Sample], found: Evidence, effort: Int = default_effort) -> List<Finding> {
+  // Every failure is in a finding, and nobody is blamed for one that they had no part in.
+  claim every failure: Failure { found.shows(failure) == are_listing(result, failure) }
+  claim every finding in result { finding.is_borne_out(found) }
+
+  spec facts = Facts { samples, found }
   pattern = Pattern(samples, found)
   case = Case(pattern, found.failures())
-  groups = cover.solve(case.clues, case.costs(pattern), effort)
-
-  var findings = List<Finding>()
-  for at, share in case.share_out(groups, samples) {
-    (example, _) = share.min_by(((_, rank)) => rank) else panic("no group is needless")
-    suspects = groups[at].suspects.map(suspect => case.suspects[suspect])
-    findings.push(Finding {
-      suspects: suspects.sorted_by(fault => (Int(fault.side), fault.member)),
-      needed: groups[at].needed,
-      failures: share.map(((failure, _)) => case.failures[failure]),
-      example: case.failures[example],
-    })
-  }
-
-  merge_alike(findings).sorted_by(finding => (finding.suspects.size > 1, -finding.failures.size))
+  prove case.is_of(facts)
+  proof has_no_empty_clue(case, facts)
+  costs = case.costs(pattern)
+  groups = cover.solve(case.clues, costs, effort)
+  merged = merge_alike(case.findings(groups, samples))
+  merged.sorted_by(finding => (finding.suspects.size > 1, -finding.failures.size))
 }
