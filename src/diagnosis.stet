@@ -3,10 +3,10 @@
 // and then the fewest in all. Any other tie is reported.
 part proofs/diagnosis
 
-import ./cover { Clue, Cost, Group }
+import ./cover { Choice, Clue, Cost, Group }
 import ./evidence { Evidence, Failure }
 import ./faults { Fault, Pattern }
-import ./fit { Facts, took_part }
+import ./fit { Explanation, Facts, took_part }
 import ./suite { Sample }
 
 // A few seconds' search for each tangle of failures.
@@ -28,6 +28,78 @@ pub spec fn Finding.involves(self, failure: Failure) -> Bool {
 
 pub spec fn are_listing(findings: [Finding], failure: Failure) -> Bool {
   any finding in findings { finding.failures.has(failure) }
+}
+
+// A suspect on several samples stands for a fault on each.
+pub spec fn stands_for(suspect: Fault, fault: Fault) -> Bool {
+  suspect.member == fault.member and suspect.side == fault.side and match suspect.trigger {
+    :samples(numbers) => fault.trigger is :samples(one) and one.size == 1 and numbers.has(one[0])
+    else => suspect.trigger == fault.trigger
+  }
+}
+
+pub spec fn Finding.names(self, fault: Fault) -> Bool {
+  any suspect in @suspects { stands_for(suspect, fault) }
+}
+
+pub spec fn are_naming(findings: [Finding], fault: Fault) -> Bool {
+  any finding in findings { finding.names(fault) }
+}
+
+pub spec fn Finding.blames_one(self) -> Bool { @needed is not none and @suspects.size == 1 }
+
+// Whether the explanation has each fault that's blamed alone.
+pub spec fn are_sure_only_of(findings: [Finding], explanation: Explanation) -> Bool {
+  every finding in findings {
+    every fault: Fault {
+      if finding.blames_one() and finding.names(fault) { explanation.faults.has(fault) }
+    }
+  }
+}
+
+// Whether every fault of every best explanation is named, and only one that's in all of them is
+// blamed alone. So if two faults tie, both are named, and each of them as a possibility.
+pub spec fn keep_every_tie(findings: [Finding], facts: Facts) -> Bool {
+  every explanation: Explanation {
+    if facts.is_best(explanation) {
+      (every fault in explanation.faults { are_naming(findings, fault) })
+        and are_sure_only_of(findings, explanation)
+    }
+  }
+}
+
+// The promise itself. If a reader's fault would do as well as a writer's, or the other way round,
+// then both are named, and neither is blamed alone.
+pub proof fn rivals_are_both_possible(
+  facts: Facts,
+  findings: [Finding],
+  best: Explanation,
+  at: Int,
+  rival: Fault,
+) {
+  require keep_every_tie(findings, facts), facts.is_best(best), 0 <= at < best.faults.size
+
+  fault = best.faults[at]
+
+  require rival.side != fault.side, facts.tolerates(rival) == facts.tolerates(fault)
+  require every failure: Failure {
+    if facts.found.shows(failure) and facts.could_explain(fault, failure) {
+      facts.could_explain(rival, failure)
+    }
+  }
+
+  claim are_naming(findings, fault) and are_naming(findings, rival)
+  claim every finding in findings {
+    if finding.names(fault) or finding.names(rival) { not finding.blames_one() }
+  }
+
+  swapped = Explanation { faults: best.faults.with_item_at(at, rival) }
+  prove facts.tolerated_count(swapped) == facts.tolerated_count(best)
+  prove facts.is_explained_by(swapped)
+  prove facts.is_best(swapped)
+  has_no_spare(facts, best, at)
+  has_no_spare(facts, swapped, at)
+  prove not swapped.faults.has(fault) and not best.faults.has(rival)
 }
 
 // The failures, with a clue for each. A clue's numbers are positions in `suspects`.
@@ -83,6 +155,10 @@ fn number(suspects: [Fault], edit numbers: Map<Fault, Size>) -> Clue {
 
 // Being tolerated costs more than any number of faults that aren't.
 fn Case.costs(self, pattern: Pattern) -> List<Cost> {
+  claim every facts: Facts {
+    if pattern.is_of(facts) { @has_costs(result, facts) }
+  }
+
   @suspects.map(fault => 1 + if pattern.is_tolerated(fault) { @suspects.size } else { 0 })
 }
 
@@ -207,8 +283,20 @@ fn Finding.absorb(edit self, take other: Finding) {
   proved require @has_sides_of(other) and @is_untagged() and other.is_untagged()
   claim @has_sides_of(old self) and @example == old @example
   claim @failures == old @failures + (old other).failures
+  claim every fault: Fault {
+    @names(fault) == ((old self).names(fault) or (old other).names(fault))
+  }
 
   for at, twin in other.suspects {
+    invariant @has_sides_of(old self) and @is_untagged()
+    invariant every i, suspect in @suspects {
+      every sample: Size {
+        has_sample(suspect, sample)
+          == (has_sample((old self).suspects[i], sample)
+            or (i < at and has_sample(other.suspects[i], sample)))
+      }
+    }
+
     if edit @suspects[at].trigger is :samples(mine) and twin.trigger is :samples(theirs) {
       mine.extend(theirs)
       mine.sort()
@@ -239,17 +327,24 @@ fn merge_alike(take findings: List<Finding>) -> List<Finding> {
 
 // The findings that name one suspect come first, and then those that explain most.
 pub fn diagnose(samples: [Sample], found: Evidence, effort: Int = default_effort) -> List<Finding> {
+  spec facts = Facts { samples, found }
+  claim keep_every_tie(result, facts)
+  claim any explanation: Explanation { facts.is_best(explanation) }
+
   // Every failure is in a finding, and nobody is blamed for one that they had no part in.
   claim every failure: Failure { found.shows(failure) == are_listing(result, failure) }
   claim every finding in result { finding.is_borne_out(found) }
 
-  spec facts = Facts { samples, found }
   pattern = Pattern(samples, found)
   case = Case(pattern, found.failures())
   prove case.is_of(facts)
   proof has_no_empty_clue(case, facts)
+  proof some_explanation_is_best(facts, Explanation { faults: case.suspects })
   costs = case.costs(pattern)
   groups = cover.solve(case.clues, costs, effort)
-  merged = merge_alike(case.findings(groups, samples))
+  findings = case.findings(groups, samples)
+  proof ties_are_kept(case, facts, costs, groups, findings)
+  merged = merge_alike(findings)
+  prove keep_every_tie(merged, facts)
   merged.sorted_by(finding => (finding.suspects.size > 1, -finding.failures.size))
 }

@@ -74,6 +74,36 @@ pub spec fn Facts.could_explain(self, fault: Fault, failure: Failure) -> Bool {
     or (is_on_sample(fault, failure) and @is_last_resort(fault))
 }
 
+// Any set of faults.
+pub spec data Explanation { faults: List<Fault> }
+
+pub spec fn Facts.explains(self, faults: [Fault], failure: Failure) -> Bool {
+  any fault in faults { @could_explain(fault, failure) }
+}
+
+pub spec fn Facts.is_explained_by(self, explanation: Explanation) -> Bool {
+  every failure: Failure {
+    if @found.shows(failure) { @explains(explanation.faults, failure) }
+  }
+}
+
+pub spec fn Facts.tolerated_count(self, explanation: Explanation) -> Int {
+  explanation.faults.count(fault => @tolerates(fault))
+}
+
+// Fewer faults that some partner copes with, and then fewer in all.
+pub spec fn Facts.fits_better(self, a: Explanation, b: Explanation) -> Bool {
+  @tolerated_count(a) < @tolerated_count(b)
+    or (@tolerated_count(a) == @tolerated_count(b) and a.faults.size < b.faults.size)
+}
+
+// Whether it explains every failure, and nothing else that does fits better. Several may tie.
+pub spec fn Facts.is_best(self, explanation: Explanation) -> Bool {
+  @is_explained_by(explanation) and every other: Explanation {
+    if @is_explained_by(other) { not @fits_better(other, explanation) }
+  }
+}
+
 // Every failure has an explanation.
 pub proof fn some_fault_fits(facts: Facts, failure: Failure) {
   require facts.found.shows(failure)

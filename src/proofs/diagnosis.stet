@@ -24,12 +24,14 @@ spec fn Case.has_clues_of(self, facts: Facts) -> Bool {
 
 spec fn Case.is_of(self, facts: Facts) -> Bool {
   @has_clues_of(facts)
+    and @suspects.all_distinct(fault => fault)
     and every failure: Failure { @failures.has(failure) == facts.found.shows(failure) }
 }
 
 proof fn has_no_empty_clue(case: Case, facts: Facts) {
   require case.is_of(facts)
   claim not case.clues.has([])
+  claim facts.is_explained_by(Explanation { faults: case.suspects })
 
   prove every at, clue in case.clues { not clue.is_empty() } by {
     fit.some_fault_fits(facts, case.failures[at])
@@ -78,11 +80,195 @@ spec fn Finding.is_untagged(self) -> Bool {
   every fault in @suspects { fault.trigger is :samples(_) }
 }
 
+spec fn has_sample(suspect: Fault, sample: Size) -> Bool {
+  suspect.trigger is :samples(numbers) and numbers.has(sample)
+}
+
 spec fn is_merged(apart: [Finding], merged: [Finding]) -> Bool {
   (every failure: Failure { are_listing(merged, failure) == are_listing(apart, failure) })
+    and (every fault: Fault { are_naming(merged, fault) == are_naming(apart, fault) })
+    and (every explanation: Explanation {
+      if are_sure_only_of(apart, explanation) { are_sure_only_of(merged, explanation) }
+    })
     and every found: Evidence {
       if (every finding in apart { finding.is_borne_out(found) }) {
         every finding in merged { finding.is_borne_out(found) }
       }
     }
+}
+
+spec fn Case.has_costs(self, costs: [Cost], facts: Facts) -> Bool {
+  costs.size == @suspects.size and every at, fault in @suspects {
+    costs[at] == 1 + if facts.tolerates(fault) { @suspects.size } else { 0 }
+  }
+}
+
+proof fn some_explanation_is_best(facts: Facts, start: Explanation) {
+  require facts.is_explained_by(start)
+  decreases (facts.tolerated_count(start), start.faults.size)
+  claim any explanation: Explanation { facts.is_best(explanation) }
+
+  prove every other: Explanation {
+    if facts.is_explained_by(other) and facts.fits_better(other, start) {
+      any explanation: Explanation { facts.is_best(explanation) }
+    }
+  } by {
+    some_explanation_is_best(facts, other)
+  }
+
+  prove facts.is_best(start) or any explanation: Explanation { facts.is_best(explanation) }
+}
+
+// A best explanation has no fault to spare, so each has a failure to itself.
+proof fn has_no_spare(facts: Facts, best: Explanation, at: Int) {
+  require facts.is_best(best), 0 <= at < best.faults.size
+  claim any failure: Failure {
+    facts.found.shows(failure) and facts.could_explain(best.faults[at], failure)
+  }
+
+  claim every other, fault in best.faults { other == at or fault != best.faults[at] }
+
+  fewer = Explanation { faults: best.faults.without(at) }
+  prove facts.fits_better(fewer, best)
+  prove not facts.is_explained_by(fewer)
+  prove every other, fault in best.faults { other == at or fewer.faults.has(fault) }
+}
+
+spec fn Case.number_of(self, fault: Fault) -> Size { @suspects.find(fault) else 0 }
+
+spec fn Case.choice_of(self, explanation: Explanation) -> Choice {
+  Choice { suspects: explanation.faults.map(fault => @number_of(fault)) }
+}
+
+// A number that isn't a suspect's is left out.
+spec fn Case.faults_of(self, chosen: [Size]) -> [Fault] {
+  claim every at in chosen { at >= @suspects.size or result.has(@suspects[at]) }
+
+  last = chosen.last() else return []
+  @faults_of(chosen[..chosen.size - 1]) + if last < @suspects.size { [@suspects[last]] } else { [] }
+}
+
+spec fn Case.score(self, facts: Facts, faults: [Fault]) -> Int {
+  faults.size + @suspects.size * faults.count(fault => facts.tolerates(fault))
+}
+
+proof fn cost_is_score(case: Case, facts: Facts, costs: [Cost], faults: [Fault]) {
+  require case.has_costs(costs, facts), every fault in faults { case.suspects.has(fault) }
+  claim faults.map(fault => case.number_of(fault)).sum(x => cover.cost_of(x, costs))
+    == case.score(facts, faults)
+
+  if faults.size > 0 { cost_is_score(case, facts, costs, faults[..faults.size - 1]) }
+}
+
+proof fn score_is_at_most_cost(case: Case, facts: Facts, costs: [Cost], chosen: [Size]) {
+  require case.has_costs(costs, facts)
+  claim case.score(facts, case.faults_of(chosen)) <= chosen.sum(x => cover.cost_of(x, costs))
+
+  if chosen.size > 0 {
+    score_is_at_most_cost(case, facts, costs, chosen[..chosen.size - 1])
+  }
+}
+
+proof fn best_has_only_suspects(case: Case, facts: Facts, best: Explanation) {
+  require case.is_of(facts), facts.is_best(best)
+  claim every fault in best.faults { case.suspects.has(fault) }
+  claim best.faults.size <= case.suspects.size
+
+  prove every at, fault in best.faults { case.suspects.has(fault) } by {
+    has_no_spare(facts, best, at)
+  }
+
+  prove every at, fault in best.faults {
+    every other, twin in best.faults { other == at or twin != fault }
+  } by {
+    has_no_spare(facts, best, at)
+  }
+
+  pigeonhole_in_range(best.faults, fault => case.number_of(fault), 0, case.suspects.size)
+}
+
+proof fn cover_explains(case: Case, facts: Facts, choice: Choice) {
+  require case.is_of(facts), choice.covers(case.clues)
+  claim facts.is_explained_by(Explanation { faults: case.faults_of(choice.suspects) })
+
+  prove every at, failure in case.failures {
+    facts.explains(case.faults_of(choice.suspects), failure)
+  } by {
+    prove is_clue_for(case.clues[at], case.suspects, facts, failure)
+  }
+}
+
+proof fn explanation_covers(case: Case, facts: Facts, explanation: Explanation) {
+  require case.is_of(facts), facts.is_explained_by(explanation)
+  claim case.choice_of(explanation).covers(case.clues)
+
+  choice = case.choice_of(explanation)
+  prove every at, clue in case.clues {
+    any x in clue { choice.suspects.has(x) }
+  } by {
+    prove is_clue_for(clue, case.suspects, facts, case.failures[at])
+    prove facts.explains(explanation.faults, case.failures[at])
+  }
+}
+
+// A best explanation has no more faults than there are suspects, so one more that's tolerated
+// outweighs them all.
+proof fn best_is_cheapest(case: Case, facts: Facts, costs: [Cost], best: Explanation) {
+  require case.is_of(facts), case.has_costs(costs, facts), facts.is_best(best)
+  claim case.choice_of(best).is_cheapest(case.clues, costs)
+
+  best_has_only_suspects(case, facts, best)
+  explanation_covers(case, facts, best)
+  cost_is_score(case, facts, costs, best.faults)
+  prove every other: Choice {
+    if other.covers(case.clues) { other.cost(costs) >= case.score(facts, best.faults) }
+  } by {
+    rival = Explanation { faults: case.faults_of(other.suspects) }
+    cover_explains(case, facts, other)
+    score_is_at_most_cost(case, facts, costs, other.suspects)
+    prove not facts.fits_better(rival, best)
+    prove case.score(facts, rival.faults) >= case.score(facts, best.faults)
+  }
+}
+
+proof fn ties_are_kept(
+  case: Case,
+  facts: Facts,
+  costs: [Cost],
+  groups: [Group],
+  findings: [Finding],
+) {
+  require case.is_of(facts),
+    case.has_costs(costs, facts),
+    cover.is_solution(groups, case.clues, costs)
+  require findings.size == groups.size,
+    every at, finding in findings { case.has_suspects_of(finding, groups[at]) }
+  claim keep_every_tie(findings, facts)
+
+  prove every best: Explanation {
+    if facts.is_best(best) {
+      (every fault in best.faults { are_naming(findings, fault) })
+        and are_sure_only_of(findings, best)
+    }
+  } by {
+    choice = case.choice_of(best)
+    best_is_cheapest(case, facts, costs, best)
+    best_has_only_suspects(case, facts, best)
+    prove cover.agree_with(groups, choice)
+    prove every at, fault in best.faults {
+      every other: Fault { stands_for(fault, other) == (other == fault) }
+    } by {
+      has_no_spare(facts, best, at)
+    }
+
+    prove every fault in best.faults { are_naming(findings, fault) } by {
+      prove cover.are_naming(groups, case.number_of(fault))
+    }
+
+    prove every at, finding in findings {
+      if finding.blames_one() { best.faults.has(finding.suspects[0]) }
+    } by {
+      prove choice.suspects.has(groups[at].suspects[0])
+    }
+  }
 }
