@@ -84,11 +84,20 @@ fn describe_trigger(tried: Suite, trigger: Trigger) -> Text {
 }
 
 fn describe_fault(tried: Suite, fault: Fault) -> Text {
+  claim result.starts_with(
+    tried.members[fault.member].name
+      + if fault.side is :writer { "'s writer, on " } else { "'s reader, on " }
+  )
+  claim if fault.trigger is :feature(name) { result.ends_with(name) }
+
   "{tried.members[fault.member].name}'s {fault.side.name}, on {describe_trigger(tried, fault.trigger)}"
 }
 
 // Names every suspect, and says how sure the blame is.
 fn describe_blame(tried: Suite, finding: Finding) -> Text {
+  claim every fault in finding.suspects { result.contains(describe_fault(tried, fault)) }
+  claim result.starts_with("Most likely at fault") == finding.blames_one()
+
   if finding.needed is not none and finding.suspects is [only] {
     return "Most likely at fault: {describe_fault(tried, only)}\n"
   }
@@ -133,6 +142,11 @@ fn replay_command(folders: Folders, number: Int) -> Text {
 }
 
 fn describe_finding(tried: Suite, number: Int, finding: Finding, folders: Folders) -> Text {
+  claim result.starts_with("Finding {number}. {describe_blame(tried, finding)}")
+  claim every fault in finding.suspects { result.contains(describe_fault(tried, fault)) }
+  claim result.contains(describe_failure(tried, finding.example))
+  claim result.contains(replay_command(folders, number))
+
   count = finding.failures.size.with_noun("failure", "failures")
   "Finding {number}. {describe_blame(tried, finding)}"
     + "  Explains {count}: {describe_pairs(tried, finding.failures)}\n"
@@ -140,24 +154,45 @@ fn describe_finding(tried: Suite, number: Int, finding: Finding, folders: Folder
     + "  To reproduce: {replay_command(folders, number)}\n"
 }
 
-pub fn text(tried: Suite, found: Evidence, findings: [Finding], folders: Folders) -> Text {
-  claim result.contains(compatibility_table(tried, found))
-
-  var out = "Samples that came back\n\n{compatibility_table(tried, found)}"
-  if findings.is_empty() {
-    out.add("\nNo findings: every sample came back from every pair.\n")
+fn describe_findings(tried: Suite, findings: [Finding], folders: Folders) -> Text {
+  claim every at, finding in findings {
+    result.contains(describe_finding(tried, at + 1, finding, folders))
   }
 
+  if findings.is_empty() {
+    return "\nNo findings: every sample came back from every pair.\n"
+  }
+
+  var out = ""
   for at, finding in findings {
+    invariant every i in 0..at {
+      out.contains(describe_finding(tried, i + 1, findings[i], folders))
+    }
+
     out.add("\n{describe_finding(tried, at + 1, finding, folders)}")
   }
 
-  if not found.unsteady.is_empty() {
-    out.add("\nThese failed once, but not when run again alone, so they aren't counted:\n")
-    for failure in found.unsteady { out.add("  {describe_failure(tried, failure)}\n") }
+  out
+}
+
+fn describe_unsteady(tried: Suite, unsteady: [Failure]) -> Text {
+  if unsteady.is_empty() { return "" }
+  var out = "\nThese failed once, but not when run again alone, so they aren't counted:\n"
+  for failure in unsteady { out.add("  {describe_failure(tried, failure)}\n") }
+  out
+}
+
+pub fn text(tried: Suite, found: Evidence, findings: [Finding], folders: Folders) -> Text {
+  claim result.contains(compatibility_table(tried, found))
+
+  // Every finding is printed whole, and so every suspect is named.
+  claim every at, finding in findings {
+    result.contains(describe_finding(tried, at + 1, finding, folders))
   }
 
-  out
+  "Samples that came back\n\n{compatibility_table(tried, found)}"
+    + describe_findings(tried, findings, folders)
+    + describe_unsteady(tried, found.unsteady)
 }
 
 // Every failure, a line each, where the report only shows one for each finding.
