@@ -40,6 +40,10 @@ pub fn hold(out: Path, sample: Size, writer: Size, written: [u8]) {
 // Findings are numbered from 1.
 pub fn folder_name(number: Int) -> Text { "finding-{number}" }
 
+pub proof fn folder_names_differ(number: Int, other: Int) {
+  claim if folder_name(number) == folder_name(other) { number == other }
+}
+
 fn listing_file(folder: Path) -> Path { "{folder}/example.json" }
 fn sample_file(folder: Path) -> Path { "{folder}/sample" }
 fn written_file(folder: Path) -> Path { "{folder}/written" }

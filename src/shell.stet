@@ -36,6 +36,8 @@ fn own_folder_variables(folder: Str) -> List<exec.Variable> {
 }
 
 fn Shell.start_options(self, scratch: Path) -> exec.Start {
+  claim if succeeds { result.folder == scratch and result.group is :tree(_) }
+
   // A core file would take time and disk space from the runs beside this one.
   var limits: List<exec.ResourceLimit> = [exec.ResourceLimit { resource: :core, soft: 0, hard: 0 }]
   if @limits.memory_mib is some(mib) {
@@ -57,6 +59,10 @@ fn Shell.start_options(self, scratch: Path) -> exec.Start {
 // crash leaves no process, and no lock or half-written file there, for a later run to meet.
 fn Shell.execute(self, line: Str, input: [u8]) -> exec.RunResult {
   claim before exec.run(_, _, _, _, offered, _) { offered is some(bytes) and bytes == input }
+  claim if succeeds {
+    exec.run returned result
+      or any exec.run(_, _, _, _, _, _) failed problem { problem.result == result }
+  }
 
   io.with_temp_folder(scratch => {
     exec.run(
@@ -90,6 +96,11 @@ fn Shell.ending(self, take run: exec.RunResult) -> Ending {
     (old run).status is :exited(0) and (old run).complete and output == (old run).unchecked_output
   }
 
+  // And then it does count.
+  claim if (old run).status is :exited(0) and (old run).complete {
+    succeeds and result is :printed(_)
+  }
+
   how = match run.status {
     :exited(0) if run.complete => return :printed(run.unchecked_output)
     :exited(0) => "left a process running"
@@ -111,6 +122,16 @@ pub fn Shell.run(self, line: Str, input: [u8]) -> Ending {
   // Only the empty command that tests the machine gets any other input.
   claim before Shell.execute(_, started, offered) {
     (started == line and offered == input) or started == ":"
+  }
+
+  claim if succeeds and result is :printed(output) {
+    any Shell.execute(_, started, offered) returned run {
+      started == line
+        and offered == input
+        and run.status is :exited(0)
+        and run.complete
+        and run.unchecked_output == output
+    }
   }
 
   @ending(@execute(line, input))

@@ -61,6 +61,24 @@ fn check_names(what: Str, names: [Text]) {
 }
 
 fn load_sample(folder: Path, listed: ListedSample, mode: compare.Mode) -> Sample {
+  // Readers are judged against the very sample that writers are given.
+  claim if succeeds { compare.canonical(mode, result.contents) == result.expected }
+  claim if succeeds {
+    result.file == listed.file and any io.read(path, _) returned contents {
+      folder.inside(listed.file) == path and contents == result.contents
+    }
+  }
+
+  claim if succeeds {
+    every feature in listed.features { result.features.has(feature) }
+  }
+
+  claim if succeeds {
+    every feature in result.features {
+      any tag in listed.features { tag == feature }
+    }
+  }
+
   path = folder.inside(listed.file)
     else fail Invalid { message: "suite.json: sample {listed.file} isn't a path inside the suite" }
 
