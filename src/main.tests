@@ -277,6 +277,53 @@ test "replay offers the bytes that failed, though the writer would now write oth
   })
 }
 
+// The samples that a flaw shows on, by a word in their names. No name has "nothing" in it.
+type Showing = nothing | kit | inch | plain
+
+data Flaws { crashes: Showing, marks: Showing, garbles: Showing, rejects_marks: Bool }
+
+fn Flaws.member(self, name: Str) -> (Text, Text, Text) {
+  strictness = if @rejects_marks { "reject-marks" } else { "copy" }
+  (name, "crash:{@crashes.name} mark:{@marks.name}", "{strictness} garble:{@garbles.name}")
+}
+
+fn comes_back(sample: Str, writer: Flaws, reader: Flaws) -> Bool {
+  not sample.contains(writer.crashes.name)
+    and not sample.contains(reader.garbles.name)
+    and not (sample.contains(writer.marks.name) and reader.rejects_marks)
+}
+
+// This covers what the proofs don't: the table's layout, and an example's way through the disk.
+test "whatever the flaws, the table is as a model says, and each example fails as it's reported" (
+  all_flaws: [Flaws; 3],
+) with scenarios {
+  set_time_limit(120s)
+  members = [all_flaws[0].member("a"), all_flaws[1].member("b"), all_flaws[2].member("c")]
+  with_members(members.map(member => (member.0[..], member.1[..], member.2[..])), () => {
+    result = run_command("run suite -o out")
+    counts = all_flaws.map(writer => all_flaws.map(reader => {
+      ["plain", "kit", "inch", "kit-inch"].count(sample => comes_back(sample, writer, reader))
+    }))
+
+    expect cells(result.stdout) == counts.map(row => row.map(count => "{count}/4").join(" "))
+    expect result.exit_code == if counts.all(row => row == [4, 4, 4]) { 0 } else { 1 }
+
+    shown = result.stdout.lines().filter_map(line => line.strip_prefix("  Example: "))
+    expect shown.is_empty() == (result.exit_code == 0)
+    for at, example in shown {
+      (origin, some(failure)) = example.cut_text(": ") else panic("an example has a colon")
+      expect replayed("out/finding-{at + 1}") == (1, "Fails: {failure}\n")
+
+      (sample, writer) = origin.cut_text(" from ")
+      expect read_file("out/finding-{at + 1}/sample") == json.quote(sample)
+      if writer is some(name) {
+        mark = if sample.contains(all_flaws[name[0] - 'a'].marks.name) { "\t" } else { "" }
+        expect read_file("out/finding-{at + 1}/written") == "{json.quote(sample)}{mark}"
+      }
+    }
+  })
+}
+
 test "a member can replay its reader's example with a suite that has only itself" with scenarios {
   with_members(mixed, () => {
     _ = run_command("run suite -o out")

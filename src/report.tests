@@ -29,6 +29,17 @@ test "a tie of several faults names all of them, and a folder's name is quoted" 
     """)
 }
 
+test "a tie on samples that no feature accounts for names both sides, after they're merged" {
+  tags: [Str] = ["f", "g", "h", "fg", "gh"]
+  report = report_on(["a", "b"], tags, (w, r, s) => w == 0 and r == 1 and s.size == 2, 1000)
+  expect report.contains("""
+    Finding 1. One of these is at fault, and the evidence fits each equally well:
+        - a's writer, on fg, gh (no one feature accounts for it)
+        - b's reader, on fg, gh (no one feature accounts for it)
+      Explains 2 failures: a -> b
+    """)
+}
+
 test "a search that gave up says so" {
   expect report_on(["a"], ["", "f"], (_, _, s) => s == "f", 0).contains("""
     too tangled to search through. Any of these may be at fault:
