@@ -144,7 +144,6 @@ fn essential(take clues: List<Clue>) -> List<Clue> {
   var kept = List<Clue>(), by_first = Map<Size, List<Int>>()
   spec sorted = clues
   for done, clue in take clues {
-    invariant every shorter in kept { sorted.has(shorter) }
     invariant every earlier in sorted[..done] { implies(kept, earlier) }
 
     is_implied = clue.any(suspect => {
@@ -268,11 +267,11 @@ fn Search.cover(edit self, take clues: List<Clue>, limit: Int) -> Cheapest? {
   proof rest_costs_its_bounds(old clues, parts, bounds, @costs, 0, 0)
   if slack < 0 { return none }
   for at, part in parts {
+    // The parts so far are solved, and the slack is what the rest may cost above their bounds.
     invariant @costs == old @costs and whole.sums_up(joined(parts, 0, at), @costs)
     invariant slack >= 0 and slack == limit - whole.cost - bounds[at..].sum()
 
     proof ranges_are_apart(old clues, parts, 0, at, at + 1)
-    prove are_apart(joined(parts, 0, at), part)
     prove if costs_at_least(part, @costs, bounds[at] + slack + 1) {
       costs_at_least(old clues, @costs, limit + 1)
     } by {
@@ -372,7 +371,6 @@ fn Cheapest.groups(self, open: [Clue]) -> List<Group> {
   var found = @in_all.keys().sorted().map(suspect => Group { suspects: [suspect], needed: 1 })
   parts = independent_parts(open)
   for at, part in parts {
-    invariant every suspect in @in_all { are_naming(found, suspect) }
     invariant every i in 0..at { are_naming_all(found, parts[i]) }
     invariant @is_as_sure_as(found, open)
 
@@ -410,6 +408,7 @@ pub fn solve(take clues: List<Clue>, costs: [Cost], effort: Int) -> List<Group> 
   spec kept = shortest
   parts = independent_parts(shortest)
   for at, part in parts {
+    // The groups so far leave room for every cheapest cover of the whole.
     invariant agree_on(groups, kept, joined(parts, 0, at), costs)
 
     more = solve_part(part, costs, cost_of_all, effort)

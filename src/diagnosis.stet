@@ -94,8 +94,8 @@ pub proof fn rivals_are_both_possible(
   }
 
   swapped = Explanation { faults: best.faults.with_item_at(at, rival) }
-  prove facts.tolerated_count(swapped) == facts.tolerated_count(best)
-  prove facts.is_explained_by(swapped)
+
+  // The swap gives another best explanation, and each of the two lacks the other's fault.
   prove facts.is_best(swapped)
   has_no_spare(facts, best, at)
   has_no_spare(facts, swapped, at)
@@ -121,7 +121,6 @@ fn Case.new(pattern: Pattern, take failures: List<Failure>) -> Case {
     }
 
     suspects = pattern.suspects(failure)
-    spec earlier = numbers.keys()
     clues.push(number(suspects, edit numbers))
     prove every facts: Facts {
       if pattern.is_of(facts) { is_clue_for(clues[done], numbers.keys(), facts, failure) }
@@ -176,14 +175,12 @@ fn Case.share_out(self, groups: [Group], samples: [Sample]) -> List<List<(Int, R
   group_of = group_by_suspect(groups)
   var shares = List.filled(groups.size, List<(Int, Rank)>())
   for at, clue in @clues {
-    invariant shares.size == groups.size and @are_fair(shares, groups)
-    invariant every earlier in 0..at { is_shared(shares, earlier) }
-
     named = clue.filter_map(suspect => group_of.get(suspect))
     prove every group in named {
       0 <= group < groups.size and any x in clue { groups[group].suspects.has(x) }
     }
 
+    // The groups cover every clue, so no failure is left out.
     prove not named.is_empty()
     certain = named.filter(group => groups[group].suspects.size == 1)
     sample = samples[@failures[at].sample]
@@ -249,16 +246,7 @@ fn Case.findings(self, groups: [Group], samples: [Sample]) -> List<Finding> {
 
   shares = @share_out(groups, samples)
   var findings = List<Finding>()
-  for at, share in shares {
-    invariant findings.size == at
-      and every i, finding in findings { @is_finding_for(finding, groups[i], shares[i]) }
-
-    findings.push(@finding(groups[at], share))
-  }
-
-  prove every at in 0..@failures.size { are_listing(findings, @failures[at]) } by {
-    prove is_shared(shares, at)
-  }
+  for at, share in shares { findings.push(@finding(groups[at], share)) }
 
   findings
 }
@@ -315,10 +303,13 @@ fn merge_alike(take findings: List<Finding>) -> List<Finding> {
   for done, finding in take findings {
     invariant is_merged((old findings)[..done], merged)
 
-    if merged.find_where(earlier => earlier.is_like(finding)) is some(at) {
+    spec (earlier, next) = (merged, finding)
+    if merged.find_where(other => other.is_like(finding)) is some(at) {
       merged[at].absorb(finding)
+      proof absorbing_merges((old findings)[..done], next, earlier, at, merged[at])
     } else {
       merged.push(finding)
+      proof adding_merges((old findings)[..done], next, earlier)
     }
   }
 

@@ -78,8 +78,6 @@ pub fn Evidence.passes(self) -> List<Pass> {
 
   var found = List<Pass>()
   for sample, by_writer in @deliveries {
-    invariant @lists_passes_before(found, sample, 0, 0)
-
     for writer, delivery in by_writer {
       invariant @lists_passes_before(found, sample, writer, 0)
 
@@ -119,8 +117,6 @@ pub fn Evidence.failures(self) -> List<Failure> {
 
   var found = List<Failure>()
   for sample, by_writer in @deliveries {
-    invariant @lists_failures_before(found, sample, 0, 0)
-
     for writer, delivery in by_writer {
       invariant @lists_failures_before(found, sample, writer, 0)
 

@@ -235,8 +235,6 @@ pub fn Pattern.suspects(self, failure: Failure) -> List<Fault> {
 
   claim every facts: Facts {
     if @is_of(facts) and facts.found.shows(failure) { not result.is_empty() }
-  } by {
-    fit.some_fault_fits(facts, failure)
   }
 
   on_this_sample = both_sides(failure, :samples([failure.sample]))

@@ -109,15 +109,7 @@ pub proof fn some_fault_fits(facts: Facts, failure: Failure) {
   require facts.found.shows(failure)
   claim any fault: Fault { facts.could_explain(fault, failure) }
 
-  if facts.no_tag_fits(failure) {
-    both_sides_fit_a_sample(facts, failure)
-  } else {
-    prove every trigger: Trigger {
-      if facts.tag_fits(trigger, failure) {
-        facts.could_explain(Fault { member: failure.writer, side: :writer, trigger }, failure)
-      }
-    }
-  }
+  if facts.no_tag_fits(failure) { both_sides_fit_a_sample(facts, failure) }
 }
 
 spec fn Facts.fits_both_sides(self, trigger: Trigger, failure: Failure) -> Bool {

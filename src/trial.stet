@@ -176,10 +176,6 @@ fn Trial.try_sample(self, out: Path, sample: Size, edit unsteady: List<Failure>)
   writers = @suite.members.map(member => member.writer)
   var by_writer = List<Delivery>()
   for writer, run in @fan_out(writers, @suite.samples[sample].contents, :anything) {
-    invariant every examples.hold(_, held, by_whom, _) returned _ {
-      held != sample or by_whom < writer
-    }
-
     if run.false_alarm is some(how) { unsteady.push(Failure { sample, writer, reader: none, how }) }
     by_writer.push(match run.ending {
       :printed(written) => {

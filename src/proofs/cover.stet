@@ -119,10 +119,6 @@ proof fn splits_in_two(choice: Choice, clues: [Clue], costs: [Cost]) {
 proof fn covers_each(choice: Choice, a: [Clue], b: [Clue], costs: [Cost]) {
   require are_apart(a, b), choice.covers(a + b)
   claim choice.within(a).covers(a) and choice.outside(a).covers(b)
-
-  splits_in_two(choice, a, costs)
-  prove every clue in a { (a + b).has(clue) }
-  prove every clue in b { (a + b).has(clue) }
 }
 
 proof fn bounds_add_up(a: [Clue], b: [Clue], costs: [Cost], for_a: Int, for_b: Int) {
@@ -133,7 +129,6 @@ proof fn bounds_add_up(a: [Clue], b: [Clue], costs: [Cost], for_a: Int, for_b: I
     if choice.covers(a + b) { choice.cost(costs) >= for_a + for_b }
   } by {
     covers_each(choice, a, b, costs)
-    splits_in_two(choice, a, costs)
   }
 }
 
@@ -199,11 +194,8 @@ proof fn rest_costs_its_bounds(
   claim costs_at_least(clues, costs, spent + bounds[from..].sum())
 
   if from < parts.size {
-    ranges_are_apart(clues, parts, 0, from, from + 1)
     bounds_add_up(joined(parts, 0, from), parts[from], costs, spent, bounds[from])
     rest_costs_its_bounds(clues, parts, bounds, costs, from + 1, spent + bounds[from])
-  } else {
-    parts_have_same_covers(clues, parts)
   }
 }
 
@@ -215,10 +207,6 @@ proof fn parts_have_same_covers(clues: [Clue], parts: [List<Clue>]) {
 proof fn nothing_sums_up(empty: Cheapest, costs: [Cost]) {
   require empty.cost == 0, empty.example.is_empty(), empty.in_all.is_empty()
   claim empty.sums_up([], costs)
-
-  prove every choice: Choice { empty.allows(choice, costs) } by {
-    costs_its_members(choice.suspects, 0, costs)
-  }
 }
 
 spec fn left_by(pivot: Size, clues: [Clue]) -> [Clue] { clues.filter(clue => not clue.has(pivot)) }
@@ -233,13 +221,6 @@ proof fn pivot_adds_its_cost(clues: [Clue], pivot: Size, costs: [Cost], least: I
   claim if costs_at_least(left_by(pivot, clues), costs, least - cost) {
     costs_at_least(clues + [[pivot]], costs, least)
   } by {
-    pivot_covers_the_others(clues, pivot)
-    prove every choice: Choice {
-      if choice.covers([[pivot]]) { choice.cost(costs) >= cost }
-    } by {
-      costs_its_members(choice.suspects, pivot, costs)
-    }
-
     bounds_add_up(left_by(pivot, clues), [[pivot]], costs, least - cost, cost)
   }
 }
@@ -257,20 +238,8 @@ proof fn pivot_joins(
   require alone.in_any.has(pivot), every x in alone.in_all { x == pivot }
   claim whole.sums_up(clues + [[pivot]], costs)
 
-  prove every choice: Choice {
-    if choice.covers([[pivot]]) { alone.allows(choice, costs) }
-  } by {
-    costs_its_members(choice.suspects, pivot, costs)
-  }
-
   pivot_covers_the_others(clues, pivot)
   summaries_join(whole, rest, alone, left_by(pivot, clues), [[pivot]], costs)
-}
-
-proof fn costs_its_members(chosen: [Size], member: Size, costs: [Cost]) {
-  claim chosen.sum(x => cost_of(x, costs))
-    >= (if chosen.has(member) { cost_of(member, costs) } else { 0 })
-      + if chosen.any(x => x != member) { 1 } else { 0 }
 }
 
 // A cheapest cover has no suspect to spare.
@@ -280,8 +249,6 @@ proof fn has_no_spare(choice: Choice, clues: [Clue], costs: [Cost], suspect: Siz
     clue.has(suspect) and every x in clue { x == suspect or not choice.suspects.has(x) }
   }
 
-  splits_in_two(choice, [[suspect]], costs)
-  costs_its_members(choice.within([[suspect]]).suspects, suspect, costs)
   prove not choice.outside([[suspect]]).covers(clues)
 }
 
@@ -307,13 +274,8 @@ proof fn is_cheapest_in_part(
     if other.covers(part) { other.cost(costs) >= choice.within(part).cost(costs) }
   } by {
     swapped = Choice { suspects: other.suspects + choice.outside(part).suspects }
-    sum_join(other.suspects, choice.outside(part).suspects, x => cost_of(x, costs))
     prove every x: Size {
       swapped.suspects.has(x) == (other.suspects.has(x) or choice.outside(part).suspects.has(x))
-    }
-
-    prove every clue in clues {
-      part.has(clue) or any x in clue { choice.outside(part).suspects.has(x) }
     }
 
     prove swapped.covers(clues)
@@ -337,7 +299,6 @@ proof fn giving_up_agrees(group: Group, clues: [Clue], costs: [Cost]) {
   claim is_solution([group], clues, costs)
 
   has_only_suspects(clues, costs)
-  prove every clue in clues { clue == [] or are_naming([group], clue[0]) }
 }
 
 spec fn Cheapest.leaves_open(self, clues: [Clue], open: [Clue]) -> Bool {
@@ -377,19 +338,14 @@ proof fn groups_agree(best: Cheapest, groups: [Group], clues: [Clue], open: [Clu
   require best.sums_up(clues, costs), best.leaves_open(clues, open), best.is_shown_by(groups, open)
   claim is_solution(groups, clues, costs)
 
-  example = Choice { suspects: best.example }
   prove every choice: Choice {
     if choice.is_cheapest(clues, costs) { agree_with(groups, choice) }
   } by {
-    prove choice.cost(costs) == best.cost and best.allows(choice, costs)
     prove choice.covers(open)
     prove every x in choice.suspects { are_naming(groups, x) } by {
       has_no_spare(choice, clues, costs, x)
     }
   }
-
-  prove example.is_cheapest(clues, costs)
-  prove agree_with(groups, example)
 }
 
 // Whether the groups solve `clues` as far as those that are `done` go.
@@ -413,15 +369,6 @@ proof fn part_agrees(
   require is_split_into(clues, parts), 0 <= at < parts.size
   require agree_on(groups, clues, joined(parts, 0, at), costs), is_solution(more, parts[at], costs)
   claim agree_on(groups + more, clues, joined(parts, 0, at + 1), costs)
-
-  prove every x: Size {
-    are_naming(groups + more, x) == (are_naming(groups, x) or are_naming(more, x))
-  }
-
-  prove every x: Size {
-    mentions(joined(parts, 0, at + 1), x)
-      == (mentions(joined(parts, 0, at), x) or mentions(parts[at], x))
-  }
 
   prove every choice: Choice {
     if choice.is_cheapest(clues, costs) {
@@ -449,12 +396,6 @@ proof fn parts_agree(
   has_only_suspects(kept, costs)
   prove every x: Size {
     if mentions(kept, x) { mentions(joined(parts, 0, parts.size), x) }
-  }
-
-  prove every choice: Choice {
-    if choice.is_cheapest(clues, costs) { agree_with(groups, choice) }
-  } by {
-    prove choice.is_cheapest(kept, costs)
   }
 
   prove clues.has([]) or are_covering(groups, kept)

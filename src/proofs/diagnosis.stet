@@ -97,6 +97,34 @@ spec fn is_merged(apart: [Finding], merged: [Finding]) -> Bool {
     }
 }
 
+proof fn adding_merges(done: [Finding], next: Finding, merged: [Finding]) {
+  require is_merged(done, merged)
+  claim is_merged(done + [next], merged + [next])
+}
+
+proof fn absorbing_merges(
+  done: [Finding],
+  next: Finding,
+  merged: [Finding],
+  at: Int,
+  both: Finding,
+) {
+  require is_merged(done, merged), 0 <= at < merged.size
+  require merged[at].has_sides_of(next), both.has_sides_of(merged[at])
+  require both.example == merged[at].example, both.failures == merged[at].failures + next.failures
+  require every fault: Fault {
+    both.names(fault) == (merged[at].names(fault) or next.names(fault))
+  }
+
+  claim is_merged(done + [next], merged.with_item_at(at, both))
+
+  // The same members are suspected, so each failure still has one that took part.
+  prove every failure: Failure {
+    both.involves(failure) == merged[at].involves(failure)
+      and both.involves(failure) == next.involves(failure)
+  }
+}
+
 spec fn Case.has_costs(self, costs: [Cost], facts: Facts) -> Bool {
   costs.size == @suspects.size and every at, fault in @suspects {
     costs[at] == 1 + if facts.tolerates(fault) { @suspects.size } else { 0 }
@@ -115,8 +143,6 @@ proof fn some_explanation_is_best(facts: Facts, start: Explanation) {
   } by {
     some_explanation_is_best(facts, other)
   }
-
-  prove facts.is_best(start) or any explanation: Explanation { facts.is_best(explanation) }
 }
 
 // A best explanation has no fault to spare, so each has a failure to itself.
@@ -190,25 +216,11 @@ proof fn best_has_only_suspects(case: Case, facts: Facts, best: Explanation) {
 proof fn cover_explains(case: Case, facts: Facts, choice: Choice) {
   require case.is_of(facts), choice.covers(case.clues)
   claim facts.is_explained_by(Explanation { faults: case.faults_of(choice.suspects) })
-
-  prove every at, failure in case.failures {
-    facts.explains(case.faults_of(choice.suspects), failure)
-  } by {
-    prove is_clue_for(case.clues[at], case.suspects, facts, failure)
-  }
 }
 
 proof fn explanation_covers(case: Case, facts: Facts, explanation: Explanation) {
   require case.is_of(facts), facts.is_explained_by(explanation)
   claim case.choice_of(explanation).covers(case.clues)
-
-  choice = case.choice_of(explanation)
-  prove every at, clue in case.clues {
-    any x in clue { choice.suspects.has(x) }
-  } by {
-    prove is_clue_for(clue, case.suspects, facts, case.failures[at])
-    prove facts.explains(explanation.faults, case.failures[at])
-  }
 }
 
 // A best explanation has no more faults than there are suspects, so one more that's tolerated
@@ -223,11 +235,8 @@ proof fn best_is_cheapest(case: Case, facts: Facts, costs: [Cost], best: Explana
   prove every other: Choice {
     if other.covers(case.clues) { other.cost(costs) >= case.score(facts, best.faults) }
   } by {
-    rival = Explanation { faults: case.faults_of(other.suspects) }
     cover_explains(case, facts, other)
     score_is_at_most_cost(case, facts, costs, other.suspects)
-    prove not facts.fits_better(rival, best)
-    prove case.score(facts, rival.faults) >= case.score(facts, best.faults)
   }
 }
 
@@ -254,7 +263,6 @@ proof fn ties_are_kept(
     choice = case.choice_of(best)
     best_is_cheapest(case, facts, costs, best)
     best_has_only_suspects(case, facts, best)
-    prove cover.agree_with(groups, choice)
     prove every at, fault in best.faults {
       every other: Fault { stands_for(fault, other) == (other == fault) }
     } by {
