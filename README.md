@@ -87,19 +87,52 @@ that some partner copes with, and then with the fewest in all. If several sets t
 fault that's in any of them.
 
 ## What's proved, and what's tested
-Proved:
-- When a writer's bytes are fanned out, every run of a reader is given those same bytes.
-- A command's output only counts if it exited with 0 and all of the output was read.
-- A run that has an expected output is only accepted if it printed that, byte for byte or as
-  normalized JSON. Giving each reader's run the right sample to match, and tallying the runs into the
-  table, are only tested.
-- The suspects for a failure all took part in it. If a reader took part, the step that matches
-  features to the failure names both sides or neither. Choosing among the suspects is only tested.
-- The trial doesn't begin, and so saves nothing, until the run has made the output folder itself.
+The proofs are about runs that finish. src/fit.stet says what it means for evidence to fit a fault,
+and when two explanations tie. They hold for that meaning, and can't say that it's the best one.
 
-Only tested:
-- That one reader's crash doesn't change another's result. Real commands crash, hang, flood their
-  output, kill their process group, exceed their memory and leave processes and files behind.
-- That the search keeps every tie. It's compared with trying every set, and with mirrored evidence.
-- That every failure is in a finding, which is also checked on every run.
-- That each example has the bytes that failed, and fails again when it's replayed.
+**The same bytes for every reader**
+- Proved: when a writer's bytes are fanned out, every run of a reader is given those same bytes.
+
+**A reader's crash**
+- Only tested: that it doesn't change another's result. Real commands crash, hang, flood their
+  output, kill their process group, exceed their memory, and leave processes behind, or a lock in
+  each of their own folders. It doesn't hold for the places under "What commands share".
+- Only tested: that a failure is tried again with nothing else running.
+
+**The table**
+- Proved: a cell counts the samples that came back from its row's writer and its column's reader. A
+  sample only counts if that writer was run on it, and that reader was run on the bytes that it
+  wrote, and printed that sample, byte for byte or as normalized JSON. It's only left out if one of
+  those two commands was run and failed, or the reader's output wasn't accepted.
+- Proved: a command's output is used if it exited with 0 and all of it was read, and not otherwise.
+- Only tested: that normalized JSON is the same just when the values are, that a member's line
+  reaches `sh`, and how the cells are laid out.
+
+**Ties**
+- Proved: the report names every fault that's in any best explanation, and only says "Most likely at
+  fault" of one that's in all of them. So if a writer's fault and a reader's fit equally well, both
+  are named as possibilities. That holds for a feature and for a single sample, after findings are
+  merged, and when the search gives up.
+- Only tested, against trying every set: that a search that finishes names nobody else, that rivals
+  come in the same finding, and the number in "2 of these". It's also only tested that the search
+  finishes at a consortium's size.
+- Only tested: how a fault's samples are listed. The report gives the first three and a count.
+
+**Every failure is explained**
+- Proved: some fault fits every failure, and every failure is in a finding. A finding only has
+  failures that happened, and one of its suspects took part in each.
+- Only tested: that each of a finding's suspects took part in one of its failures.
+- Checked on every run: that the search comes back with an explanation, and that no finding is empty.
+
+**Examples**
+- Proved: the bytes that a reader failed on are held in a file for that sample and writer, and no
+  other bytes are held under that name. Each finding's example is one of its own failures, and is
+  saved with that failure's sample and a copy of that file.
+- Proved: without `--rewrite`, `replay` of a reader's failure runs nothing but the reader that the
+  example names, on the bytes that it read from the example. Otherwise the example's writer gets the
+  saved sample, and its reader, if it has one, gets what that wrote.
+- Only tested: that the files read back as they were saved, that the report's command names the right
+  folder, and that an example fails again.
+
+**The output folder**
+- Proved: the trial doesn't begin, and so saves nothing, until the run has made the folder itself.
