@@ -125,14 +125,14 @@ and when two explanations tie. They hold for that meaning, and can't say that it
 - Checked on every run: that the search comes back with an explanation, and that no finding is empty.
 
 **Examples**
-- Proved: the bytes that a reader failed on are held in a file for that sample and writer, and no
-  other bytes are held under that name. Each finding's example is one of its own failures, and is
-  saved with that failure's sample and a copy of that file.
+- Proved: the bytes that a reader failed on are held under a name for that sample and writer, and
+  no other bytes are. Each finding's example is one of its own failures, and is saved with that
+  failure's sample and a copy of what's held for it.
 - Proved: without `--rewrite`, `replay` of a reader's failure runs nothing but the reader that the
   example names, on the bytes that it read from the example. Otherwise the example's writer gets the
   saved sample, and its reader, if it has one, gets what that wrote.
-- Only tested: that the files read back as they were saved, that the report's command names the right
-  folder, and that an example fails again.
+- Only tested: that different names are different files, that they read back as they were saved,
+  that the report's command names the right folder, and that an example fails again.
 
 **The output folder**
 - Proved: the trial doesn't begin, and so saves nothing, until the run has made the folder itself.
