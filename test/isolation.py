@@ -106,6 +106,15 @@ def a_crash_leaves_no_lock_for_the_next_reader():
     assert not list(USERS_FOLDER.iterdir())
 
 
+def a_crash_gives_the_next_reader_no_extra_time():
+    # Clearing up after the crash keeps the program busy while the other's time runs out.
+    messy = "sleep 2.9 & seq 100000 | xargs touch; wait; kill -SEGV $$"
+    members = [("a", "cat", messy), ("b", "false", "sleep 3.05; cat")]
+    command = make_suite("messy", members, b"x", timeout_seconds=3)
+    row = first_row(command + ["--jobs", "2"])
+    assert row == ["0/1", "0/1"], row
+
+
 def readers_get_the_same_random_bytes():
     reader = 'sha256sum >> "$NOTES/sums"'
     members = [("a", "head -c 3000000 /dev/urandom", reader)]
@@ -135,6 +144,7 @@ def an_interruption_cleans_up():
 
 wild_readers_spare_the_others()
 a_crash_leaves_no_lock_for_the_next_reader()
+a_crash_gives_the_next_reader_no_extra_time()
 readers_get_the_same_random_bytes()
 an_interruption_cleans_up()
 assert not list(SCRATCH.iterdir())
