@@ -1,13 +1,16 @@
 import clock { FakeRandom }
 import exec { FakeExec, FakeStreams, Script, Scripts }
-import system { Disks, FakeDisk }
+import sim
+import system { Disks, FakeDisk, FakeEnv }
+import tasks
 import unix { FakeProcess }
 
 with Fs, Disk, Disks, FileInfo, FileControl = FakeDisk.new(),
   Exec, Scripts = FakeExec.new(),
   Net = FakeStreams.new(),
   Random = FakeRandom.new(),
-  Process = FakeProcess.new()
+  Process = FakeProcess.new(),
+  Env = FakeEnv.new()
 
 fn play(script: Script, limits: Limits = Limits {}) -> Ending {
   io.make_folders("/tmp")
@@ -52,4 +55,25 @@ test "each run has a folder of its own, which is gone afterward" {
   folders = Exec.start_settings.filter_map(start => start.folder?.display())
   expect folders.size == 2 and folders[0] != folders[1]
   expect io.list_names("/tmp").is_empty()
+}
+
+type Seconds = Int where 0 <= it <= 20
+
+// The program can be held up by another run's files or output, or by being paused.
+test "however the program is held up, no command passes after its time limit" (
+  needs: Seconds,
+  held_from: Seconds,
+  held_for: Seconds,
+) {
+  needed = Duration.from_seconds(needs) + 500ms
+  (ending, _) = tasks.all(
+    () => play(Script { steps: [:read_to_end, :sleep(needed), :stdout("[8]")] }),
+    () => {
+      _ = tasks.sleep(Duration.from_seconds(held_from))
+      sim.block_core(Duration.from_seconds(held_for))
+    },
+  )
+
+  if needed > 10s { expect ending == :failed("took over 10s") }
+  if needed < 10s and held_from + held_for < 10 { expect ending == :printed("[8]".bytes) }
 }
