@@ -12,6 +12,9 @@ pub type Ending = printed(List<u8>) | failed(Text)
 // This machine couldn't run the command, or the run was interrupted. That's no member's fault.
 pub data NotRun { reason: Text }
 
+// `took` lasts until this program saw the command end, which is later if the program was busy.
+data Execution { run: exec.RunResult, took: Duration }
+
 // How long a command's helpers have to exit once it has, before they're killed.
 const linger = 1s
 
@@ -57,23 +60,27 @@ fn Shell.start_options(self, scratch: Path) -> exec.Start {
 
 // Runs `line` with `input` on a pipe of its own, in a new, empty folder that's then removed. So a
 // crash leaves no process, and no lock or half-written file there, for a later run to meet.
-fn Shell.execute(self, line: Str, input: [u8]) -> exec.RunResult {
+fn Shell.execute(self, line: Str, input: [u8]) -> Execution {
   claim before exec.run(_, _, _, _, offered, _) { offered is some(bytes) and bytes == input }
   claim if succeeds {
-    exec.run returned result
-      or any exec.run(_, _, _, _, _, _) failed problem { problem.result == result }
+    exec.run returned result.run
+      or any exec.run(_, _, _, _, _, _) failed problem { problem.result == result.run }
   }
 
   io.with_temp_folder(scratch => {
-    exec.run(
+    options = @start_options(scratch)
+    started = Clock.monotonic()
+    run = exec.run(
       exec.any_program("sh", ["-c", line]),
-      @start_options(scratch),
+      options,
       timeout: @limits.timeout_seconds,
       max_output_bytes: @limits.output_mib << 20,
       input: input,
     ) catch exec.RunError(e) {
       e.result
     }
+
+    Execution { run, took: Clock.monotonic() - started }
   }) catch e {
     fail NotRun { reason: e.unquoted() }
   }
@@ -81,7 +88,7 @@ fn Shell.execute(self, line: Str, input: [u8]) -> exec.RunResult {
 
 // A command that kills its parent quickly enough looks like a failure to start. That mustn't end
 // everyone's run, so the machine is only blamed if it can't run an empty command either.
-fn Shell.is_working(self) -> Bool { @execute(":", []).status is :exited(0) }
+fn Shell.is_working(self) -> Bool { @execute(":", []).run.status is :exited(0) }
 
 fn last_words(errors: [u8]) -> Text {
   words = errors.trim_end()
@@ -90,18 +97,31 @@ fn last_words(errors: [u8]) -> Text {
   if line.is_empty() { "" } else { ": {line.trim().first_bytes(last_words_bytes)}" }
 }
 
-fn Shell.ending(self, take run: exec.RunResult) -> Ending {
-  // Output only counts if the command ended well and all of it was read.
+spec fn Shell.has_ended_well(self, execution: Execution) -> Bool {
+  execution.run.status is :exited(0)
+    and execution.run.complete
+    and execution.took <= @limits.timeout_seconds
+}
+
+fn Shell.ending(self, take execution: Execution) -> Ending {
+  // Output only counts if the command ended well and in time, and all of it was read.
   claim if succeeds and result is :printed(output) {
-    (old run).status is :exited(0) and (old run).complete and output == (old run).unchecked_output
+    @has_ended_well(old execution) and output == (old execution).run.unchecked_output
   }
 
   // And then it does count.
-  claim if (old run).status is :exited(0) and (old run).complete {
-    succeeds and result is :printed(_)
+  claim if @has_ended_well(old execution) { succeeds and result is :printed(_) }
+
+  Execution { run, took } = take execution
+
+  // `exec.run` accepts a command that overran while this program was too busy to stop it.
+  status: exec.ExitStatus = if run.complete and took > @limits.timeout_seconds {
+    :timed_out
+  } else {
+    run.status
   }
 
-  how = match run.status {
+  how = match status {
     :exited(0) if run.complete => return :printed(run.unchecked_output)
     :exited(0) => "left a process running"
     :exited(code) => "exited with {code}"
@@ -125,12 +145,11 @@ pub fn Shell.run(self, line: Str, input: [u8]) -> Ending {
   }
 
   claim if succeeds and result is :printed(output) {
-    any Shell.execute(_, started, offered) returned run {
+    any Shell.execute(_, started, offered) returned execution {
       started == line
         and offered == input
-        and run.status is :exited(0)
-        and run.complete
-        and run.unchecked_output == output
+        and @has_ended_well(execution)
+        and execution.run.unchecked_output == output
     }
   }
 
