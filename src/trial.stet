@@ -89,17 +89,42 @@ spec fn is_acceptable(ending: Ending, mode: compare.Mode, wanted: Wanted) -> Boo
   }
 }
 
-// Runs a command once. Output that isn't what was wanted is a failure.
-pub fn Trial.attempt(self, line: Str, input: [u8], wanted: Wanted) -> Ending {
-  claim if succeeds { is_acceptable(result, @suite.compare, wanted) }
-  claim if succeeds { @has_ended(line, input, wanted, result) }
+// Output that isn't what was wanted is a failure.
+fn Trial.judge(self, take ending: Ending, wanted: Wanted) -> Ending {
+  claim is_acceptable(result, @suite.compare, wanted)
+  claim result == old ending
+    or (old ending is :printed(output)
+      and wanted is :sample(expected)
+      and result is :failed(how)
+      and compare.mismatch(@suite.compare, expected, output) == how)
 
-  ending = @shell.run(line, input)
   if ending is :printed(output) and wanted is :sample(expected) {
     if compare.mismatch(@suite.compare, expected, output) is some(how) { return :failed(how) }
   }
 
   ending
+}
+
+// Runs a command once.
+pub fn Trial.attempt(self, line: Str, input: [u8], wanted: Wanted) -> Ending {
+  claim if succeeds { is_acceptable(result, @suite.compare, wanted) }
+  claim if succeeds { @has_ended(line, input, wanted, result) }
+
+  @judge(@shell.run(line, input), wanted)
+}
+
+fn Trial.run_side_by_side(self, lines: [Text], input: [u8]) -> List<Ending> {
+  claim before Shell.run(_, _, offered) { offered == input }
+  claim result.size == lines.size and every at, ending in result {
+    if ending is :printed(output) { has_printed(lines[at], input, output) }
+  }
+
+  // A large output takes seconds to judge, which would count against any command that's running.
+  claim compare.mismatch never called
+
+  tasks.map(lines, max_tasks: @jobs, line => {
+    @shell.run(line, input) catch e { :failed("couldn't be run: {e.reason}") }
+  })
 }
 
 // Offers one input to each command, and returns their runs in the same order.
@@ -117,20 +142,13 @@ fn Trial.fan_out(self, lines: [Text], input: [u8], wanted: Wanted) -> List<Run> 
     every at, run in result { @has_ended(lines[at], input, wanted, run.ending) }
   }
 
-  first_tries: List<Ending> = tasks.map(lines, max_tasks: @jobs, line => {
-    @attempt(line, input, wanted) catch e { :failed("couldn't be run: {e.reason}") }
-  })
-
-  prove every ending in first_tries { is_acceptable(ending, @suite.compare, wanted) }
-  prove every at, ending in first_tries {
-    if ending is :printed(output) { has_printed(lines[at], input, output) }
-  }
-
+  first_tries = @run_side_by_side(lines, input)
   var runs = List<Run>()
-  for at, first_try in take first_tries {
+  for at, unjudged in take first_tries {
     invariant runs.size == at
       and every i, run in runs { @has_ended(lines[i], input, wanted, run.ending) }
 
+    first_try = @judge(unjudged, wanted)
     if first_try is :failed(how) {
       ending = @attempt(lines[at], input, wanted)
       runs.push(Run { ending, false_alarm: if ending is :printed(_) { how } else { none } })
