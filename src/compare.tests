@@ -19,6 +19,11 @@ test "any change of value does" {
   expect json_mismatch(`{"id": 9007199254740993, "tags": ["a", "b"]}`, output) is not none
 }
 
+test "a name that's repeated deep in an assembly isn't hidden" {
+  (start, end) = (`{"parts": [`.repeat(50), "]}".repeat(50))
+  expect json_mismatch(start + `{"id": 1}` + end, start + `{"id": 2, "id": 1}` + end) is not none
+}
+
 test "the first difference is shown with what surrounds it" {
   expect json_mismatch(`["Müller"]`, `["M?ller"]`)
     == `printed ["M?ller"] where the sample has ["M\xc3\xbcller"]`
