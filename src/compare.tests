@@ -39,3 +39,39 @@ test "any output can be judged and safely shown" (mode: Mode, output: List<u8>) 
     expect message.bytes.all(byte => byte >= ' ')
   }
 }
+
+type Depth = Int where 0 <= it <= 30_000
+
+// Some of these look like JSON's own punctuation, or like each other.
+table Word   | spelling: Str | other_spelling: Str {
+  plain      | `"a"`         | `"\u0061"`
+  empty      | `""`          | `""`
+  colon      | `":"`         | `"\u003a"`
+  quote      | `"\":"`       | `"\u0022:"`
+  backslash  | `"\\"`        | `"\u005c"`
+  accent     | `"é"`         | `"\u00e9"`
+  half       | `"\ud800"`    | `"\uD800"`
+  other_half | `"\ud801"`    | `"\uD801"`
+}
+
+fn nested(depth: Int, members: [Text]) -> Text {
+  `{"in": [`.repeat(depth) + "\{{members.join(",")}}" + "]}".repeat(depth)
+}
+
+test "at any depth, an object with the sample's last values is right unless it repeats a name" (
+  depth: Depth,
+  members: List<(Word, Word, Bool)>,
+) {
+  last_values = Map.of(members, member => (member.0, member.1))
+  sample = last_values.map((name, value) => "{name.spelling}: {value.spelling}")
+  output = members.map(((name, value, is_respelled)) => {
+    if is_respelled {
+      "{name.other_spelling}:{value.other_spelling}"
+    } else {
+      "{name.spelling}:{value.spelling}"
+    }
+  })
+
+  is_accepted = json_mismatch(nested(depth, sample), nested(depth, output)) is none
+  expect is_accepted == (last_values.size == members.size)
+}
