@@ -6,6 +6,22 @@ pub type Mode = json | bytes
 // How many bytes are shown on each side of the first difference.
 const context = 24
 
+// How many names there are in all the objects of some valid JSON. Each has a colon after it.
+fn name_count(text: [u8]) -> Int {
+  var count = 0, is_in_string = false, is_escaped = false
+  for byte in text {
+    match byte {
+      _ if is_escaped => is_escaped = false
+      '\\' => is_escaped = true
+      '"' => is_in_string = not is_in_string
+      ':' if not is_in_string => count += 1
+      else => {}
+    }
+  }
+
+  count
+}
+
 // Returns a spelling that two texts share exactly when they mean the same.
 pub fn canonical(mode: Mode, contents: [u8]) -> List<u8> {
   claim if mode is :bytes { succeeds and result == contents }
@@ -13,9 +29,19 @@ pub fn canonical(mode: Mode, contents: [u8]) -> List<u8> {
   match mode {
     :bytes => copy contents
     :json => {
-      // `normalize` alone would keep the last value of a repeated name, and hide the other.
-      _ = json.parse(contents)
-      json.normalize(contents).into_bytes()
+      normalized = json.normalize(contents).into_bytes()
+
+      // `normalize` keeps only the last value of a repeated name, which would hide the others.
+      // `json.parse` would refuse one, but not below 100 levels.
+      if name_count(normalized) != name_count(contents) {
+        fail json.Error {
+          path: "",
+          reason: "has a duplicate key in an object",
+          cause: :duplicate_name,
+        }
+      }
+
+      normalized
     }
   }
 }

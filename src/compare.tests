@@ -24,6 +24,13 @@ test "a name that's repeated deep in an assembly isn't hidden" {
   expect json_mismatch(start + `{"id": 1}` + end, start + `{"id": 2, "id": 1}` + end) is not none
 }
 
+test "output that isn't valid JSON in UTF-8 is never accepted" (output: List<u8>) {
+  spoiled = concat([`["`, output, `"]`])
+  if json.find_error(spoiled, false) is some(e) and e.cause is :not_json {
+    expect canonical(:json, spoiled) fails json.Error { cause: :not_json, .. }
+  }
+}
+
 test "the first difference is shown with what surrounds it" {
   expect json_mismatch(`["Müller"]`, `["M?ller"]`)
     == `printed ["M?ller"] where the sample has ["M\xc3\xbcller"]`
