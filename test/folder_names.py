@@ -30,5 +30,13 @@ def is_reproducible(name):
 
 
 names = [b"-draft", "café".encode("latin-1")]
+
+# Every byte that a name can have, at each end, and beside text that does need quotes.
+allowed = [bytes([byte]) for byte in range(1, 256) if byte != ord("/")]
+names += [byte + b"x" + byte for byte in allowed]
+names += [byte + b"\xff'" + byte for byte in allowed if byte.isascii()]
+
+# Stet itself uses this character to stand for a byte that isn't UTF-8.
+names += ["\U0010fee9".encode(), "café".encode(), b"./-dotted"]
 broken = [name for name in names if not is_reproducible(name)]
 assert not broken, broken
