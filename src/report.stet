@@ -1,6 +1,7 @@
 // The report for people to read.
 import printf
 import shlex
+import system
 import unicode
 import ./diagnosis { Finding }
 import ./evidence { Evidence, Failure }
@@ -136,9 +137,31 @@ fn describe_pairs(tried: Suite, failures: [Failure]) -> Text {
   parts.join("; ")
 }
 
+fn octal_escapes(bytes: [u8]) -> Text { bytes.map(byte => "\\{Int(byte).to_radix(8, 3)}").join("") }
+
+// Spells a path so that `sh` passes on its very bytes, and `replay` doesn't take it for an option.
+fn shell_word(path: Str) -> Text {
+  bytes = system.raw_name_bytes(if path.starts_with("-") { "./{path}" } else { path })
+  if bytes.utf8() is some(text) { return shlex.quote(text) }
+
+  // The report is in UTF-8, so the shell has to make the bytes that aren't.
+  var word = ""
+  for part in bytes.chunks_by(byte => byte < 128) {
+    word.add(
+      if part.utf8() is some(text) {
+        shlex.quote(text)
+      } else {
+        "\"$(printf '{octal_escapes(part)}')\""
+      }
+    )
+  }
+
+  word
+}
+
 fn replay_command(folders: Folders, number: Int) -> Text {
   example = "{folders.out.trim_suffix("/")}/{examples.folder_name(number)}"
-  shlex.join(["crosscheck", "replay", folders.suite, example])
+  "crosscheck replay {shell_word(folders.suite)} {shell_word(example)}"
 }
 
 fn describe_finding(tried: Suite, number: Int, finding: Finding, folders: Folders) -> Text {
