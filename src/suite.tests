@@ -56,6 +56,14 @@ test "a sample has to be a file inside the suite" {
   expect load_listing(acme, `{"file": "nut.json"}`) fails io.Error { reason: :missing, .. }
 }
 
+test "a path inside the suite can be spelled in any way, and is still listed once" {
+  Fs.files["suite/kits/nut.json"] = "[2]".bytes
+  nut = "\{\"file\": \"{each("./kits/nut.json", "kits//nut.json", "kits/./nut.json")}\"}"
+  expect load_listing(acme, nut).samples[0].contents == "[2]".bytes
+  expect complaint(acme, nut + `, {"file": "kits/nut.json"}`)
+    == "suite.json: sample kits/nut.json is listed twice"
+}
+
 test "a sample has to be JSON, unless the suite compares bytes" {
   Fs.files["suite/nut.csv"] = "M8,2".bytes
   nut = `{"file": "nut.csv"}`
