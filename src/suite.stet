@@ -60,6 +60,22 @@ fn check_names(what: Str, names: [Text]) {
   }
 }
 
+// Gives the file its shortest spelling, so that ./a and a are known to be the same.
+fn ListedSample.tidied(self, folder: Path) -> ListedSample {
+  claim if succeeds {
+    any Path.relative_path_of(_, spelled) returned shortest {
+      spelled == @file and result.file == shortest and result.features == @features
+    }
+  }
+
+  shortest = folder.relative_path_of(@file) catch _ { fail outside_suite(@file) }
+  ListedSample { ..self, file: Name.of(shortest) else fail outside_suite(@file) }
+}
+
+fn outside_suite(file: Str) -> Invalid {
+  Invalid { message: "suite.json: sample {file} isn't a path inside the suite" }
+}
+
 fn load_sample(folder: Path, listed: ListedSample, mode: compare.Mode) -> Sample {
   // Readers are judged against the very sample that writers are given.
   claim if succeeds { compare.canonical(mode, result.contents) == result.expected }
@@ -79,8 +95,7 @@ fn load_sample(folder: Path, listed: ListedSample, mode: compare.Mode) -> Sample
     }
   }
 
-  path = folder.inside(listed.file)
-    else fail Invalid { message: "suite.json: sample {listed.file} isn't a path inside the suite" }
+  path = folder.inside(listed.file) else panic("a tidied path is inside the suite")
 
   var features = List<Text>()
   for feature in listed.features { features.push_unique(feature) }
@@ -100,7 +115,8 @@ pub fn load(folder: Path) -> Suite {
   }
 
   check_names("member", listing.members.map(member => member.name))
-  check_names("sample", listing.samples.map(sample => sample.file))
-  samples = listing.samples.map(listed => load_sample(folder, listed, listing.compare))
+  tidied = listing.samples.map(listed => listed.tidied(folder))
+  check_names("sample", tidied.map(listed => listed.file))
+  samples = tidied.map(listed => load_sample(folder, listed, listing.compare))
   Suite { members: listing.members, samples, compare: listing.compare, limits: listing.limits }
 }

@@ -50,7 +50,7 @@ test "a mistake in suite.json is refused, and its place is named" {
 }
 
 test "a sample has to be a file inside the suite" {
-  file = each("../bolt.json", "/bolt.json")
+  file = each("../bolt.json", "/bolt.json", "./../bolt.json", ".")
   expect complaint(acme, "\{\"file\": \"{file}\"}")
     == "suite.json: sample {file} isn't a path inside the suite"
   expect load_listing(acme, `{"file": "nut.json"}`) fails io.Error { reason: :missing, .. }
