@@ -144,12 +144,13 @@ pub fn Shell.run(self, line: Str, input: [u8]) -> Ending {
     (started == line and offered == input) or started == ":"
   }
 
-  claim if succeeds and result is :printed(output) {
+  // A run that went well gives its output, and only one that didn't is a failure.
+  claim if succeeds {
     any Shell.execute(_, started, offered) returned execution {
-      started == line
-        and offered == input
-        and @has_ended_well(execution)
-        and execution.run.unchecked_output == output
+      started == line and offered == input and match result {
+        :printed(output) => @has_ended_well(execution) and execution.run.unchecked_output == output
+        :failed(_) => not @has_ended_well(execution)
+      }
     }
   }
 
