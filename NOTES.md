@@ -8,8 +8,17 @@
   some partner copes with, and then the fewest faults in all. Two that are level on both counts fit
   equally well. How many partners cope isn't counted, since an unrelated fault elsewhere would then
   tip the balance.
+- **Should a broken reader be able to settle a tie?** Here it can. Say that only b's reader rejects
+  what a writes for a feature, so that both are named. If all the other readers then crash on
+  everything, nobody is left to cope with a's writer, and it's blamed alone. The alternative is to
+  keep the tie unless a second working partner fails too, which would name more suspects.
+- **Is a command that fails only sometimes compatible?** Here a failure has to happen twice running.
+  A reader that prints a wrong value once is listed at the end of the report, but gets a full cell
+  and exit code 0, even with `--jobs 1`, where no neighbor can be the cause. The alternative is to
+  count a wrong value, or any failure of a command that ran alone, the first time.
 - **Are the members' commands trusted?** Here they may be buggy but aren't hostile. They run with
-  the user's rights, so one that sets out to damage another's files or processes can.
+  the user's rights, so one that sets out to damage another's files or processes can. One that sends
+  SIGKILL to its parent fails, but what it started keeps running.
 - **How far apart do commands have to be kept?** Each run has its own working, home and temporary
   folder. That keeps rule 2 for a library that finds its folders by the usual variables, but not for
   one that leaves a lock at a fixed path. Closing that would take a sandbox. README.md lists what
@@ -28,6 +37,9 @@
 - A failure only counts if it happens again with no other command running. One that doesn't is listed
   at the end of the report, and doesn't change the exit code. So each failure is run twice, and a
   command that hangs costs its time limit twice.
+- A command's time runs until crosscheck sees it end. If crosscheck was busy or paused past the
+  limit, that try is a failure, even if the command was quick.
+- A command that isn't installed is its member's failure, with the shell's exit code 127.
 - A writer that succeeded is never run again on that sample, and its output isn't judged by itself.
 - If a writer fails, that sample counts as not having come back from any reader, and only the writer
   is blamed.
@@ -37,10 +49,11 @@
   memory applies to each of a command's processes.
 - A command can't write a core file.
 - The report shows the last line of a failed command's standard error, up to 200 bytes.
-- In JSON, a repeated name is a failure, and numbers have to be exactly equal.
-- A sample's file has to be inside the suite, and no link may lead out of it.
+- In JSON, a repeated name is a failure at any depth, and numbers have to be exactly equal.
+- A sample's file has to be inside the suite, and no link may lead out of it. Its path can't have
+  `..` in it, and the report spells it in the shortest way, without `./`.
 - An example uses its saved sample, and the suite's commands and limits as they are now.
 - If a tangle of failures takes more than a few seconds' search, the finding says so and names every
   suspect in it.
-- If the machine can't run a command at all, or the run is interrupted, nobody is blamed and the
+- If the machine can't start `sh` at all, or the run is interrupted, nobody is blamed and the
   output folder is removed. A folder without report.txt is from a run that was killed.

@@ -84,7 +84,8 @@ A fault is one member's writer or reader, on one feature or on every sample. It 
 failure if no sample with that feature got through that pair. Where no feature fits, the fault is on
 the sample itself. crosscheck looks for the set of faults that explains every failure with the fewest
 that some partner copes with, and then with the fewest in all. If several sets tie, it names every
-fault that's in any of them.
+fault that's in any of them. Samples that no feature fits are judged one by one, so if a tie lists
+several, the writer may be at fault on one and the reader on another.
 
 ## What's proved, and what's tested
 The proofs are about runs that finish. src/fit.stet says what it means for evidence to fit a fault,
@@ -96,7 +97,9 @@ and when two explanations tie. They hold for that meaning, and can't say that it
 **A reader's crash**
 - Only tested: that it doesn't change another's result. Real commands crash, hang, flood their
   output, kill their process group, exceed their memory, and leave processes behind, or a lock in
-  each of their own folders. It doesn't hold for the places under "What commands share".
+  each of their own folders. It doesn't hold for the places under "What commands share", and a
+  reader that reads nothing can change who's blamed (see NOTES.md).
+- Only tested: that no command passes after its time limit, even while the program is busy.
 - Only tested: that a failure is tried again with nothing else running.
 
 **The table**
@@ -104,9 +107,11 @@ and when two explanations tie. They hold for that meaning, and can't say that it
   sample only counts if that writer was run on it, and that reader was run on the bytes that it
   wrote, and printed that sample, byte for byte or as normalized JSON. It's only left out if one of
   those two commands was run and failed, or the reader's output wasn't accepted.
-- Proved: a command's output is used if it exited with 0 and all of it was read, and not otherwise.
-- Only tested: that normalized JSON is the same just when the values are, that a member's line
-  reaches `sh`, and how the cells are laid out.
+- Proved: a command's output is used if it exited with 0, all of it was read, and the time that was
+  measured is within the limit, and not otherwise.
+- Only tested: that suite.json is read rightly, that normalized JSON is the same just when the
+  values are, that a repeated name is caught, that a member's line reaches `sh`, and how the cells
+  are laid out.
 
 **Ties**
 - Proved: the report names every fault that's in any best explanation, and only says "Most likely at
@@ -115,7 +120,7 @@ and when two explanations tie. They hold for that meaning, and can't say that it
   merged, and when the search gives up.
 - Only tested, against trying every set: that a search that finishes names nobody else, that rivals
   come in the same finding, and the number in "2 of these". It's also only tested that the search
-  finishes at a consortium's size.
+  finishes at a consortium's size, with faults that follow the features. It can give up on others.
 - Only tested: how a fault's samples are listed. The report gives the first three and a count.
 
 **Every failure is explained**
