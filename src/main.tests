@@ -5,18 +5,22 @@ import tasks
 import server/scenarios { CommandResult, read_file, run_command, start_command, write_file }
 
 // A command copies its input to its output, but for what its words say. A word such as
-// "crash:kit" only applies to an input that has "kit" in it.
+// "crash:kit" only applies to an input that has "kit" in it, and "crash@2:kit" only to the second
+// time that this line is run on such an input.
 fn fake_shell(_program: Str) -> u8 {
   play(Env.args()[1], io.read_stdin()) catch e { panic("the fake shell failed: {e}") }
 }
 
 fn play(line: Str, input: [u8]) -> u8 {
   var output = copy input
+  if line.has('@') { io.append_lines("/tries", "{try_name(line, input)}\n") }
   for word in line.words() {
-    (action, trigger) = word.cut(':')
+    (step, trigger) = word.cut(':')
+    (action, on_try) = step.cut('@')
     if not input.contains(trigger else "") { continue }
+    if on_try is some(number) and number.to_int() != try_count(line, input) { continue }
     match action {
-      "copy" => {}
+      "copy" | "behave" => {}
       "crash" => return 139
       "shout" => {
         _ = Stderr.write("\u{1b}[2Jno\n")
@@ -48,6 +52,13 @@ fn play(line: Str, input: [u8]) -> u8 {
 
   io.write_stdout(output)
   0
+}
+
+fn try_name(line: Str, input: [u8]) -> Text { "{line} on {input.utf8_lossy()}" }
+
+// How often a line with an @ in it has been run on this input.
+fn try_count(line: Str, input: [u8]) -> Int {
+  io.read_text("/tries").lines().count(tried => tried == try_name(line, input))
 }
 
 fn lock_file() -> Path { "{Env.get("HOME") else "/tmp"}/.pdx.lock" }
@@ -321,6 +332,105 @@ test "whatever the flaws, the table is as a model says, and each example fails a
         expect read_file("out/finding-{at + 1}/written") == "{json.quote(sample)}{mark}"
       }
     }
+  })
+}
+
+// What a command can do on one try. A writer's output isn't judged, so it can't garble.
+table Act | how: Str {
+  behave  | ""
+  crash   | "exited with 139"
+  shout   | "exited with 1: \u{fffd}[2Jno"
+  hang    | "took over 10s"
+  garble  | "printed [] where the sample has \"kit-inch\""
+}
+
+type LaterTry = Int where 2 <= it <= 8
+
+// What a command does with kit-inch on its first try, and on one later try. It behaves on the rest.
+data Habit { first: Act, later: Act, later_try: LaterTry }
+
+type WritersHabit = Habit where it.first is not :garble and it.later is not :garble
+
+// The first word does nothing, but gives each command its own count of tries.
+fn Habit.line(self, name: Str) -> Text {
+  "behave:{name} {@first.name}@1:kit-inch {@later.name}@{@later_try}:kit-inch"
+}
+
+type Standing = sound | excused(Act) | unsteady(Act) | broken(Act)
+
+// A model of how a command is judged, and of how many tries that takes.
+fn Habit.standing(self, jobs: Int) -> (Standing, Int) {
+  fails_again = @later is not :behave
+  if @first is :behave { return (:sound, 1) }
+  if fails_again and @later_try == 2 { return (:broken(@later), 2) }
+  if jobs == 1 and @first is not :hang { return (:unsteady(@first), 2) }
+  if fails_again and @later_try <= 7 { return (:unsteady(@later), @later_try) }
+  (:excused(@first), 7)
+}
+
+// What the model says of a run: the lines of failures.txt, and those at the end of the report.
+data Lists { counted: Text = "", uncounted: Text = "" }
+
+// Returns whether the sample may stay in the table.
+fn Lists.add(edit self, who: Str, standing: Standing) -> Bool {
+  match standing {
+    :sound => {}
+    :excused(act) => @uncounted.add("  {who} {act.how}\n")
+    :unsteady(act) | :broken(act) => @counted.add("{who} {act.how}\n")
+  }
+
+  standing is :sound | :excused(_)
+}
+
+test "on whichever tries commands fail, just the failures that happened alone are counted" (
+  writers: [WritersHabit; 2],
+  readers: [Habit; 2],
+  has_one_job: Bool,
+) with scenarios {
+  set_time_limit(120s)
+  jobs = if has_one_job { 1 } else { 2 }
+  names: [Str] = ["a", "b"]
+
+  // b marks its bytes, so a reader's tries on them are counted apart from those on a's.
+  writing = [writers[0].line("a-writer"), "mark {writers[1].line("b-writer")}"]
+  reading = [readers[0].line("a-reader"), readers[1].line("b-reader")]
+  written: [Str] = [`"kit-inch"`, "\"kit-inch\"\t"]
+  with_members([("a", writing[0], reading[0]), ("b", writing[1], reading[1])], () => {
+    result = run_command("run suite -o out -j {jobs}")
+    var lists = Lists {}, rows = List<Text>()
+    var unsteady_writers = List<Text>(), unsteady_readers = List<Text>()
+    for w, writer in names {
+      (wrote, write_count) = writers[w].standing(jobs)
+      expect try_count(writing[w], `"kit-inch"`) == write_count
+      is_written = lists.add("kit-inch: {writer}'s writer", wrote)
+      if wrote is :unsteady(_) { unsteady_writers.push("{writer}'s writer") }
+
+      var row: List<Text> = ["3/4", "3/4"]
+      for r, reader in names {
+        if wrote is :broken(_) { break }
+        (reads, read_count) = readers[r].standing(jobs)
+        expect try_count(reading[r], written[w]) == read_count
+        is_read = lists.add("kit-inch from {writer}: {reader}'s reader", reads)
+        if reads is :unsteady(_) { unsteady_readers.push_unique("{reader}'s reader") }
+        if is_written and is_read { row[r] = "4/4" }
+      }
+
+      rows.push(row.join(" "))
+    }
+
+    expect cells(result.stdout) == rows
+    expect result.exit_code == if lists.counted.is_empty() { 0 } else { 1 }
+    expect read_file("out/failures.txt") == lists.counted
+    expect (result.stdout.cut_text("aren't counted:\n").1 else "") == lists.uncounted
+
+    // The findings end with one for each unsteady command. There are others only if one is broken.
+    blamed = result.stdout.lines().filter_map(line => line.strip_prefix("Finding "))
+    unsteady = unsteady_writers + unsteady_readers
+    expect blamed.last_items(unsteady.size).map(line => "{line[3..]}")
+      == unsteady.map(who => "Most likely at fault: {who}, which fails only sometimes")
+    is_any_broken = writers.any(habit => habit.standing(jobs).0 is :broken(_))
+      or readers.any(habit => habit.standing(jobs).0 is :broken(_))
+    expect (blamed.size > unsteady.size) == is_any_broken
   })
 }
 
