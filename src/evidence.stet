@@ -16,7 +16,7 @@ pub data Evidence {
   // By sample, and then by writer.
   deliveries: List<List<Delivery>> = [],
   // Failures that didn't happen again when the command ran alone, and so don't count.
-  unsteady: List<Failure> = [],
+  false_alarms: List<Failure> = [],
 }
 
 pub spec fn Evidence.came_back(self, sample: Int, writer: Int, reader: Int) -> Bool {

@@ -27,7 +27,7 @@ fn read_back(runner: Trial, reader: Member, written: [u8], sample: [u8]) -> Outc
         and offered == written
         and wanted is :sample(expected)
         and compare.canonical(runner.suite.compare, sample) == expected
-        and result.has_failed == (ending is :failed(_))
+        and result.has_failed == (ending is :failed(_, _))
     }
   }
 
@@ -38,7 +38,7 @@ fn read_back(runner: Trial, reader: Member, written: [u8], sample: [u8]) -> Outc
   who = "{reader.name}'s reader"
   match runner.attempt(reader.reader, written, :sample(expected)) {
     :printed(_) => Outcome { has_failed: false, message: "Passes: {who} printed the sample" }
-    :failed(how) => failed(who, how)
+    :failed(how, _) => failed(who, how)
   }
 }
 
@@ -73,7 +73,7 @@ pub fn run(runner: Trial, saved: Saved, rewrite: Bool) -> Outcome {
               and outcome == result
           }
         } else {
-          result.has_failed == (ending is :failed(_))
+          result.has_failed == (ending is :failed(_, _))
         }
     }
   }
@@ -85,7 +85,7 @@ pub fn run(runner: Trial, saved: Saved, rewrite: Bool) -> Outcome {
   writer = member_named(runner.suite, saved.writer)
   who = "{writer.name}'s writer"
   match runner.attempt(writer.writer, saved.sample, :anything) {
-    :failed(how) => failed(who, how)
+    :failed(how, _) => failed(who, how)
     :printed(rewritten) => {
       (reader, _) = saved.reading
         else return Outcome { has_failed: false, message: "Passes: {who} ran without failing" }

@@ -198,10 +198,10 @@ fn describe_findings(tried: Suite, findings: [Finding], folders: Folders) -> Tex
   out
 }
 
-fn describe_unsteady(tried: Suite, unsteady: [Failure]) -> Text {
-  if unsteady.is_empty() { return "" }
+fn describe_false_alarms(tried: Suite, false_alarms: [Failure]) -> Text {
+  if false_alarms.is_empty() { return "" }
   var out = "\nThese failed once, but not when run again alone, so they aren't counted:\n"
-  for failure in unsteady { out.add("  {describe_failure(tried, failure)}\n") }
+  for failure in false_alarms { out.add("  {describe_failure(tried, failure)}\n") }
   out
 }
 
@@ -215,7 +215,7 @@ pub fn text(tried: Suite, found: Evidence, findings: [Finding], folders: Folders
 
   "Samples that came back\n\n{compatibility_table(tried, found)}"
     + describe_findings(tried, findings, folders)
-    + describe_unsteady(tried, found.unsteady)
+    + describe_false_alarms(tried, found.false_alarms)
 }
 
 // Every failure, a line each, where the report only shows one for each finding.

@@ -7,7 +7,11 @@ import ./suite { Limits }
 pub data Shell { suite_path: Text, limits: Limits }
 
 // `failed` says how, in words that can follow "the writer" or "the reader".
-pub type Ending = printed(List<u8>) | failed(Text)
+pub type Ending = printed(List<u8>) | failed(Text, Cause)
+
+// `machine` is for a caller that goes on after a NotRun. Running out of time may be the machine's
+// doing too, if it was busy.
+pub type Cause = command | time_limit | machine
 
 // This machine couldn't run the command, or the run was interrupted. That's no member's fault.
 pub data NotRun { reason: Text }
@@ -135,7 +139,7 @@ fn Shell.ending(self, take execution: Execution) -> Ending {
     :failed(cause) => fail NotRun { reason: "sh: {cause}" }
   }
 
-  :failed("{how}{last_words(run.error)}")
+  :failed("{how}{last_words(run.error)}", if status is :timed_out { :time_limit } else { :command })
 }
 
 pub fn Shell.run(self, line: Str, input: [u8]) -> Ending {
@@ -149,7 +153,7 @@ pub fn Shell.run(self, line: Str, input: [u8]) -> Ending {
     any Shell.execute(_, started, offered) returned execution {
       started == line and offered == input and match result {
         :printed(output) => @has_ended_well(execution) and execution.run.unchecked_output == output
-        :failed(_) => not @has_ended_well(execution)
+        :failed(_, _) => not @has_ended_well(execution)
       }
     }
   }

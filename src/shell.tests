@@ -26,16 +26,17 @@ test "a command is given its input, and its output is kept" {
 
 test "the right output doesn't excuse a bad exit, whose last words are kept" {
   script = Script { steps: [:stdout("[8]"), :stderr("Traceback\n  bad unit\n")], code: 3 }
-  expect play(script) == :failed("exited with 3: bad unit")
+  expect play(script) == :failed("exited with 3: bad unit", :command)
 }
 
 test "a command that hangs is stopped, even if it ignores signals" {
-  expect play(Script { steps: [:sleep(24h)], ignores_signals: true }) == :failed("took over 10s")
+  expect play(Script { steps: [:sleep(24h)], ignores_signals: true })
+    == :failed("took over 10s", :time_limit)
 }
 
 test "a command that floods its output is stopped" {
   flood = Script { steps: [:stdout("x".repeat((1 << 20) + 1))] }
-  expect play(flood, Limits { output_mib: 1 }) == :failed("printed over 1 MiB")
+  expect play(flood, Limits { output_mib: 1 }) == :failed("printed over 1 MiB", :command)
 }
 
 test "a shell that can't start is no fault of the member's" {
@@ -44,7 +45,8 @@ test "a shell that can't start is no fault of the member's" {
 
 test "a start that breaks is the member's fault, unless an empty command's does too" {
   Exec.spawn.answer_next(:failed(:other))
-  expect play(Script {}) == :failed("broke down as it started (the system reported an error)")
+  expect play(Script {})
+    == :failed("broke down as it started (the system reported an error)", :command)
 
   for _ in 0..2 { Exec.spawn.answer_next(:failed(:other)) }
   expect play(Script {}) fails NotRun { reason: "sh: the system reported an error" }
@@ -74,6 +76,6 @@ test "however the program is held up, no command passes after its time limit" (
     },
   )
 
-  if needed > 10s { expect ending == :failed("took over 10s") }
+  if needed > 10s { expect ending == :failed("took over 10s", :time_limit) }
   if needed < 10s and held_from + held_for < 10 { expect ending == :printed("[8]".bytes) }
 }

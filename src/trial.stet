@@ -24,7 +24,7 @@ spec fn has_printed(line: Str, input: [u8], output: [u8]) -> Bool {
 
 // Whether `line` was really run on `input`, and failed in this way.
 spec fn has_failed(line: Str, input: [u8], how: Str) -> Bool {
-  any Shell.run(_, started, offered) returned :failed(words) {
+  any Shell.run(_, started, offered) returned :failed(words, _) {
     started == line and offered == input and words == how
   }
 }
@@ -42,7 +42,7 @@ spec fn Trial.has_read(self, line: Str, input: [u8], expected: [u8], flaw: Text?
 spec fn Trial.has_ended(self, line: Str, input: [u8], wanted: Wanted, ending: Ending) -> Bool {
   match ending {
     :printed(output) => has_printed(line, input, output)
-    :failed(how) => has_failed(line, input, how)
+    :failed(how, _) => has_failed(line, input, how)
       or (wanted is :sample(expected) and @has_read(line, input, expected, how))
   }
 }
@@ -95,11 +95,13 @@ fn Trial.judge(self, take ending: Ending, wanted: Wanted) -> Ending {
   claim result == old ending
     or (old ending is :printed(output)
       and wanted is :sample(expected)
-      and result is :failed(how)
+      and result is :failed(how, :command)
       and compare.mismatch(@suite.compare, expected, output) == how)
 
   if ending is :printed(output) and wanted is :sample(expected) {
-    if compare.mismatch(@suite.compare, expected, output) is some(how) { return :failed(how) }
+    if compare.mismatch(@suite.compare, expected, output) is some(how) {
+      return :failed(how, :command)
+    }
   }
 
   ending
@@ -123,7 +125,7 @@ fn Trial.run_side_by_side(self, lines: [Text], input: [u8]) -> List<Ending> {
   claim compare.mismatch never called
 
   tasks.map(lines, max_tasks: @jobs, line => {
-    @shell.run(line, input) catch e { :failed("couldn't be run: {e.reason}") }
+    @shell.run(line, input) catch e { :failed("couldn't be run: {e.reason}", :machine) }
   })
 }
 
@@ -149,7 +151,7 @@ fn Trial.fan_out(self, lines: [Text], input: [u8], wanted: Wanted) -> List<Run> 
       and every i, run in runs { @has_ended(lines[i], input, wanted, run.ending) }
 
     first_try = @judge(unjudged, wanted)
-    if first_try is :failed(how) {
+    if first_try is :failed(how, _) {
       ending = @attempt(lines[at], input, wanted)
       runs.push(Run { ending, false_alarm: if ending is :printed(_) { how } else { none } })
     } else {
@@ -166,7 +168,7 @@ fn Trial.deliver(
   sample: Size,
   writer: Size,
   written: [u8],
-  edit unsteady: List<Failure>,
+  edit false_alarms: List<Failure>,
 ) -> List<Verdict> {
   // Every reader is offered the same bytes, on a second try too.
   claim before Shell.run(_, _, offered) { offered == written }
@@ -176,10 +178,10 @@ fn Trial.deliver(
   readers = @suite.members.map(member => member.reader)
   var verdicts = List<Verdict>()
   for reader, run in @fan_out(readers, written, :sample(@suite.samples[sample].expected)) {
-    if run.false_alarm is some(how) { unsteady.push(Failure { sample, writer, reader, how }) }
+    if run.false_alarm is some(how) { false_alarms.push(Failure { sample, writer, reader, how }) }
     verdicts.push(match run.ending {
       :printed(_) => :passed
-      :failed(how) => :failed(how)
+      :failed(how, _) => :failed(how)
     })
   }
 
@@ -187,24 +189,32 @@ fn Trial.deliver(
 }
 
 // Runs every writer on one sample, and delivers what each wrote.
-fn Trial.try_sample(self, out: Path, sample: Size, edit unsteady: List<Failure>) -> List<Delivery> {
+fn Trial.try_sample(
+  self,
+  out: Path,
+  sample: Size,
+  edit false_alarms: List<Failure>,
+) -> List<Delivery> {
   claim if succeeds { @has_tried(out, sample, result) }
   claim every examples.hold(_, held, _, _) returned _ { held == sample }
 
   writers = @suite.members.map(member => member.writer)
   var by_writer = List<Delivery>()
   for writer, run in @fan_out(writers, @suite.samples[sample].contents, :anything) {
-    if run.false_alarm is some(how) { unsteady.push(Failure { sample, writer, reader: none, how }) }
+    if run.false_alarm is some(how) {
+      false_alarms.push(Failure { sample, writer, reader: none, how })
+    }
+
     by_writer.push(match run.ending {
       :printed(written) => {
-        verdicts = @deliver(sample, writer, written, edit unsteady)
+        verdicts = @deliver(sample, writer, written, edit false_alarms)
         if verdicts.any(verdict => verdict is :failed(_)) {
           examples.hold(out, sample, writer, written)
         }
 
         :delivered(verdicts)
       }
-      :failed(how) => :unwritten(how)
+      :failed(how, _) => :unwritten(how)
     })
   }
 
@@ -230,7 +240,7 @@ pub fn Trial.run(self, out: Path) -> Evidence {
   for sample in 0..@suite.samples.size {
     invariant every examples.hold(_, earlier, _, _) returned _ { earlier < sample }
 
-    by_writer = @try_sample(out, sample, edit found.unsteady)
+    by_writer = @try_sample(out, sample, edit found.false_alarms)
     found.deliveries.push(by_writer)
   }
 
