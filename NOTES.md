@@ -12,10 +12,6 @@
   what a writes for a feature, so that both are named. If all the other readers then crash on
   everything, nobody is left to cope with a's writer, and it's blamed alone. The alternative is to
   keep the tie unless a second working partner fails too, which would name more suspects.
-- **Is a command that fails only sometimes compatible?** Here a failure has to happen twice running.
-  A reader that prints a wrong value once is listed at the end of the report, but gets a full cell
-  and exit code 0, even with `--jobs 1`, where no neighbor can be the cause. The alternative is to
-  count a wrong value, or any failure of a command that ran alone, the first time.
 - **Are the members' commands trusted?** Here they may be buggy but aren't hostile. They run with
   the user's rights, so one that sets out to damage another's files or processes can. One that sends
   SIGKILL to its parent fails, but what it started keeps running.
@@ -32,16 +28,24 @@
 5. Every failure is explained by a finding, and nobody is blamed for a failure that they had no
    part in.
 6. Every finding has an example that can be run again, with the very bytes that failed.
+7. A command that's found unsteady is never shown as compatible on that input, and no partner is
+   blamed for that failure.
+8. A failure that only happened beside other commands never counts against anyone.
 
 ## Other rules
-- A failure only counts if it happens again with no other command running. One that doesn't is listed
-  at the end of the report, and doesn't change the exit code. So each failure is run twice, and a
-  command that hangs costs its time limit twice.
+- Each failure is run at least twice, so a command that hangs costs its time limit twice. One that
+  fails both times has an ordinary failure, even if a third try would have passed.
+- One job is one job whether `--jobs 1` asks for it or the machine has one core. With more, a first
+  try's failure is never enough, even if nothing happened to run beside it.
+- A first try that the machine couldn't make is treated as one that ran out of time.
+- failures.txt goes by sample, then by writer and then by reader. An unsteady writer's own failure
+  comes before its readers'.
 - A command's time runs until crosscheck sees it end. If crosscheck was busy or paused past the
   limit, that try is a failure, even if the command was quick.
 - A command that isn't installed is its member's failure, with the shell's exit code 127.
-- A writer that succeeded is never run again on that sample, and its output isn't judged by itself.
-- If a writer fails, that sample counts as not having come back from any reader, and only the writer
+- A writer whose first try succeeded isn't run again on that sample. Its output isn't judged by
+  itself, and needn't be the same on each try.
+- If a writer fails twice running, that sample counts as not having come back from any reader, and only the writer
   is blamed.
 - A command fails if something that it started is still running a second after it exits, since its
   output may be incomplete. That process is killed.

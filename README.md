@@ -33,6 +33,7 @@ says how many commands run at once, which is otherwise one for each core.
 
 `replay SUITE EXAMPLE` offers an example's saved bytes to its reader again, or runs its writer if
 that's what failed. To check a fix to a writer, add `--rewrite`, which has it write them afresh.
+It only tries once, so the example of a command that fails only sometimes may pass.
 
 Both exit with 0 if all is well, with 1 if a member's command failed, and with 2 if the work couldn't
 be done.
@@ -77,7 +78,18 @@ places can still make another fail, and get it blamed:**
 - Whatever else outlives a process: named semaphores, shared memory, servers and devices.
 
 Memory, processors, disk space and network ports are shared too. So a failure only counts if it
-happens again with no other command running.
+happened with no other command running.
+
+## Commands that fail only sometimes
+A command that fails is tried again, alone. If it then passes, it gets up to five more tries, alone,
+and is *unsteady* on that input as soon as one of them fails. With `--jobs 1` the first try was alone
+too, so its failure is enough, unless it ran out of time. A command that isn't found unsteady is
+listed at the end of the report, and isn't counted. **So with more than one job, a rare failure can
+be missed.** A command that passes its first try isn't tried again, however many jobs there are.
+
+Being unsteady on an input is one failure. That sample leaves the pair's cell, or for a writer every
+cell of its row. Each unsteady writer or reader gets one finding, after all the others, which are
+worked out as if those inputs had passed. Readers get the bytes of a writer's first good try.
 
 ## How blame is worked out
 A fault is one member's writer or reader, on one feature or on every sample. It can explain a pair's
@@ -100,13 +112,24 @@ and when two explanations tie. They hold for that meaning, and can't say that it
   each of their own folders. It doesn't hold for the places under "What commands share", and a
   reader that reads nothing can change who's blamed (see NOTES.md).
 - Only tested: that no command passes after its time limit, even while the program is busy.
-- Only tested: that a failure is tried again with nothing else running.
+
+**Which failures count**
+- Proved: a failure only counts if it's from a later try, or from a first try with one job that
+  didn't run out of time. A command's tries on an input only leave it in the table if none of those
+  failed, and a failure is only excused after six good tries.
+- Only tested: that nothing else is running during those tries, that each first try is the one
+  that's weighed for its command, that running out of time is told from other failures, and that
+  readers get a writer's first good bytes.
+- Proved: each unsteady failure is in a finding that blames just the command that failed.
+- Only tested: that each such command has one finding, their order, which failure is the example,
+  failures.txt and the list at the end.
 
 **The table**
 - Proved: a cell counts the samples that came back from its row's writer and its column's reader. A
   sample only counts if that writer was run on it, and that reader was run on the bytes that it
-  wrote, and printed that sample, byte for byte or as normalized JSON. It's only left out if one of
-  those two commands was run and failed, or the reader's output wasn't accepted.
+  wrote, and printed that sample, byte for byte or as normalized JSON, and neither was found
+  unsteady on it. It's only left out if one of those two commands was run and failed, or the
+  reader's output wasn't accepted.
 - Proved: a command's output is used if it exited with 0, all of it was read, and the time that was
   measured is within the limit, and not otherwise.
 - Only tested: that suite.json is read rightly, that normalized JSON is the same just when the
@@ -137,7 +160,8 @@ and when two explanations tie. They hold for that meaning, and can't say that it
   example names, on the bytes that it read from the example. Otherwise the example's writer gets the
   saved sample, and its reader, if it has one, gets what that wrote.
 - Only tested: that different names are different files, that they read back as they were saved,
-  that the report's command names the right folder, and that an example fails again.
+  that the report's command names the right folder, and that a steady failure's example fails
+  again.
 
 **The output folder**
 - Proved: the trial doesn't begin, and so saves nothing, until the run has made the folder itself.

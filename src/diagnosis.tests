@@ -118,6 +118,7 @@ fn has_part(fault: Fault, failure: Failure) -> Bool {
     :every_sample => true
     :feature(name) => tags[failure.sample].contains(name)
     :samples(numbers) => numbers.has(failure.sample)
+    :sometimes => false
   }
 }
 

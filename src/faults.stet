@@ -6,7 +6,8 @@ import ./suite { Sample }
 pub type Side = writer | reader
 
 // The samples on which a fault shows. `samples` is for those that no feature accounts for.
-pub type Trigger = every_sample | feature(Text) | samples(List<Size>)
+// `sometimes` is for an unsteady command, and explains no other failure.
+pub type Trigger = every_sample | feature(Text) | samples(List<Size>) | sometimes
 
 pub data Fault { member: Size, side: Side, trigger: Trigger }
 

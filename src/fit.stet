@@ -19,6 +19,7 @@ pub spec fn Facts.triggers(self, sample: Int, trigger: Trigger) -> Bool {
     :every_sample => true
     :feature(name) => given.features.has(name)
     :samples(numbers) => numbers.size == 1 and numbers[0] == sample
+    :sometimes => false
   }
 }
 

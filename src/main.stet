@@ -17,6 +17,7 @@ import ./report
 import ./shell { Shell }
 import ./suite { Suite }
 import ./trial { Trial }
+import ./unsteady
 
 // Pipes each member's writer into every member's reader, and says which side needs fixing.
 data Options { command: Command }
@@ -52,7 +53,8 @@ fn fill_folder(out: Path, trial: Trial, folders: report.Folders) -> (Text, Int) 
     any Trial.run(ran, held_in) returned found {
       ran == trial
         and held_in == out
-        and any diagnosis.diagnose(samples, judged, _) returned findings {
+        and any diagnosis.diagnose(samples, judged, _) returned diagnosed {
+          findings = diagnosed + unsteady.findings(found)
           samples == trial.suite.samples
             and judged == found
             and examples.save_all(out, trial.suite, findings) returned _
@@ -68,7 +70,7 @@ fn fill_folder(out: Path, trial: Trial, folders: report.Folders) -> (Text, Int) 
   }
 
   found = trial.run(out)
-  findings = diagnosis.diagnose(trial.suite.samples, found)
+  findings = diagnosis.diagnose(trial.suite.samples, found) + unsteady.findings(found)
   examples.save_all(out, trial.suite, findings)
   io.save("{out}/failures.txt", report.all_failures(trial.suite, found))
   text = report.text(trial.suite, found, findings, folders)

@@ -228,6 +228,65 @@ test "a failure that a neighbor caused is listed, but isn't counted" with scenar
   })
 }
 
+test "commands that only fail beside each other have all of their later tries alone"
+    with scenarios {
+  members = [
+    ("acme", "frail hog", "copy"),
+    ("bolt", "frail frail hog", "copy"),
+    ("cog", "hog", "copy"),
+  ]
+  with_members(members, () => {
+    result = run_command("run suite -o out -j 3")
+    expect result.exit_code == 0 and cells(result.stdout) == List.filled(3, "4/4 4/4 4/4")
+    expect result.stdout.ends_with(
+      "  kit-inch: acme's writer exited with 1\n  kit-inch: bolt's writer exited with 1\n"
+    )
+  })
+}
+
+test "readers get an unsteady writer's first good bytes, and are judged on them as usual"
+    with scenarios {
+  writer = "crash@1:kit mark@2:kit crash@4:kit"
+  with_members([("acme", writer, "copy"), ("bolt", "copy", "reject-marks")], () => {
+    result = run_command("run suite -o out -j 2")
+    expect cells(result.stdout) == ["2/4 2/4", "4/4 4/4"]
+    expect result.stdout.ends_with("""
+      Finding 1. One of these is at fault, and the evidence fits each equally well:
+          - acme's writer, on samples that use kits
+          - bolt's reader, on samples that use kits
+        Explains 2 failures: acme -> bolt
+        Example: kit from acme: bolt's reader exited with 1
+        To reproduce: crosscheck replay suite out/finding-1
+
+      Finding 2. Most likely at fault: acme's writer, which fails only sometimes
+        Explains 2 failures: acme (while writing)
+        Example: kit: acme's writer exited with 139
+        To reproduce: crosscheck replay suite out/finding-2
+
+      """)
+
+    expect read_file("out/finding-1/written") == "\"kit\"\t"
+    expect read_file("out/finding-2/written") is none
+  })
+}
+
+test "an unsteady reader's example is its earliest failure, and replay tries that once"
+    with scenarios {
+  with_members([("acme", "copy", "copy"), ("bolt", "stamp", "garble@1:kit crash@4:kit")], () => {
+    expect run_command("run suite -o out -j 1").stdout.ends_with("""
+      Finding 1. Most likely at fault: bolt's reader, which fails only sometimes
+        Explains 4 failures: acme, bolt -> bolt
+        Example: kit from acme: bolt's reader printed [] where the sample has "kit"
+        To reproduce: crosscheck replay suite out/finding-1
+
+      """)
+
+    expect read_file("out/finding-1/written") == `"kit"`
+    expect replayed("out/finding-1") == (0, "Passes: bolt's reader printed the sample\n")
+    expect replayed("out/finding-1") == (1, "Fails: bolt's reader exited with 139\n")
+  })
+}
+
 test "the folder has the report, and each example has the very bytes that failed" with scenarios {
   with_members([("acme", "stamp", "crash:kit"), ("bolt", "crash:inch", "copy")], () => {
     printed = run_command("run suite -o out").stdout
@@ -478,6 +537,18 @@ test "a shell that can't start blames nobody, and leaves no folder" with scenari
     }
 
     expect not io.exists("out")
+  })
+}
+
+test "a first try that the machine couldn't make isn't counted, even with one job" with scenarios {
+  with_members([("acme", "copy", "copy")], () => {
+    // The second start is the empty command's, which shows that the machine is at fault.
+    for _ in 0..2 { Exec.spawn.answer_next(:failed(:other)) }
+    result = run_command("run suite -o out -j 1")
+    expect result.exit_code == 0 and cells(result.stdout) == ["4/4"]
+    expect result.stdout.ends_with(
+      "aren't counted:\n  plain: acme's writer couldn't be run: sh: the system reported an error\n"
+    )
   })
 }
 

@@ -78,20 +78,22 @@ fn describe_samples(tried: Suite, numbers: [Size]) -> Text {
 
 fn describe_trigger(tried: Suite, trigger: Trigger) -> Text {
   match trigger {
-    :every_sample => "every sample"
-    :feature(name) => "samples that use {name}"
-    :samples(numbers) => describe_samples(tried, numbers)
+    :every_sample => "on every sample"
+    :feature(name) => "on samples that use {name}"
+    :samples(numbers) => "on {describe_samples(tried, numbers)}"
+    :sometimes => "which fails only sometimes"
   }
 }
 
 fn describe_fault(tried: Suite, fault: Fault) -> Text {
+  spec who = tried.members[fault.member].name
+    + if fault.side is :writer { "'s writer, " } else { "'s reader, " }
   claim result.starts_with(
-    tried.members[fault.member].name
-      + if fault.side is :writer { "'s writer, on " } else { "'s reader, on " }
+    who + if fault.trigger is :sometimes { "which fails only sometimes" } else { "on " }
   )
   claim if fault.trigger is :feature(name) { result.ends_with(name) }
 
-  "{tried.members[fault.member].name}'s {fault.side.name}, on {describe_trigger(tried, fault.trigger)}"
+  "{tried.members[fault.member].name}'s {fault.side.name}, {describe_trigger(tried, fault.trigger)}"
 }
 
 // Names every suspect, and says how sure the blame is.
@@ -220,5 +222,8 @@ pub fn text(tried: Suite, found: Evidence, findings: [Finding], folders: Folders
 
 // Every failure, a line each, where the report only shows one for each finding.
 pub fn all_failures(tried: Suite, found: Evidence) -> Text {
-  found.failures().map(failure => "{describe_failure(tried, failure)}\n").join("")
+  failures = (found.failures() + found.unsteady_failures()).sorted_by(
+    failure => (failure.sample, failure.writer, failure.reader else -1)
+  )
+  failures.map(failure => "{describe_failure(tried, failure)}\n").join("")
 }

@@ -6,14 +6,24 @@ import ./examples
 import ./shell { Ending, Shell }
 import ./suite { Suite }
 
+// How many more tries a command gets, once it has failed and then passed.
+const extra_tries = 5
+
 // `jobs` is how many commands may run at once.
 pub data Trial { suite: read Suite, shell: Shell, jobs: Int }
 
 // A writer may print anything, but a reader has to print this canonical spelling of the sample.
 pub type Wanted = anything | sample([u8])
 
-// `false_alarm` is how the first try failed, if the second went well.
-data Run { ending: Ending, false_alarm: Text? = none }
+// What a command's tries on one input come to. `ending` is that of the first try if it went well,
+// and otherwise of the second. If the command both failed and passed, then `unsteady` has the
+// failure that counts, or else `false_alarm` has the one that doesn't.
+data Run { ending: Ending, unsteady: Text? = none, false_alarm: Text? = none }
+
+// The failure that counts against the command, if there is one.
+spec fn Run.counted(self) -> Text? {
+  if @ending is :failed(how, _) { how } else { @unsteady }
+}
 
 // Whether `line` was really run on `input`, and printed `output`.
 spec fn has_printed(line: Str, input: [u8], output: [u8]) -> Bool {
@@ -39,12 +49,30 @@ spec fn Trial.has_read(self, line: Str, input: [u8], expected: [u8], flaw: Text?
   }
 }
 
+// Whether `line` was really run on `input`, and failed or printed the wrong thing, in this way.
+spec fn Trial.has_erred(self, line: Str, input: [u8], wanted: Wanted, how: Str) -> Bool {
+  has_failed(line, input, how)
+    or (wanted is :sample(expected) and @has_read(line, input, expected, how))
+}
+
 spec fn Trial.has_ended(self, line: Str, input: [u8], wanted: Wanted, ending: Ending) -> Bool {
   match ending {
     :printed(output) => has_printed(line, input, output)
-    :failed(how, _) => has_failed(line, input, how)
-      or (wanted is :sample(expected) and @has_read(line, input, expected, how))
+    :failed(how, _) => @has_erred(line, input, wanted, how)
   }
+}
+
+// Whether the tries of `line` on `input` were settled, and `counted` is the failure that counts.
+spec fn has_settled(line: Str, input: [u8], counted: Text?) -> Bool {
+  any Trial.settle(_, started, offered, _, _) returned run {
+    started == line and offered == input and run.counted() == counted
+  }
+}
+
+spec fn Trial.has_run(self, line: Str, input: [u8], wanted: Wanted, run: Run) -> Bool {
+  @has_ended(line, input, wanted, run.ending)
+    and has_settled(line, input, run.counted())
+    and if run.unsteady is some(how) { @has_erred(line, input, wanted, how) } else { true }
 }
 
 // Whether each verdict is on a run of that member's reader, on these bytes and against this sample.
@@ -53,8 +81,9 @@ spec fn Trial.are_verdicts_on(self, sample: Int, written: [u8], verdicts: [Verdi
   verdicts.size == @suite.members.size and every reader, verdict in verdicts {
     line = @suite.members[reader].reader
     match verdict {
-      :passed => @has_read(line, written, expected, none)
-      :failed(how) => has_failed(line, written, how) or @has_read(line, written, expected, how)
+      :passed => @has_read(line, written, expected, none) and has_settled(line, written, none)
+      :unsteady(how) | :failed(how) => has_settled(line, written, how)
+        and (has_failed(line, written, how) or @has_read(line, written, expected, how))
     }
   }
 }
@@ -65,13 +94,15 @@ spec fn Trial.has_delivered(self, out: Path, sample: Int, writer: Int, delivery:
   line = @suite.members[writer].writer
   contents = @suite.samples[sample].contents
   match delivery {
-    :unwritten(how) => has_failed(line, contents, how)
-    :delivered(verdicts) => any Shell.run(_, started, offered) returned :printed(written) {
+    :unwritten(how) => has_failed(line, contents, how) and has_settled(line, contents, how)
+    :delivered(unsteady, verdicts) => any Shell.run(_, started, offered) returned :printed(bytes) {
       started == line
         and offered == contents
-        and @are_verdicts_on(sample, written, verdicts)
+        and has_settled(line, contents, unsteady)
+        and (if unsteady is some(how) { has_failed(line, contents, how) } else { true })
+        and @are_verdicts_on(sample, bytes, verdicts)
         and (verdicts.all(verdict => verdict is :passed)
-          or examples.hold(out, sample, writer, written) returned _)
+          or examples.hold(out, sample, writer, bytes) returned _)
     }
   }
 }
@@ -118,7 +149,7 @@ pub fn Trial.attempt(self, line: Str, input: [u8], wanted: Wanted) -> Ending {
 fn Trial.run_side_by_side(self, lines: [Text], input: [u8]) -> List<Ending> {
   claim before Shell.run(_, _, offered) { offered == input }
   claim result.size == lines.size and every at, ending in result {
-    if ending is :printed(output) { has_printed(lines[at], input, output) }
+    ending is :failed(_, :machine) or @has_ended(lines[at], input, :anything, ending)
   }
 
   // A large output takes seconds to judge, which would count against any command that's running.
@@ -129,10 +160,45 @@ fn Trial.run_side_by_side(self, lines: [Text], input: [u8]) -> List<Ending> {
   })
 }
 
-// Offers one input to each command, and returns their runs in the same order.
+// Tries a command again if its first try failed. Nothing else may be running.
 //
 // Commands that run side by side share memory and processors, so one that goes wild can make its
-// neighbor fail. A failure therefore only counts if it happens again with nothing else running.
+// neighbor fail. A failure therefore only counts if it happened alone.
+fn Trial.settle(self, line: Str, input: [u8], wanted: Wanted, take first_try: Ending) -> Run {
+  // A failure only counts if it's from one of these tries, or from a first try that had no
+  // neighbor.
+  claim if succeeds and result.counted() is some(how) {
+    (@jobs == 1 and old first_try == :failed(how, :command))
+      or any Trial.attempt(_, _, _, _) returned :failed(words, _) { words == how }
+  }
+
+  // And then it does count.
+  claim if succeeds and result.counted() is none {
+    not (@jobs == 1 and old first_try is :failed(_, :command))
+      and every Trial.attempt(_, _, _, _) returned ending { ending is :printed(_) }
+  }
+
+  // A failure is only excused after six good tries, and nothing is tried after another failure.
+  claim if succeeds and result.counted() is none and old first_try is :failed(_, _) {
+    Trial.attempt.calls.size == 6
+  }
+
+  claim before Trial.attempt(_, _, _, _) {
+    every Trial.attempt(_, _, _, _) returned ending { ending is :printed(_) }
+  }
+
+  :failed(how, cause) = first_try else return Run { ending: first_try }
+  ending = @attempt(line, input, wanted)
+  if ending is :failed(_, _) { return Run { ending } }
+  if @jobs == 1 and cause is :command { return Run { ending, unsteady: how } }
+  for _ in 0..extra_tries {
+    if @attempt(line, input, wanted) is :failed(again, _) { return Run { ending, unsteady: again } }
+  }
+
+  Run { ending, false_alarm: how }
+}
+
+// Offers one input to each command, and returns their runs in the same order.
 fn Trial.fan_out(self, lines: [Text], input: [u8], wanted: Wanted) -> List<Run> {
   claim before Shell.run(_, _, offered) { offered == input }
   claim if succeeds { result.size == lines.size }
@@ -141,22 +207,15 @@ fn Trial.fan_out(self, lines: [Text], input: [u8], wanted: Wanted) -> List<Run> 
   }
 
   claim if succeeds {
-    every at, run in result { @has_ended(lines[at], input, wanted, run.ending) }
+    every at, run in result { @has_run(lines[at], input, wanted, run) }
   }
 
   first_tries = @run_side_by_side(lines, input)
   var runs = List<Run>()
   for at, unjudged in take first_tries {
-    invariant runs.size == at
-      and every i, run in runs { @has_ended(lines[i], input, wanted, run.ending) }
+    invariant runs.size == at and every i, run in runs { @has_run(lines[i], input, wanted, run) }
 
-    first_try = @judge(unjudged, wanted)
-    if first_try is :failed(how, _) {
-      ending = @attempt(lines[at], input, wanted)
-      runs.push(Run { ending, false_alarm: if ending is :printed(_) { how } else { none } })
-    } else {
-      runs.push(Run { ending: first_try })
-    }
+    runs.push(@settle(lines[at], input, wanted, @judge(unjudged, wanted)))
   }
 
   runs
@@ -170,7 +229,7 @@ fn Trial.deliver(
   written: [u8],
   edit false_alarms: List<Failure>,
 ) -> List<Verdict> {
-  // Every reader is offered the same bytes, on a second try too.
+  // Every reader is offered the same bytes, on later tries too.
   claim before Shell.run(_, _, offered) { offered == written }
   claim if succeeds { result.size == @suite.members.size }
   claim if succeeds { @are_verdicts_on(sample, written, result) }
@@ -180,7 +239,7 @@ fn Trial.deliver(
   for reader, run in @fan_out(readers, written, :sample(@suite.samples[sample].expected)) {
     if run.false_alarm is some(how) { false_alarms.push(Failure { sample, writer, reader, how }) }
     verdicts.push(match run.ending {
-      :printed(_) => :passed
+      :printed(_) => if run.unsteady is some(how) { :unsteady(how) } else { :passed }
       :failed(how, _) => :failed(how)
     })
   }
@@ -208,11 +267,11 @@ fn Trial.try_sample(
     by_writer.push(match run.ending {
       :printed(written) => {
         verdicts = @deliver(sample, writer, written, edit false_alarms)
-        if verdicts.any(verdict => verdict is :failed(_)) {
+        if verdicts.any(verdict => verdict is not :passed) {
           examples.hold(out, sample, writer, written)
         }
 
-        :delivered(verdicts)
+        :delivered(run.unsteady, verdicts)
       }
       :failed(how, _) => :unwritten(how)
     })

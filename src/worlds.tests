@@ -30,7 +30,7 @@ pub fn observe(
       }
 
       by_writer.push(
-        if crashes(writer, letters) { :unwritten("crashed") } else { :delivered(verdicts) }
+        if crashes(writer, letters) { :unwritten("crashed") } else { :delivered(none, verdicts) }
       )
     }
 
@@ -48,6 +48,7 @@ pub fn spell(fault: Fault) -> Text {
     :every_sample => "*"
     :feature(name) => "{name}"
     :samples(numbers) => "{numbers}"
+    :sometimes => "?"
   }
 
   "{Char(u8('a' + fault.member))}.{fault.side.name}:{trigger}"
