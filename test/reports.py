@@ -122,3 +122,62 @@ check(members, BOTH, jobs=1, exit_code=1, report=r"""
       Example: name.json from a: a's reader exited with 5
       To reproduce: crosscheck replay suite out/finding-3
     """)
+
+# A dead reader doesn't settle a tie.
+members = [(writes("a"), "kill -SEGV $$"), (writes("b"), rejects_unicode_from("a"))]
+check(members, BOTH, jobs=2, exit_code=1, report=r"""
+    writer \ reader    a    b
+    a                0/2  1/2
+    b                0/2  2/2
+
+    Finding 1. Most likely at fault: a's reader, on every sample
+      Explains 4 failures: a, b -> a
+      Example: plain.json from a: a's reader was killed by signal 11
+      To reproduce: crosscheck replay suite out/finding-1
+
+    Finding 2. One of these is at fault, and the evidence fits each equally well:
+        - a's writer, on samples that use unicode
+        - b's reader, on samples that use unicode
+      Explains 1 failure: a -> b
+      Example: name.json from a: b's reader exited with 4
+      To reproduce: crosscheck replay suite out/finding-2
+    """)
+
+# Nor does a dead writer.
+members = [("exit 3", rejects_unicode_from("b")), (writes("b"), READS)]
+check(members, BOTH, jobs=2, exit_code=1, report=r"""
+    writer \ reader    a    b
+    a                0/2  0/2
+    b                1/2  2/2
+
+    Finding 1. Most likely at fault: a's writer, on every sample
+      Explains 2 failures: a (while writing)
+      Example: plain.json: a's writer exited with 3
+      To reproduce: crosscheck replay suite out/finding-1
+
+    Finding 2. One of these is at fault, and the evidence fits each equally well:
+        - b's writer, on samples that use unicode
+        - a's reader, on samples that use unicode
+      Explains 1 failure: b -> a
+      Example: name.json from b: a's reader exited with 4
+      To reproduce: crosscheck replay suite out/finding-2
+    """)
+
+# One fault still beats two.
+members = [(writes(name), rejects_unicode_from("a")) for name in "ab"]
+check(members + [(writes("c"), "kill -SEGV $$")], BOTH, jobs=2, exit_code=1, report=r"""
+    writer \ reader    a    b    c
+    a                1/2  1/2  0/2
+    b                2/2  2/2  0/2
+    c                2/2  2/2  0/2
+
+    Finding 1. Most likely at fault: c's reader, on every sample
+      Explains 6 failures: a, b, c -> c
+      Example: plain.json from a: c's reader was killed by signal 11
+      To reproduce: crosscheck replay suite out/finding-1
+
+    Finding 2. Most likely at fault: a's writer, on samples that use unicode
+      Explains 3 failures: a -> a, b, c
+      Example: name.json from a: a's reader exited with 4
+      To reproduce: crosscheck replay suite out/finding-2
+    """)
