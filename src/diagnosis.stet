@@ -81,7 +81,12 @@ pub proof fn rivals_are_both_possible(
 
   fault = best.faults[at]
 
-  require rival.side != fault.side, facts.tolerates(rival) == facts.tolerates(fault)
+  // Where a partner is broken, it's enough that both of them work.
+  require rival.side != fault.side
+  require facts.counts_as_tolerated(rival) == facts.counts_as_tolerated(fault)
+    or (facts.is_any_broken()
+      and facts.works(rival.member, rival.side)
+      and facts.works(fault.member, fault.side))
   require every failure: Failure {
     if facts.found.shows(failure) and facts.could_explain(fault, failure) {
       facts.could_explain(rival, failure)

@@ -53,6 +53,37 @@ test "an unrelated fault doesn't tip a tie" {
   expect found == ["c.writer:*", "b.reader:h", "1 of a.writer:f b.reader:f"]
 }
 
+// How a writer or a reader that's in no tie behaves.
+type Health = sound | garbles | crashes
+
+// This knows nothing of how faults are scored.
+test "whichever other writers and readers are dead, a tie between two that work is kept" (
+  writers: [Health; 3],
+  readers: [Health; 3],
+) {
+  count = each(2, 3)
+  (writer, reader) = (each(0..count), each(0..count))
+  letters = each("f", "fg")
+  found = observe(
+    count,
+    tags,
+    (w, r, s) => {
+      (w == writer and r == reader and s.contains(letters))
+        or (w != writer and writers[w] is not :sound)
+        or (r != reader and readers[r] is not :sound)
+    },
+    (w, _) => w != writer and writers[w] is :crashes,
+  )
+
+  // No one feature accounts for a failure that takes two.
+  trigger: faults.Trigger = if letters == "f" { :feature("f") } else { :samples([4, 6]) }
+  rivals: List<Fault> = [
+    Fault { member: writer, side: :writer, trigger },
+    Fault { member: reader, side: :reader, trigger },
+  ]
+  expect diagnose(samples_of(tags), found).any(finding => finding.suspects == rivals)
+}
+
 test "two writers against two readers is a tie" {
   expect among_four((w, r, s) => w <= b and r >= c and s.contains("f"))
     == ["2 of a.writer:f b.writer:f c.reader:f d.reader:f"]

@@ -1,7 +1,7 @@
 // What it means for evidence to fit a fault. These definitions are only for claims. They go by the
 // samples and the verdicts alone, and share nothing with the code that works out the blame.
 import ./evidence { Evidence, Failure, Pass }
-import ./faults { Fault, Trigger }
+import ./faults { Fault, Side, Trigger }
 import ./suite { Sample }
 
 // All that a diagnosis has to go on.
@@ -39,6 +39,23 @@ pub spec fn Facts.tolerates(self, fault: Fault) -> Bool {
     @is_pass_on(pass, fault.trigger)
       and fault.member == if fault.side is :writer { pass.writer } else { pass.reader }
   }
+}
+
+// Whether at least one sample came back through this writer or reader.
+pub spec fn Facts.works(self, member: Size, side: Side) -> Bool {
+  @tolerates(Fault { member, side, trigger: :every_sample })
+}
+
+// Each sample has a delivery for every member.
+pub spec fn Facts.is_any_broken(self) -> Bool {
+  @found.deliveries.first() is some(by_writer)
+    and any member, _ in by_writer { not @works(member, :writer) or not @works(member, :reader) }
+}
+
+// Nobody knows what a broken partner would have coped with, so it's taken to cope with everything.
+// This only ranks explanations, and has no say in which faults can explain a failure.
+pub spec fn Facts.counts_as_tolerated(self, fault: Fault) -> Bool {
+  @tolerates(fault) or (@is_any_broken() and @works(fault.member, fault.side))
 }
 
 // Whether the failure's sample has this tag, and no sample with it ever got through the same way.
@@ -89,10 +106,10 @@ pub spec fn Facts.is_explained_by(self, explanation: Explanation) -> Bool {
 }
 
 pub spec fn Facts.tolerated_count(self, explanation: Explanation) -> Int {
-  explanation.faults.count(fault => @tolerates(fault))
+  explanation.faults.count(fault => @counts_as_tolerated(fault))
 }
 
-// Fewer faults that some partner copes with, and then fewer in all.
+// Fewer faults that count as tolerated, and then fewer in all.
 pub spec fn Facts.fits_better(self, a: Explanation, b: Explanation) -> Bool {
   @tolerated_count(a) < @tolerated_count(b)
     or (@tolerated_count(a) == @tolerated_count(b) and a.faults.size < b.faults.size)

@@ -127,7 +127,7 @@ proof fn absorbing_merges(
 
 spec fn Case.has_costs(self, costs: [Cost], facts: Facts) -> Bool {
   costs.size == @suspects.size and every at, fault in @suspects {
-    costs[at] == 1 + if facts.tolerates(fault) { @suspects.size } else { 0 }
+    costs[at] == 1 + if facts.counts_as_tolerated(fault) { @suspects.size } else { 0 }
   }
 }
 
@@ -175,7 +175,7 @@ spec fn Case.faults_of(self, chosen: [Size]) -> [Fault] {
 }
 
 spec fn Case.score(self, facts: Facts, faults: [Fault]) -> Int {
-  faults.size + @suspects.size * faults.count(fault => facts.tolerates(fault))
+  faults.size + @suspects.size * faults.count(fault => facts.counts_as_tolerated(fault))
 }
 
 proof fn cost_is_score(case: Case, facts: Facts, costs: [Cost], faults: [Fault]) {
