@@ -8,10 +8,6 @@
   some partner copes with, and then the fewest faults in all. Two that are level on both counts fit
   equally well. How many partners cope isn't counted, since an unrelated fault elsewhere would then
   tip the balance.
-- **Should a broken reader be able to settle a tie?** Here it can. Say that only b's reader rejects
-  what a writes for a feature, so that both are named. If all the other readers then crash on
-  everything, nobody is left to cope with a's writer, and it's blamed alone. The alternative is to
-  keep the tie unless a second working partner fails too, which would name more suspects.
 - **Are the members' commands trusted?** Here they may be buggy but aren't hostile. They run with
   the user's rights, so one that sets out to damage another's files or processes can. One that sends
   SIGKILL to its parent fails, but what it started keeps running.
@@ -23,7 +19,8 @@
 ## Rules that must always hold
 1. All readers are offered identical bytes from a given writer's run.
 2. One reader's crash never changes another's result.
-3. When the evidence fits a writer's fault and a reader's fault equally well, the report names both.
+3. When the evidence fits a writer's fault and a reader's fault equally well, the report names both,
+   also where a partner is broken.
 4. A pair is only shown as compatible on a sample that really came back.
 5. Every failure is explained by a finding, and nobody is blamed for a failure that they had no
    part in.
@@ -37,6 +34,8 @@
   fails both times has an ordinary failure, even if a third try would have passed.
 - One job is one job whether `--jobs 1` asks for it or the machine has one core. With more, a first
   try's failure is never enough, even if nothing happened to run beside it.
+- A sample that came back on some try shows that its writer and reader work, even if one of them was
+  unsteady on it.
 - A first try that the machine couldn't make is treated as one that ran out of time.
 - failures.txt goes by sample, then by writer and then by reader. An unsteady writer's own failure
   comes before its readers'.

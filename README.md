@@ -99,6 +99,17 @@ that some partner copes with, and then with the fewest in all. If several sets t
 fault that's in any of them. Samples that no feature fits are judged one by one, so if a tie lists
 several, the writer may be at fault on one and the reader on another.
 
+Nobody can know what a broken partner would have coped with. A writer or reader *works* if at least
+one sample came back through it. Whenever some writer or reader doesn't work, every fault of one that
+does counts as a fault that some partner copes with. **That rule has limits:**
+- While any side is broken, those that work are ranked by the number of faults alone. So the one
+  member that supports a feature may be blamed in place of the many that don't.
+- A partner that gets even one sample through isn't broken, and its failures can still settle a tie.
+- If only a broken partner could read a writer, that writer doesn't work either, and is blamed alone
+  where it would have tied with the reader that rejects it. The same goes for a reader.
+
+So mend or remove what's broken, and run the suite again.
+
 ## What's proved, and what's tested
 The proofs are about runs that finish. src/fit.stet says what it means for evidence to fit a fault,
 and when two explanations tie. They hold for that meaning, and can't say that it's the best one.
@@ -110,7 +121,7 @@ and when two explanations tie. They hold for that meaning, and can't say that it
 - Only tested: that it doesn't change another's result. Real commands crash, hang, flood their
   output, kill their process group, exceed their memory, and leave processes behind, or a lock in
   each of their own folders. It doesn't hold for the places under "What commands share", and a
-  reader that reads nothing can change who's blamed (see NOTES.md).
+  reader's failures can change who's blamed, as "How blame is worked out" says.
 - Only tested: that no command passes after its time limit, even while the program is busy.
 
 **Which failures count**
@@ -141,6 +152,8 @@ and when two explanations tie. They hold for that meaning, and can't say that it
   fault" of one that's in all of them. So if a writer's fault and a reader's fit equally well, both
   are named as possibilities. That holds for a feature and for a single sample, after findings are
   merged, and when the search gives up.
+- Proved: where a partner is broken, a working writer's fault and a working reader's are both named
+  as possibilities, if one is in a best explanation and the other can explain all that it can.
 - Only tested, against trying every set: that a search that finishes names nobody else, that rivals
   come in the same finding, and the number in "2 of these". It's also only tested that the search
   finishes at a consortium's size, with faults that follow the features. It can give up on others.

@@ -1,6 +1,7 @@
 // Looks for a small set of faults that explains every failure. A fault that some partner copes with
 // fits the evidence less well than one that nobody does, so the best set has the fewest of those,
-// and then the fewest in all. Any other tie is reported.
+// and then the fewest in all. Any other tie is reported. A broken partner is taken to cope with
+// every fault of a writer or reader that works.
 part proofs/diagnosis
 
 import ./cover { Choice, Clue, Cost, Group }
@@ -163,7 +164,7 @@ fn Case.costs(self, pattern: Pattern) -> List<Cost> {
     if pattern.is_of(facts) { @has_costs(result, facts) }
   }
 
-  @suspects.map(fault => 1 + if pattern.is_tolerated(fault) { @suspects.size } else { 0 })
+  @suspects.map(fault => 1 + if pattern.counts_as_tolerated(fault) { @suspects.size } else { 0 })
 }
 
 // How well a failure shows a finding, where less is better: no other finding should explain it, all

@@ -84,6 +84,33 @@ test "whichever other writers and readers are dead, a tie between two that work 
   expect diagnose(samples_of(tags), found).any(finding => finding.suspects == rivals)
 }
 
+test "a dead reader doesn't keep a feature from explaining a writer's crashes" {
+  found = observe(2, tags, (_, r, _) => r == b, (w, s) => w == a and s.contains("f"))
+  expect summary(diagnose(samples_of(tags), found)) == ["b.reader:*", "a.writer:f"]
+}
+
+// README.md gives these as the limits of the rule for broken partners.
+test "a side that's left with no partner, or a reader that's only nearly dead, still settles a tie" {
+  stranded = observe(2, tags, (w, r, _) => r == a or w == a)
+  expect summary(diagnose(samples_of(tags), stranded)).sorted() == ["a.reader:*", "a.writer:*"]
+
+  nearly = observe(2, ["", "f"], (w, r, s) => s == "f" and (r == a or w == a))
+  expect summary(diagnose(samples_of(["", "f"]), nearly)) == ["a.writer:f", "a.reader:f"]
+}
+
+test "while any side is broken, what the working ones cope with doesn't rank their faults" {
+  // Only a supports f. The other writers crash on it, and the other readers reject it, or are dead.
+  found = observe(
+    4,
+    tags,
+    (_, r, s) => r == d or (r != a and s.contains("f")),
+    (w, s) => w != a and s.contains("f"),
+  )
+
+  expect summary(diagnose(samples_of(tags), found)).sorted()
+    == ["a.writer:f", "b.writer:f", "c.writer:f", "d.reader:*", "d.writer:f"]
+}
+
 test "two writers against two readers is a tie" {
   expect among_four((w, r, s) => w <= b and r >= c and s.contains("f"))
     == ["2 of a.writer:f b.writer:f c.reader:f d.reader:f"]
@@ -213,6 +240,7 @@ fn any_feature(edit rng: random.Rng) -> Text { "{Char(u8('a' + rng.below(26)))}"
 test "sixty faults among twenty members are found, and so are the ties between them" {
   set_time_limit(120s)
   var rng = random.new(each(1, 2, 3))
+  has_dead_member = each(false, true)
   owned_tags = random_tags(edit rng, 300)
   many_tags = owned_tags.map(features => features[..])
 
@@ -233,6 +261,13 @@ test "sixty faults among twenty members are found, and so are the ties between t
     if not planted.has(writer) and not planted.has(reader) { planted.add("1 of {writer} {reader}") }
   }
 
-  found = observe(20, many_tags, (w, r, s) => defects.any(defect => defect.hits(w, r, s)))
+  // A member whose reader is dead makes all the others' faults cost the same.
+  if has_dead_member {
+    defects.push(Defect { writer: none, reader: 20, letters: "", is_exact: false })
+    planted.add("u.reader:*")
+  }
+
+  count = if has_dead_member { 21 } else { 20 }
+  found = observe(count, many_tags, (w, r, s) => defects.any(defect => defect.hits(w, r, s)))
   expect summary(diagnose(samples_of(many_tags), found)).sorted() == planted.keys().sorted()
 }

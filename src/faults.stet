@@ -23,6 +23,8 @@ pub type Pattern {
   tolerated: Set<Fault> = Set(),
   // The faults on a single sample that some failure has no better explanation than.
   last_resorts: Set<Fault> = Set(),
+  // Whether there's a writer or a reader that nothing came back through.
+  is_any_broken: Bool = false,
 }
 
 // Whether the pattern has these facts' tags and passes.
@@ -46,6 +48,7 @@ spec fn Pattern.has_tags_of(self, facts: Facts) -> Bool {
 
 pub spec fn Pattern.is_of(self, facts: Facts) -> Bool {
   @has_passes_of(facts)
+    and @is_any_broken == facts.is_any_broken()
     and every fault: Fault { @last_resorts.has(fault) == facts.is_last_resort(fault) }
 }
 
@@ -161,10 +164,32 @@ pub fn Pattern.new(samples: [Sample], found: Evidence) -> Pattern {
     }
   }
 
+  member_count = found.deliveries.first()?.size else 0
+  pattern.is_any_broken = not pattern.all_work(member_count)
   pattern
 }
 
-pub fn Pattern.is_tolerated(self, fault: Fault) -> Bool { @tolerated.has(fault) }
+fn Pattern.is_tolerated(self, fault: Fault) -> Bool { @tolerated.has(fault) }
+
+fn Pattern.works(self, member: Size, side: Side) -> Bool {
+  @is_tolerated(Fault { member, side, trigger: :every_sample })
+}
+
+fn Pattern.all_work(self, member_count: Size) -> Bool {
+  claim result
+    == every member in 0..member_count { @works(member, :writer) and @works(member, :reader) }
+
+  for member in 0..member_count {
+    if not @works(member, :writer) or not @works(member, :reader) { return false }
+  }
+
+  true
+}
+
+// A broken partner might have coped with any fault, so its failures mustn't settle a tie.
+pub fn Pattern.counts_as_tolerated(self, fault: Fault) -> Bool {
+  @is_tolerated(fault) or (@is_any_broken and @works(fault.member, fault.side))
+}
 
 // A tag accounts for a failure if no sample that has it ever got through the same way. Other
 // partners may do better, since readers can be lenient, and a member often shares a mistake between
