@@ -1,20 +1,7 @@
 # Notes
 
 ## Open questions
-- **What is a sample, and when has it come back?** The spec doesn't say. Here a sample is a JSON
-  file, a reader prints JSON, and the two have to be the same value. A suite can ask for the same
-  bytes instead.
-- **When does evidence fit "equally well"?** Here the best explanation has the fewest faults that
-  some partner copes with, and then the fewest faults in all. Two that are level on both counts fit
-  equally well. How many partners cope isn't counted, since an unrelated fault elsewhere would then
-  tip the balance.
-- **Are the members' commands trusted?** Here they may be buggy but aren't hostile. They run with
-  the user's rights, so one that sets out to damage another's files or processes can. One that sends
-  SIGKILL to its parent fails, but what it started keeps running.
-- **How far apart do commands have to be kept?** Each run has its own working, home and temporary
-  folder. That keeps rule 2 for a library that finds its folders by the usual variables, but not for
-  one that leaves a lock at a fixed path. Closing that would take a sandbox. README.md lists what
-  stays shared. The price is that a command no longer finds what's installed in the user's home.
+None.
 
 ## Rules that must always hold
 1. All readers are offered identical bytes from a given writer's run.
@@ -30,6 +17,10 @@
 8. A failure that only happened beside other commands never counts against anyone.
 
 ## Other rules
+- Two explanations fit equally well if they have as many faults that some partner copes with, and as
+  many in all. How many partners cope isn't counted, since an unrelated fault would then tip a tie.
+- Members' commands may be buggy but aren't hostile. One that sends SIGKILL to its parent fails, but
+  what it started keeps running.
 - Each failure is run at least twice, so a command that hangs costs its time limit twice. One that
   fails both times has an ordinary failure, even if a third try would have passed.
 - One job is one job whether `--jobs 1` asks for it or the machine has one core. With more, a first
