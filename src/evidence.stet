@@ -106,8 +106,6 @@ pub fn Evidence.passes(self) -> List<Pass> {
   var found = List<Pass>()
   for sample, by_writer in @deliveries {
     for writer, delivery in by_writer {
-      invariant @lists_passes_before(found, sample, writer, 0)
-
       :delivered(_, verdicts) = delivery else continue
       for reader, verdict in verdicts {
         invariant @lists_passes_before(found, sample, writer, reader)
@@ -148,8 +146,6 @@ pub fn Evidence.failures(self) -> List<Failure> {
   var found = List<Failure>()
   for sample, by_writer in @deliveries {
     for writer, delivery in by_writer {
-      invariant @lists_failures_before(found, sample, writer, 0)
-
       match delivery {
         :unwritten(how) => found.push(Failure { sample, writer, reader: none, how })
         :delivered(_, verdicts) => for reader, verdict in verdicts {
@@ -188,8 +184,6 @@ pub fn Evidence.unsteady_failures(self) -> List<Failure> {
   var found = List<Failure>()
   for sample, by_writer in @deliveries {
     for writer, delivery in by_writer {
-      invariant @lists_unsteady_before(found, sample, writer, 0)
-
       :delivered(unsteady, verdicts) = delivery else continue
       if unsteady is some(how) { found.push(Failure { sample, writer, reader: none, how }) }
       for reader, verdict in verdicts {
