@@ -147,7 +147,7 @@ and when two explanations tie. They hold for that meaning, and can't say that it
   values are, that a repeated name is caught, that a member's line reaches `sh`, and how the cells
   are laid out.
 
-**Ties**
+**Ties**, among the findings that aren't about unsteady commands
 - Proved: the report names every fault that's in any best explanation, and only says "Most likely at
   fault" of one that's in all of them. So if a writer's fault and a reader's fit equally well, both
   are named as possibilities. That holds for a feature and for a single sample, after findings are
