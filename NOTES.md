@@ -23,8 +23,8 @@ None.
   what it started keeps running.
 - Each failure is run at least twice, so a command that hangs costs its time limit twice. One that
   fails both times has an ordinary failure, even if a third try would have passed.
-- One job is one job whether `--jobs 1` asks for it or the machine has one core. With more, a first
-  try's failure is never enough, even if nothing happened to run beside it.
+- Without `--jobs`, a machine with one core acts as `--jobs 1` does. With more jobs, a first try's
+  failure is never enough, even if nothing happened to run beside it.
 - A sample that came back on some try shows that its writer and reader work, even if one of them was
   unsteady on it.
 - A first try that the machine couldn't make is treated as one that ran out of time.
@@ -35,8 +35,8 @@ None.
 - A command that isn't installed is its member's failure, with the shell's exit code 127.
 - A writer whose first try succeeded isn't run again on that sample. Its output isn't judged by
   itself, and needn't be the same on each try.
-- If a writer fails twice running, that sample counts as not having come back from any reader, and only the writer
-  is blamed.
+- If a writer fails twice running, that sample counts as not having come back from any reader, and
+  only the writer is blamed.
 - A command fails if something that it started is still running a second after it exits, since its
   output may be incomplete. That process is killed.
 - The limit on output applies to standard output and standard error, each on its own. The limit on

@@ -125,9 +125,9 @@ and when two explanations tie. They hold for that meaning, and can't say that it
 - Only tested: that no command passes after its time limit, even while the program is busy.
 
 **Which failures count**
-- Proved: a failure only counts if it's from a later try, or from a first try with one job that
-  didn't run out of time. A command's tries on an input only leave it in the table if none of those
-  failed, and a failure is only excused after six good tries.
+- Proved: a command has a failure on an input just if a later try failed, or, with one job, a first
+  try that the machine could make and that didn't run out of time. Any other failed first try is
+  only excused after six good tries.
 - Only tested: that nothing else is running during those tries, that each first try is the one
   that's weighed for its command, that running out of time is told from other failures, and that
   readers get a writer's first good bytes.
