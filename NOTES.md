@@ -15,6 +15,10 @@ None.
 7. A command that's found unsteady is never shown as compatible on that input, and no partner is
    blamed for that failure.
 8. A failure that only happened beside other commands never counts against anyone.
+9. A shrunk example really failed, in the same way as at the start, with the very bytes that are
+   saved.
+10. A shrunk example still comes back from every pair that was compatible at the start.
+11. Unless `shrink` says that it stopped, no single further cut could be kept.
 
 ## Other rules
 - Two explanations fit equally well if they have as many faults that some partner copes with, and as
@@ -51,3 +55,13 @@ None.
   suspect in it.
 - If the machine can't start `sh` at all, or the run is interrupted, nobody is blamed and the
   output folder is removed. A folder without report.txt is from a run that was killed.
+- `shrink` tries a smaller sample at most once. Meeting it again doesn't use up a try, and nor does
+  the start.
+- While shrinking a reader's example, a writer that's unsteady on a smaller sample only rules it out
+  if one of that writer's pairs was compatible at the start. The reader gets its first good bytes.
+- A cut never shortens a name or a number, and leaves a byte-order mark where it is. It counts even
+  if the newline at the end makes up for its bytes, as from `[1]` to `[]`.
+- A line ends with a line feed, or with the sample. A cut takes that line feed too.
+- A shrunk example's example.json still names the suite's sample that it came from.
+- `shrink`'s folder may be inside the suite or the example, as `run`'s may be inside the suite. One
+  that's killed can leave that folder without example.json.
