@@ -10,8 +10,18 @@ pub data Shell { suite_path: Text, limits: Limits }
 pub type Ending = printed(List<u8>) | failed(Text, Cause)
 
 // `machine` is for a caller that goes on after a NotRun. Running out of time may be the machine's
-// doing too, if it was busy.
-pub type Cause = command | time_limit | machine
+// doing too, if it was busy. Two runs failed in the same way just if their causes are equal.
+pub type Cause = command(Symptom) | time_limit | machine
+
+// `wrong_output` is for a caller that judges what was printed.
+pub type Symptom =
+  | exited(Int)
+  | killed(Int)
+  | left_process
+  | output_limit
+  | used_terminal
+  | broke_down
+  | wrong_output
 
 // This machine couldn't run the command, or the run was interrupted. That's no member's fault.
 pub data NotRun { reason: Text }
@@ -125,21 +135,21 @@ fn Shell.ending(self, take execution: Execution) -> Ending {
     run.status
   }
 
-  how = match status {
+  (how, cause): (Text, Cause) = match status {
     :exited(0) if run.complete => return :printed(run.unchecked_output)
-    :exited(0) => "left a process running"
-    :exited(code) => "exited with {code}"
-    :killed(signal) => "was killed by signal {signal}"
-    :timed_out => "took over {@limits.timeout_seconds}"
-    :too_large => "printed over {@limits.output_mib} MiB"
-    :needs_terminal => "tried to use the terminal"
+    :exited(0) => ("left a process running", :command(:left_process))
+    :exited(code) => ("exited with {code}", :command(:exited(code)))
+    :killed(signal) => ("was killed by signal {signal}", :command(:killed(signal)))
+    :timed_out => ("took over {@limits.timeout_seconds}", :time_limit)
+    :too_large => ("printed over {@limits.output_mib} MiB", :command(:output_limit))
+    :needs_terminal => ("tried to use the terminal", :command(:used_terminal))
     :canceled => fail NotRun { reason: "interrupted" }
     :not_runnable => fail NotRun { reason: "sh isn't a program" }
-    :failed(cause) if @is_working() => "broke down as it started ({cause})"
-    :failed(cause) => fail NotRun { reason: "sh: {cause}" }
+    :failed(e) if @is_working() => ("broke down as it started ({e})", :command(:broke_down))
+    :failed(e) => fail NotRun { reason: "sh: {e}" }
   }
 
-  :failed("{how}{last_words(run.error)}", if status is :timed_out { :time_limit } else { :command })
+  :failed("{how}{last_words(run.error)}", cause)
 }
 
 pub fn Shell.run(self, line: Str, input: [u8]) -> Ending {

@@ -26,7 +26,7 @@ test "a command is given its input, and its output is kept" {
 
 test "the right output doesn't excuse a bad exit, whose last words are kept" {
   script = Script { steps: [:stdout("[8]"), :stderr("Traceback\n  bad unit\n")], code: 3 }
-  expect play(script) == :failed("exited with 3: bad unit", :command)
+  expect play(script) == :failed("exited with 3: bad unit", :command(:exited(3)))
 }
 
 test "a command that hangs is stopped, even if it ignores signals" {
@@ -36,7 +36,8 @@ test "a command that hangs is stopped, even if it ignores signals" {
 
 test "a command that floods its output is stopped" {
   flood = Script { steps: [:stdout("x".repeat((1 << 20) + 1))] }
-  expect play(flood, Limits { output_mib: 1 }) == :failed("printed over 1 MiB", :command)
+  expect play(flood, Limits { output_mib: 1 })
+    == :failed("printed over 1 MiB", :command(:output_limit))
 }
 
 test "a shell that can't start is no fault of the member's" {
@@ -46,7 +47,7 @@ test "a shell that can't start is no fault of the member's" {
 test "a start that breaks is the member's fault, unless an empty command's does too" {
   Exec.spawn.answer_next(:failed(:other))
   expect play(Script {})
-    == :failed("broke down as it started (the system reported an error)", :command)
+    == :failed("broke down as it started (the system reported an error)", :command(:broke_down))
 
   for _ in 0..2 { Exec.spawn.answer_next(:failed(:other)) }
   expect play(Script {}) fails NotRun { reason: "sh: the system reported an error" }

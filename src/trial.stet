@@ -126,12 +126,12 @@ fn Trial.judge(self, take ending: Ending, wanted: Wanted) -> Ending {
   claim result == old ending
     or (old ending is :printed(output)
       and wanted is :sample(expected)
-      and result is :failed(how, :command)
+      and result is :failed(how, :command(:wrong_output))
       and compare.mismatch(@suite.compare, expected, output) == how)
 
   if ending is :printed(output) and wanted is :sample(expected) {
     if compare.mismatch(@suite.compare, expected, output) is some(how) {
-      return :failed(how, :command)
+      return :failed(how, :command(:wrong_output))
     }
   }
 
@@ -168,13 +168,13 @@ fn Trial.settle(self, line: Str, input: [u8], wanted: Wanted, take first_try: En
   // A failure only counts if it's from one of these tries, or from a first try that had no
   // neighbor.
   claim if succeeds and result.counted() is some(how) {
-    (@jobs == 1 and old first_try == :failed(how, :command))
+    (@jobs == 1 and old first_try is :failed(words, :command(_)) and words == how)
       or any Trial.attempt(_, _, _, _) returned :failed(words, _) { words == how }
   }
 
   // And then it does count.
   claim if succeeds and result.counted() is none {
-    not (@jobs == 1 and old first_try is :failed(_, :command))
+    not (@jobs == 1 and old first_try is :failed(_, :command(_)))
       and every Trial.attempt(_, _, _, _) returned ending { ending is :printed(_) }
   }
 
@@ -190,7 +190,7 @@ fn Trial.settle(self, line: Str, input: [u8], wanted: Wanted, take first_try: En
   :failed(how, cause) = first_try else return Run { ending: first_try }
   ending = @attempt(line, input, wanted)
   if ending is :failed(_, _) { return Run { ending } }
-  if @jobs == 1 and cause is :command { return Run { ending, unsteady: how } }
+  if @jobs == 1 and cause is :command(_) { return Run { ending, unsteady: how } }
   for _ in 0..extra_tries {
     if @attempt(line, input, wanted) is :failed(again, _) { return Run { ending, unsteady: again } }
   }
