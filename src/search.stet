@@ -1,0 +1,74 @@
+// Chooses which smaller sample to try next, given which were kept so far. It runs no commands.
+//
+// It works from the outside in, since a part that's gone needn't be looked into. At each depth it
+// cuts whole rows, then halves, and so on down to single items. One cut can free another that was
+// rejected earlier, so it ends by going over every single cut, and starts again if one is kept.
+import sha256
+import ./compare { Mode }
+import ./cuts { Cut, Outline }
+
+// One pass over the sample. `bulk` cuts `count` items at a time from the rows at one depth.
+type Sweep = bulk(depth: Int, count: Size) | last
+
+// Stands for a sample, since thousands of large ones wouldn't fit in memory.
+type Digest = [u8; 32]
+
+// `pending` has the cuts that are left in this sweep, which takes them from the end.
+pub type Search {
+  mode: Mode,
+  outline: Outline,
+  sweep: Sweep,
+  pending: List<Cut>,
+  rejected: Set<Digest> = Set(),
+}
+
+fn first_sweep(outline: Outline, depth: Int) -> Sweep {
+  longest = outline.longest_row(depth) else return :last
+  :bulk(depth, 1 << (longest - 1).bit_width())
+}
+
+fn cuts_in(outline: Outline, sweep: Sweep) -> List<Cut> {
+  match sweep {
+    :bulk(depth, count) => outline.cuts(depth, count)
+    :last => outline.single_cuts()
+  }
+}
+
+pub fn Search.new(mode: Mode, sample: [u8]) -> Search {
+  outline = Outline(mode, sample)
+  sweep = first_sweep(outline, 0)
+  pending = cuts_in(outline, sweep)
+  Search { mode, outline, sweep, pending }
+}
+
+fn Search.begin(edit self, sweep: Sweep) {
+  @sweep = sweep
+  @pending = cuts_in(@outline, sweep)
+}
+
+// The sample to try, which then has to be kept or rejected. It's none if no single cut is left.
+pub fn Search.next(edit self) -> List<u8>? {
+  loop {
+    if @pending.last() is some(cut) {
+      smaller = @outline.without(cut)
+      if not @rejected.has(sha256.sha256(smaller)) { return smaller }
+      _ = @pending.pop()
+    } else {
+      :bulk(depth, count) = @sweep else return none
+      @begin(if count > 1 { :bulk(depth, count / 2) } else { first_sweep(@outline, depth + 1) })
+    }
+  }
+}
+
+pub fn Search.reject(edit self, smaller: [u8]) { @rejected.add(sha256.sha256(smaller)) }
+
+pub fn Search.keep(edit self, smaller: [u8]) {
+  made = @pending.last() else panic("only a sample that was offered is kept")
+  @outline = Outline(@mode, smaller)
+  if @sweep is :bulk(depth, count) {
+    // Nothing before the cut has moved, so the sweep can go on from there.
+    @pending = @outline.cuts(depth, count).filter(cut => cut.end <= made.start)
+  } else {
+    @begin(first_sweep(@outline, 0))
+  }
+}
