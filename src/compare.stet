@@ -47,15 +47,21 @@ pub fn canonical(mode: Mode, contents: [u8]) -> List<u8> {
 }
 
 // Escapes all but printable ASCII, since two spellings of "é" would otherwise look alike.
+pub fn printable(contents: [u8]) -> Text {
+  var shown = ""
+  for byte in contents {
+    if byte is ' '..='~' { shown.push(byte) } else { shown.add("\\x{byte.hex(2)}") }
+  }
+
+  shown
+}
+
 fn excerpt(contents: [u8], around: Size) -> Text {
   start = max(around - context, 0)
   end = min(around + context, contents.size)
   var shown = ""
   if start > 0 { shown.add("...") }
-  for byte in contents[start..end] {
-    if byte is ' '..='~' { shown.push(byte) } else { shown.add("\\x{byte.hex(2)}") }
-  }
-
+  shown.add(printable(contents[start..end]))
   if end < contents.size { shown.add("...") }
   if shown.is_empty() { "nothing" } else { shown }
 }

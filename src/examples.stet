@@ -1,4 +1,4 @@
-// Saves an example for each finding, in a folder that can be sent to a member:
+// Saves an example for each finding, or a shrunk one, in a folder that can be sent to a member:
 //
 //     example.json  who took part, and what went wrong
 //     sample        what the writer was given
@@ -7,6 +7,7 @@ import io
 import json { Json }
 import ./diagnosis { Finding }
 import ./evidence { Failure }
+import ./shrink { Failing }
 import ./suite { Invalid, Suite }
 
 // `reader` is none if the writer itself failed.
@@ -100,8 +101,9 @@ pub fn save_all(out: Path, tried: Suite, findings: [Finding]) {
   io.remove_tree("{out}/held")
 }
 
-// `reading` has the reader's name and the bytes that it was offered, unless the writer failed.
-pub data Saved { writer: Text, sample: List<u8>, reading: (Text, List<u8>)? }
+// `file` is the suite's name for the sample. `reading` has the reader's name and the bytes that it
+// was offered, unless the writer failed.
+pub data Saved { file: Text, writer: Text, sample: List<u8>, reading: (Text, List<u8>)? }
 
 pub fn load(folder: Path) -> Saved {
   claim if succeeds {
@@ -123,8 +125,24 @@ pub fn load(folder: Path) -> Saved {
   }
 
   Saved {
+    file: example.sample,
     writer: example.writer,
     sample: io.read(sample_file(folder)),
     reading: example.reader.map(reader => (reader, io.read(written_file(folder)))),
   }
+}
+
+// Saves what `original` was cut down to, in a folder that exists.
+pub fn save_shrunk(folder: Path, original: Saved, failing: Failing) {
+  io.save(sample_file(folder), failing.sample)
+  if failing.written is some(written) { io.save(written_file(folder), written) }
+  example = Example {
+    sample: original.file,
+    writer: original.writer,
+    reader: original.reading?.0,
+    failure: failing.how,
+  }
+
+  // This comes last, so that a folder with a listing in it is complete.
+  io.save(listing_file(folder), listing(example))
 }

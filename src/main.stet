@@ -1,5 +1,6 @@
 // crosscheck run SUITE --out FOLDER [--jobs N]
 // crosscheck replay SUITE EXAMPLE [--rewrite]
+// crosscheck shrink SUITE EXAMPLE --out FOLDER [--jobs N]
 //
 // Exits with 0 if all is well, with 1 if a member's command is at fault, and with 2 if it can't
 // tell.
@@ -11,10 +12,11 @@ import sockets
 import system
 import tasks
 import ./diagnosis
-import ./examples
+import ./examples { Saved }
 import ./replay
 import ./report
 import ./shell { Shell }
+import ./shrink { Failing }
 import ./suite { Suite }
 import ./trial { Trial }
 import ./unsteady
@@ -25,6 +27,7 @@ data Options { command: Command }
 type Command =
   | run(suite: cli.File, RunOptions)                           // try every pair on every sample
   | replay(suite: cli.File, example: cli.File, ReplayOptions)  // try one finding's example again
+  | shrink(suite: cli.File, example: cli.File, ShrinkOptions)  // cut an example down
 
 data RunOptions {
   out: cli.File,  // a new folder, for the report and the examples
@@ -35,11 +38,17 @@ data ReplayOptions {
   rewrite: Bool,  // run the writer again, in place of using the bytes that were saved
 }
 
+data ShrinkOptions {
+  out: cli.File,  // a new folder, for the smaller example
+  jobs: Jobs?,    // how many commands to run at once (default: one for each core)
+}
+
 type Jobs = Int where it >= 1
 
 Options is cli.Cli { command as "COMMAND" }
 RunOptions is cli.Cli { out as "-o --out FOLDER", jobs as "-j --jobs" }
 ReplayOptions is cli.Cli
+ShrinkOptions is cli.Cli { out as "-o --out FOLDER", jobs as "-j --jobs" }
 
 fn prepare(folder: Path, loaded: Suite, jobs: Int) -> Trial {
   runner = Shell { suite_path: io.real_path(folder), limits: loaded.limits }
@@ -121,12 +130,48 @@ fn replay_example(folder: Path, example: Path, rewrite: Bool) -> u8 {
   if outcome.has_failed { 1 } else { 0 }
 }
 
+// Returns none, and saves nothing, if the example passes now.
+fn shrink_into(out: Path, trial: Trial, saved: Saved) -> Failing? {
+  failing = try shrink.run(trial, saved)
+  examples.save_shrunk(out, saved, failing)
+  failing
+}
+
+fn shrink_example(folder: Path, example: Path, out: Path, jobs: Int) -> u8 {
+  loaded = suite.load(folder)
+  trial = prepare(folder, loaded, jobs)
+  saved = examples.load(example)
+
+  // This fails if the folder exists, so nothing that was there is replaced or removed.
+  file_details.make_folder(out, 0o777)
+  outcome = shrink_into(out, trial, saved) catch e {
+    as_cleanup(() => io.remove_tree(out))
+    fail e
+  }
+
+  failing = outcome else {
+    as_cleanup(() => io.remove_tree(out))
+    io.write_stdout("Nothing to shrink: the example passes now\n")
+    return 0
+  }
+
+  folders = report.Folders { suite: folder.display(), out: out.display() }
+  io.write_stdout(report.shrink_summary(saved, failing, folders))
+  1
+}
+
 fn perform(command: Command) -> u8 {
   match command {
     :run(folder, options) =>
       run_suite(folder.path(), options.out.path(), options.jobs else cores.count())
     :replay(folder, example, options) =>
       replay_example(folder.path(), example.path(), options.rewrite)
+    :shrink(folder, example, options) => shrink_example(
+      folder.path(),
+      example.path(),
+      options.out.path(),
+      options.jobs else cores.count(),
+    )
   }
 }
 

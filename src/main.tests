@@ -565,3 +565,97 @@ test "a suite that can't be used ends the program with 2" with scenarios {
     }
   })
 }
+
+// Saves an example of a's writer, or else of this reader on its bytes, in the folder "found".
+fn write_example(reader: Str?, sample: Str) {
+  named = reader.map(name => json.quote(name)) else "null"
+  write_file(
+    "found/example.json",
+    "\{\"sample\": \"kit\", \"writer\": \"a\", \"reader\": {named}, \"failure\": \"was old\"}",
+  )
+  write_file("found/sample", sample)
+  if reader is not none { write_file("found/written", "stale") }
+}
+
+fn shrunk(options: Str = "") -> CommandResult {
+  run_command("shrink suite found -o small {options}".trim())
+}
+
+fn refused(reason: Str) -> CommandResult {
+  CommandResult { exit_code: 2, stderr: "crosscheck: {reason}\n" }
+}
+
+test "an example with nothing to cut is saved as it fails now, and can be used again"
+    with scenarios {
+  with_members([("a", "stamp", "copy"), ("b", "copy", "shout")], () => {
+    write_example("b", " 12 ")
+    expect shrunk() == CommandResult {
+      exit_code: 1,
+      stdout: "Shrunk from 4 to 4 bytes\nSample:  12 \n"
+        + "Fails: b's reader exited with 1: \u{fffd}[2Jno\n"
+        + "To reproduce: crosscheck replay suite small\n",
+    }
+
+    expect read_file("small/sample") == " 12 " and read_file("small/written") == " 12  "
+    expect json.equals(
+      read_file("small/example.json") else "",
+      `{"sample": "kit", "writer": "a", "reader": "b", "failure": "exited with 1: \u001b[2Jno"}`,
+    )
+
+    expect read_file("found/written") == "stale"
+    expect replayed("small") == (1, "Fails: b's reader exited with 1: \u{fffd}[2Jno\n")
+    expect run_command("shrink suite small -o smaller").exit_code == 1
+  })
+}
+
+test "an example that passes now isn't shrunk, even if no pair is compatible" with scenarios {
+  (reader, line) = each<(Str?, Str)>(("a", "copy"), (none, "copy"), (none, "crash"))
+  with_members([("a", "copy", line)], () => {
+    write_example(reader, `"kit"`)
+    expect shrunk() == CommandResult { stdout: "Nothing to shrink: the example passes now\n" }
+    expect not io.exists("small")
+  })
+}
+
+test "shrink refuses an example that's unsteady, can't be written or has no pair" with scenarios {
+  sometimes = "fails only sometimes: it exited with 139"
+  no_pair = "no pair is compatible on the sample, so none could show that a cut is valid"
+  (writer, reader, other_reader, reason) = each<(Str, Str, Str, Str)>(
+    ("crash@1 crash@3", "crash", "copy", "a's writer {sometimes}"),
+    ("crash@1 crash@3", "copy", "copy", "a's writer {sometimes}"),
+    ("mark", "crash@1 crash@3", "crash", "b's reader {sometimes}"),
+    ("crash", "copy", "copy", "the example now fails while writing: a's writer exited with 139"),
+    ("copy", "crash", "garble", no_pair),
+    // A pair that's unsteady isn't compatible.
+    ("mark", "crash", "crash@1 crash@3", no_pair),
+  )
+  with_members([("a", writer, other_reader), ("b", "copy", reader)], () => {
+    write_example("b", `"kit"`)
+    expect shrunk("-j {each(1, 2)}") == refused("can't shrink: {reason}")
+    expect not io.exists("small")
+  })
+}
+
+test "shrink refuses a writer's example if that writer is unsteady" with scenarios {
+  with_members([("a", "crash@1", "copy"), ("b", "copy", "copy")], () => {
+    write_example(none, `"kit"`)
+    expect shrunk("-j 1")
+      == refused("can't shrink: a's writer fails only sometimes: it exited with 139")
+  })
+}
+
+test "shrink ends with 2 on bad input, and leaves a folder that exists alone" with scenarios {
+  with_members([("a", "copy", "copy")], () => {
+    expect shrunk() == refused("found/example.json: no such file or folder")
+    write_example("b", `"kit"`)
+    expect shrunk() == refused("suite.json has no member called b")
+    write_example("a", "[1,")
+    result = shrunk()
+    expect result.exit_code == 2 and result.stderr.contains("the example's sample isn't JSON")
+    expect not io.exists("small")
+
+    write_example("a", `"kit"`)
+    expect run_command("shrink suite found -o found").exit_code == 2
+    expect io.list_names("found") == ["example.json", "sample", "written"]
+  })
+}

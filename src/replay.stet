@@ -8,7 +8,7 @@ import ./trial { Trial }
 
 pub data Outcome { has_failed: Bool, message: Text }
 
-fn member_named(loaded: Suite, name: Str) -> Member {
+pub fn member_named(loaded: Suite, name: Str) -> Member {
   claim succeeds == loaded.members.any(member => member.name == name)
   claim if succeeds { result.name == name and loaded.members.has(result) }
 
@@ -16,8 +16,15 @@ fn member_named(loaded: Suite, name: Str) -> Member {
     else fail Invalid { message: "suite.json has no member called {name}" }
 }
 
-fn failed(who: Str, how: Str) -> Outcome {
+pub fn failed(who: Str, how: Str) -> Outcome {
   Outcome { has_failed: true, message: "Fails: {who} {printf.replace_control_chars(how)}" }
+}
+
+// What a reader has to print for an example's sample.
+pub fn expected_from(mode: compare.Mode, sample: [u8]) -> List<u8> {
+  compare.canonical(mode, sample) catch e {
+    fail Invalid { message: "the example's sample isn't JSON: {e}" }
+  }
 }
 
 fn read_back(runner: Trial, reader: Member, written: [u8], sample: [u8]) -> Outcome {
@@ -31,10 +38,7 @@ fn read_back(runner: Trial, reader: Member, written: [u8], sample: [u8]) -> Outc
     }
   }
 
-  expected = compare.canonical(runner.suite.compare, sample) catch e {
-    fail Invalid { message: "the example's sample isn't JSON: {e}" }
-  }
-
+  expected = expected_from(runner.suite.compare, sample)
   who = "{reader.name}'s reader"
   match runner.attempt(reader.reader, written, :sample(expected)) {
     :printed(_) => Outcome { has_failed: false, message: "Passes: {who} printed the sample" }

@@ -3,14 +3,20 @@ import printf
 import shlex
 import system
 import unicode
+import ./compare
 import ./diagnosis { Finding }
 import ./evidence { Evidence, Failure }
-import ./examples
+import ./examples { Saved }
 import ./faults { Fault, Trigger }
+import ./replay
+import ./shrink { Failing }
 import ./suite { Suite }
 
 // How many of a fault's samples are named, before "and 7 more".
 const max_files_named = 3
+
+// How much of a shrunk sample is shown.
+const max_bytes_shown = 200
 
 // The two folders, as the user named them.
 pub data Folders { suite: Text, out: Text }
@@ -161,9 +167,12 @@ fn shell_word(path: Str) -> Text {
   word
 }
 
+fn replay_line(suite_folder: Str, example: Str) -> Text {
+  "crosscheck replay {shell_word(suite_folder)} {shell_word(example)}"
+}
+
 fn replay_command(folders: Folders, number: Int) -> Text {
-  example = "{folders.out.trim_suffix("/")}/{examples.folder_name(number)}"
-  "crosscheck replay {shell_word(folders.suite)} {shell_word(example)}"
+  replay_line(folders.suite, "{folders.out.trim_suffix("/")}/{examples.folder_name(number)}")
 }
 
 fn describe_finding(tried: Suite, number: Int, finding: Finding, folders: Folders) -> Text {
@@ -226,4 +235,24 @@ pub fn all_failures(tried: Suite, found: Evidence) -> Text {
     failure => (failure.sample, failure.writer, failure.reader else -1)
   )
   failures.map(failure => "{describe_failure(tried, failure)}\n").join("")
+}
+
+fn show_sample(sample: [u8]) -> Text {
+  whole = sample.strip_suffix("\n") else sample
+  shown = compare.printable(whole.first_items(max_bytes_shown))
+  if whole.size > max_bytes_shown { "{shown}..." } else { shown }
+}
+
+// What `shrink` prints, once it has saved an example in `folders.out`.
+pub fn shrink_summary(original: Saved, failing: Failing, folders: Folders) -> Text {
+  who = if original.reading is some((reader, _)) {
+    "{reader}'s reader"
+  } else {
+    "{original.writer}'s writer"
+  }
+
+  "Shrunk from {original.sample.size} to {failing.sample.size} bytes\n"
+    + "Sample: {show_sample(failing.sample)}\n"
+    + "{replay.failed(who, failing.how).message}\n"
+    + "To reproduce: {replay_line(folders.suite, folders.out)}\n"
 }

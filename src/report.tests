@@ -54,3 +54,10 @@ test "a fault that takes two features is reported with what its samples share" {
     "a's writer, on fg, fgh, fgi and 1 more (no one feature accounts for it; f with g is a lead)"
   )
 }
+
+test "a shrunk sample is shown without its last newline, up to 200 bytes, and in ASCII" {
+  expect show_sample("é\\\n\n") == `\xc3\xa9\\x0a` and show_sample("") == ""
+  full = "x".repeat(200)
+  expect show_sample("{full}\n") == full and show_sample("{full}y\n") == "{full}..."
+  expect show_sample("{full[1..]}é") == full[1..] + `\xc3...`
+}

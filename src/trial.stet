@@ -18,12 +18,14 @@ pub type Wanted = anything | sample([u8])
 // What a command's tries on one input come to. `ending` is that of the first try if it went well,
 // and otherwise of the second. If the command both failed and passed, then `unsteady` has the
 // failure that counts, or else `false_alarm` has the one that doesn't.
-data Run { ending: Ending, unsteady: Text? = none, false_alarm: Text? = none }
+pub data Run { ending: Ending, unsteady: Text? = none, false_alarm: Text? = none }
 
 // The failure that counts against the command, if there is one.
 spec fn Run.counted(self) -> Text? {
   if @ending is :failed(how, _) { how } else { @unsteady }
 }
+
+pub fn Run.has_passed(self) -> Bool { @ending is :printed(_) and @unsteady is none }
 
 // Whether `line` was really run on `input`, and printed `output`.
 spec fn has_printed(line: Str, input: [u8], output: [u8]) -> Bool {
@@ -199,7 +201,7 @@ fn Trial.settle(self, line: Str, input: [u8], wanted: Wanted, take first_try: En
 }
 
 // Offers one input to each command, and returns their runs in the same order.
-fn Trial.fan_out(self, lines: [Text], input: [u8], wanted: Wanted) -> List<Run> {
+pub fn Trial.fan_out(self, lines: [Text], input: [u8], wanted: Wanted) -> List<Run> {
   claim before Shell.run(_, _, offered) { offered == input }
   claim if succeeds { result.size == lines.size }
   claim if succeeds {
