@@ -1,6 +1,6 @@
 // crosscheck run SUITE --out FOLDER [--jobs N]
 // crosscheck replay SUITE EXAMPLE [--rewrite]
-// crosscheck shrink SUITE EXAMPLE --out FOLDER [--jobs N]
+// crosscheck shrink SUITE EXAMPLE --out FOLDER [--jobs N] [--tries N]
 //
 // Exits with 0 if all is well, with 1 if a member's command is at fault, and with 2 if it can't
 // tell.
@@ -16,7 +16,7 @@ import ./examples { Saved }
 import ./replay
 import ./report
 import ./shell { Shell }
-import ./shrink { Failing }
+import ./shrink { Shrunk }
 import ./suite { Suite }
 import ./trial { Trial }
 import ./unsteady
@@ -39,11 +39,13 @@ data ReplayOptions {
 }
 
 data ShrinkOptions {
-  out: cli.File,  // a new folder, for the smaller example
-  jobs: Jobs?,    // how many commands to run at once (default: one for each core)
+  out: cli.File,        // a new folder, for the smaller example
+  jobs: Jobs?,          // how many commands to run at once (default: one for each core)
+  tries: Tries = 2000,  // how many smaller samples may be tried
 }
 
 type Jobs = Int where it >= 1
+type Tries = Int where it >= 1
 
 Options is cli.Cli { command as "COMMAND" }
 RunOptions is cli.Cli { out as "-o --out FOLDER", jobs as "-j --jobs" }
@@ -131,32 +133,33 @@ fn replay_example(folder: Path, example: Path, rewrite: Bool) -> u8 {
 }
 
 // Returns none, and saves nothing, if the example passes now.
-fn shrink_into(out: Path, trial: Trial, saved: Saved) -> Failing? {
-  failing = try shrink.run(trial, saved)
-  examples.save_shrunk(out, saved, failing)
-  failing
+fn shrink_into(out: Path, trial: Trial, saved: Saved, max_tries: Int) -> Shrunk? {
+  shrunk = try shrink.run(trial, saved, max_tries)
+  examples.save_shrunk(out, saved, shrunk.failing)
+  shrunk
 }
 
-fn shrink_example(folder: Path, example: Path, out: Path, jobs: Int) -> u8 {
+fn shrink_example(folder: Path, example: Path, options: ShrinkOptions) -> u8 {
+  out = options.out.path()
   loaded = suite.load(folder)
-  trial = prepare(folder, loaded, jobs)
+  trial = prepare(folder, loaded, options.jobs else cores.count())
   saved = examples.load(example)
 
   // This fails if the folder exists, so nothing that was there is replaced or removed.
   file_details.make_folder(out, 0o777)
-  outcome = shrink_into(out, trial, saved) catch e {
+  outcome = shrink_into(out, trial, saved, options.tries) catch e {
     as_cleanup(() => io.remove_tree(out))
     fail e
   }
 
-  failing = outcome else {
+  shrunk = outcome else {
     as_cleanup(() => io.remove_tree(out))
     io.write_stdout("Nothing to shrink: the example passes now\n")
     return 0
   }
 
   folders = report.Folders { suite: folder.display(), out: out.display() }
-  io.write_stdout(report.shrink_summary(saved, failing, folders))
+  io.write_stdout(report.shrink_summary(saved, shrunk, folders))
   1
 }
 
@@ -166,12 +169,7 @@ fn perform(command: Command) -> u8 {
       run_suite(folder.path(), options.out.path(), options.jobs else cores.count())
     :replay(folder, example, options) =>
       replay_example(folder.path(), example.path(), options.rewrite)
-    :shrink(folder, example, options) => shrink_example(
-      folder.path(),
-      example.path(),
-      options.out.path(),
-      options.jobs else cores.count(),
-    )
+    :shrink(folder, example, options) => shrink_example(folder.path(), example.path(), options)
   }
 }
 

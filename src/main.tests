@@ -6,7 +6,7 @@ import server/scenarios { CommandResult, read_file, run_command, start_command, 
 
 // A command copies its input to its output, but for what its words say. A word such as
 // "crash:kit" only applies to an input that has "kit" in it, and "crash@2:kit" only to the second
-// time that this line is run on such an input.
+// time that this line is run on such an input. "need:kit" applies to an input that lacks it.
 fn fake_shell(_program: Str) -> u8 {
   play(Env.args()[1], io.read_stdin()) catch e { panic("the fake shell failed: {e}") }
 }
@@ -17,11 +17,12 @@ fn play(line: Str, input: [u8]) -> u8 {
   for word in line.words() {
     (step, trigger) = word.cut(':')
     (action, on_try) = step.cut('@')
-    if not input.contains(trigger else "") { continue }
+    if input.contains(trigger else "") == (action == "need") { continue }
     if on_try is some(number) and number.to_int() != try_count(line, input) { continue }
     match action {
       "copy" | "behave" => {}
       "crash" => return 139
+      "need" => return 5
       "shout" => {
         _ = Stderr.write("\u{1b}[2Jno\n")
         return 1
@@ -54,7 +55,7 @@ fn play(line: Str, input: [u8]) -> u8 {
   0
 }
 
-fn try_name(line: Str, input: [u8]) -> Text { "{line} on {input.utf8_lossy()}" }
+fn try_name(line: Str, input: [u8]) -> Text { "{line} on {json.quote(input.utf8_lossy())}" }
 
 // How often a line with an @ in it has been run on this input.
 fn try_count(line: Str, input: [u8]) -> Int {
@@ -657,5 +658,102 @@ test "shrink ends with 2 on bad input, and leaves a folder that exists alone" wi
     write_example("a", `"kit"`)
     expect run_command("shrink suite found -o found").exit_code == 2
     expect io.list_names("found") == ["example.json", "sample", "written"]
+  })
+}
+
+// Shrinks an example of b's reader on a's bytes. Returns the sample that's left, and its failure.
+fn shrink_with(members: [(Str, Str, Str)], sample: Str, options: Str = "") -> (Text, Text) {
+  var lines = List<Text>()
+  with_members(members, () => {
+    write_example("b", sample)
+    result = shrunk(options)
+    expect result.exit_code == 1 and result.stderr == ""
+    lines = result.stdout.lines()[1..3].map(line => "{line.cut(' ').1 else ""}")
+    expect read_file("small/sample") == "{lines[0]}\n"
+  })
+
+  (lines[0], lines[1])
+}
+
+test "a cut is only kept if the command fails in the same way" with scenarios {
+  // On less than the whole, each of these readers would fail in some other way.
+  (reader, how) = each(
+    ("crash:7 shout", "exited with 139"),
+    ("hang:7 crash", "took over 10s"),
+    ("need:7 garble", "printed [] where the sample has [7]"),
+  )
+  expect shrink_with([("a", "copy", "copy"), ("b", "copy", reader)], "[6, 7, 8]")
+    == ("[7]", "b's reader {how}")
+}
+
+test "only the pairs that were compatible at the start have to be compatible" with scenarios {
+  members = [
+    ("a", "copy", "need:1"),
+    ("b", "need:2", "crash:3"),
+    ("c", "need:4 crash:5", "need:4 crash:5"),
+  ]
+  expect shrink_with(members, "[1, 2, 3, 4, 5]", "-j {each(1, 3)}").0 == "[1,2,3]"
+}
+
+test "a cut isn't kept if a command that matters is unsteady on it" with scenarios {
+  flaky = "crash@1:[1] crash@3:[1]"
+  members = each<[(Str, Str, Str); 2]>(
+    [("a", "mark", "copy"), ("b", "copy", "crash:1,2 {flaky}")],
+    [("a", "mark", flaky), ("b", "copy", "crash:1")],
+    [("a", "mark {flaky}", "copy"), ("b", "copy", "crash:1")],
+    [("a", "mark", "copy"), ("b", flaky, "crash:1")],
+  )
+  expect shrink_with(members, "[1,2]\n", "-j {each(1, 2)}").0 == "[1,2]"
+}
+
+test "a failure that a neighbor caused doesn't stop a cut" with scenarios {
+  members = [("a", "copy", "frail"), ("b", "copy", "crash:1"), ("c", "copy", "hog:[1]")]
+  expect shrink_with(members, "[1, 2]", "-j 3").0 == "[1]"
+}
+
+test "the bytes that are saved are those that failed, and that the other readers got"
+    with scenarios {
+  with_members([("a", "stamp", "record"), ("b", "crash", "record crash:1")], () => {
+    write_example("b", "[1, 2]")
+    expect shrunk().stdout.starts_with("Shrunk from 6 to 4 bytes\nSample: [1]\n")
+
+    // The writer's third run was on [1], and its fourth on a sample that wasn't kept.
+    written = read_file("small/written") else ""
+    expect written == "[1]\n   " and (read_file("/offered") else "").count("{written}\n") == 3
+    expect (read_file("/offered") else "").count("[1]") == 3
+  })
+}
+
+test "shrink only says that it stopped if it needed another try" with scenarios {
+  with_members([("a", "record crash:1", "copy"), ("b", "copy", "copy")], () => {
+    write_example(none, "[1, 2]")
+    (tries, sample, has_stopped) = each((1, "[1, 2]", true), (2, "[1]\n", false))
+    printed = shrunk("--tries {tries}").stdout
+    expect printed.ends_with("small\nStopped at the limit on tries, so it may shrink further\n")
+      == has_stopped
+    expect read_file("small/sample") == sample and read_file("small/written") is none
+    offered = Set.of((read_file("/offered") else "").lines().filter(line => not line.is_empty()))
+    expect offered.size == tries + 1
+    expect run_command("shrink suite found -o other --tries 0").exit_code == 2
+  })
+}
+
+test "an interrupted shrink leaves nothing behind" with scenarios {
+  with_members([("a", "frail", "frail"), ("b", "copy", "hang:1")], () => {
+    write_example("b", "[1, 2, 3, 4]")
+    process = start_command("shrink suite found -o small")
+    _ = tasks.sleep(each(500ms, 15s, 42500ms, 55s, 75s))
+    process.signal(:term)
+    expect process.wait_for_exit(5s) == 143
+    expect process.stdout() == "" and process.stderr() == ""
+    expect not io.exists("small") and io.list_names("/tmp") == ["other"]
+  })
+}
+
+test "of two shrinks into one folder, just one goes ahead" with scenarios {
+  with_members([("a", "frail", "copy"), ("b", "copy", "crash:1")], () => {
+    write_example("b", "[1, 2]")
+    expect tasks.map_index(2, _ => shrunk().exit_code).sorted() == [1, 2]
+    expect read_file("small/sample") == "[1]\n"
   })
 }

@@ -9,7 +9,7 @@ import ./evidence { Evidence, Failure }
 import ./examples { Saved }
 import ./faults { Fault, Trigger }
 import ./replay
-import ./shrink { Failing }
+import ./shrink { Shrunk }
 import ./suite { Suite }
 
 // How many of a fault's samples are named, before "and 7 more".
@@ -244,7 +244,8 @@ fn show_sample(sample: [u8]) -> Text {
 }
 
 // What `shrink` prints, once it has saved an example in `folders.out`.
-pub fn shrink_summary(original: Saved, failing: Failing, folders: Folders) -> Text {
+pub fn shrink_summary(original: Saved, shrunk: Shrunk, folders: Folders) -> Text {
+  failing = shrunk.failing
   who = if original.reading is some((reader, _)) {
     "{reader}'s reader"
   } else {
@@ -255,4 +256,9 @@ pub fn shrink_summary(original: Saved, failing: Failing, folders: Folders) -> Te
     + "Sample: {show_sample(failing.sample)}\n"
     + "{replay.failed(who, failing.how).message}\n"
     + "To reproduce: {replay_line(folders.suite, folders.out)}\n"
+    + if shrunk.has_stopped {
+      "Stopped at the limit on tries, so it may shrink further\n"
+    } else {
+      ""
+    }
 }

@@ -1,7 +1,9 @@
 // Cuts an example down to what makes it fail. The pairs that were compatible on its sample are all
 // that can show a smaller one to be valid, so they have to stay compatible.
+import ./compare
 import ./examples { Saved }
 import ./replay
+import ./search { Search }
 import ./shell { Cause }
 import ./suite { Invalid, Member }
 import ./trial { Run, Trial }
@@ -10,11 +12,17 @@ import ./trial { Run, Trial }
 // reader.
 pub data Failing { sample: List<u8>, written: List<u8>?, how: Text, cause: Cause }
 
+// `has_stopped` is true if the tries ran out first.
+pub data Shrunk { failing: Failing, has_stopped: Bool }
+
 // Who took part in the example. Its command is the reader, or the writer if there's none.
 data Pair { writer: Member, reader: Member? }
 
 // For each writer in the suite, `compatible` has the lines of the readers that it got through to.
 data Start { failing: Failing?, compatible: List<List<Text>> }
+
+// What a smaller sample has to have in common with the start.
+data Goal { pair: Pair, cause: Cause, compatible: List<List<Text>> }
 
 fn refusal(reason: Str) -> Invalid { Invalid { message: "can't shrink: {reason}" } }
 
@@ -77,8 +85,70 @@ fn Pair.start(self, runner: Trial, sample: [u8]) -> Start {
   Start { failing, compatible }
 }
 
+// How the example's command fails on a smaller sample, if it does. `writing` is its writer's run.
+fn Pair.failure(self, runner: Trial, sample: [u8], expected: [u8], writing: Run) -> Failing? {
+  reader = @reader else return failure_in(writing, sample, none)
+  :printed(written) = writing.ending else return none
+  failure_in(runner.run_one(reader.reader, written, :sample(expected)), sample, written)
+}
+
+// Whether a writer is compatible with each of these readers.
+fn gets_through(runner: Trial, writing: Run, readers: [Text], expected: [u8]) -> Bool {
+  writing.has_passed()
+    and writing.ending is :printed(written)
+    and runner.fan_out(readers, written, :sample(expected)).all(reading => reading.has_passed())
+}
+
+// Whether every pair that was compatible still is. `own` is the run of the example's writer, whose
+// other readers have to get the very bytes that failed.
+fn Goal.is_valid(self, runner: Trial, sample: [u8], expected: [u8], own: Run) -> Bool {
+  for at, readers in @compatible {
+    if readers.is_empty() { continue }
+    writer = runner.suite.members[at]
+    writing = if writer == @pair.writer {
+      own
+    } else {
+      runner.run_one(writer.writer, sample, :anything)
+    }
+
+    if not gets_through(runner, writing, readers, expected) { return false }
+  }
+
+  true
+}
+
+// Returns none if the sample can't be kept. The example's own pair goes first, since it's the
+// cheapest way to rule one out.
+fn Goal.try_sample(self, runner: Trial, sample: [u8]) -> Failing? {
+  expected = compare.canonical(runner.suite.compare, sample) catch e {
+    panic("a cut spoiled the sample: {e}")
+  }
+
+  writing = runner.run_one(@pair.writer.writer, sample, :anything)
+  failing = try @pair.failure(runner, sample, expected, writing)
+  if failing.cause != @cause or not @is_valid(runner, sample, expected, writing) { return none }
+  failing
+}
+
+// Samples are tried one at a time, so that the number of jobs can't change which is kept.
+fn Goal.cut_down(self, runner: Trial, take first: Failing, max_tries: Int) -> Shrunk {
+  var kept = first, search = Search(runner.suite.compare, kept.sample), tries = 0
+  while search.next() is some(smaller) {
+    if tries >= max_tries { return Shrunk { failing: kept, has_stopped: true } }
+    tries += 1
+    if @try_sample(runner, smaller) is some(failing) {
+      search.keep(smaller)
+      kept = failing
+    } else {
+      search.reject(smaller)
+    }
+  }
+
+  Shrunk { failing: kept, has_stopped: false }
+}
+
 // Returns none if the example's command no longer fails.
-pub fn run(runner: Trial, saved: Saved) -> Failing? {
+pub fn run(runner: Trial, saved: Saved, max_tries: Int) -> Shrunk? {
   pair = Pair {
     writer: replay.member_named(runner.suite, saved.writer),
     reader: saved.reading.map(((name, _)) => replay.member_named(runner.suite, name)),
@@ -90,5 +160,6 @@ pub fn run(runner: Trial, saved: Saved) -> Failing? {
     fail refusal("no pair is compatible on the sample, so none could show that a cut is valid")
   }
 
-  failing
+  goal = Goal { pair, cause: failing.cause, compatible: start.compatible }
+  goal.cut_down(runner, failing, max_tries)
 }

@@ -223,6 +223,11 @@ pub fn Trial.fan_out(self, lines: [Text], input: [u8], wanted: Wanted) -> List<R
   runs
 }
 
+// Judges one command on one input, just as if it had been among others.
+pub fn Trial.run_one(self, line: Str, input: [u8], wanted: Wanted) -> Run {
+  @fan_out([line], input, wanted).remove(0)
+}
+
 // Offers what a writer wrote to every reader.
 fn Trial.deliver(
   self,
