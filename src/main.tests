@@ -669,7 +669,7 @@ fn shrink_with(members: [(Str, Str, Str)], sample: Str, options: Str = "") -> (T
     result = shrunk(options)
     expect result.exit_code == 1 and result.stderr == ""
     lines = result.stdout.lines()[1..3].map(line => "{line.cut(' ').1 else ""}")
-    expect read_file("small/sample") == "{lines[0]}\n"
+    expect read_file("small/sample") == if lines[0] == sample { sample } else { "{lines[0]}\n" }
   })
 
   (lines[0], lines[1])
@@ -756,4 +756,53 @@ test "of two shrinks into one folder, just one goes ahead" with scenarios {
     expect tasks.map_index(2, _ => shrunk().exit_code).sorted() == [1, 2]
     expect read_file("small/sample") == "[1]\n"
   })
+}
+
+// A sample's digits that a command can need, or crash on.
+type Digit = Int where 1 <= it <= 4
+
+data Quirks { needs: Digit?, crashes_on: Digit? }
+
+fn Quirks.line(self) -> Text {
+  "copy {@needs.map(digit => "need:{digit}") else ""} {@crashes_on.map(digit => "crash:{digit}") else ""}"
+}
+
+fn Quirks.exit_code(self, digits: [Int]) -> Int {
+  if @needs is some(digit) and not digits.has(digit) { return 5 }
+  if @crashes_on is some(digit) and digits.has(digit) { 139 } else { 0 }
+}
+
+// A model of whether a sample can be kept, where b's reader crashes on a's bytes at the start.
+fn can_keep(writers: [Quirks], readers: [Quirks], digits: [Int]) -> Bool {
+  writers[0].exit_code(digits) == 0
+    and readers[1].exit_code(digits) == 139
+    and writers.all(writer => readers.all(reader => {
+      [writer, reader].any(side => side.exit_code([1, 2, 3, 4]) != 0)
+        or [writer, reader].all(side => side.exit_code(digits) == 0)
+    }))
+}
+
+test "whatever the quirks, a model would keep the shrunk sample and no cut of it, with any jobs" (
+  needs: [Digit?; 3],
+  bad: Digit,
+  others: [Quirks; 3],
+) with scenarios {
+  set_time_limit(120s)
+  writers = [Quirks { needs: needs[0], crashes_on: none }, others[0], others[1]]
+  readers = [
+    Quirks { needs: needs[1], crashes_on: none },
+    Quirks { needs: needs[2], crashes_on: bad },
+    others[2],
+  ]
+  names: [Str] = ["a", "b", "c"]
+  lines = List.filled_by(3, at => (names[at], writers[at].line(), readers[at].line()))
+  members = lines.map(member => (member.0, member.1[..], member.2[..]))
+  (sample, failure) = shrink_with(members, "[1, 2, 3, 4]", "-j 1")
+  expect shrink_with(members, "[1, 2, 3, 4]", "-j 3") == (sample, failure)
+
+  digits = json.decode<List<Int>>(sample)
+  expect failure == "b's reader exited with 139" and can_keep(writers, readers, digits)
+  for cut in digits {
+    expect not can_keep(writers, readers, digits.filter(digit => digit != cut))
+  }
 }
