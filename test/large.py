@@ -42,3 +42,12 @@ members = {"whole": ("cat", "cat"), "short": ("head -c 50000000", "cat")}
 samples = {"small": ([], []), "catalog": (["bulk"], catalog)}
 assert findings("deep", members, samples) == ["short's writer, on samples that use bulk"]
 assert pathlib.Path("deep.out/finding-1/written").stat().st_size == 50_000_000
+
+# The same catalog with one bad name is cut down to it.
+catalog[177_777]["name"] += "!"
+members = {"whole": ("cat", "cat"), "fussy": ("cat", "tr -d '!'")}
+assert len(findings("marked", members, {"small": ([], []), "catalog": (["bulk"], catalog)})) == 1
+command = [os.environ["PROGRAM"], "shrink", "marked", "marked.out/finding-1", "-o", "shrunk"]
+done = subprocess.run([*command, "--tries", "100"], capture_output=True, text=True)
+assert done.returncode == 1 and "Stopped" not in done.stdout, done
+assert pathlib.Path("shrunk/sample").read_text() == '[{"name":"!"}]\n'
