@@ -132,17 +132,30 @@ pub fn load(folder: Path) -> Saved {
   }
 }
 
-// Saves what `original` was cut down to, in a folder that exists.
-pub fn save_shrunk(folder: Path, original: Saved, failing: Failing) {
-  io.save(sample_file(folder), failing.sample)
-  if failing.written is some(written) { io.save(written_file(folder), written) }
-  example = Example {
+fn shrunk_example(original: Saved, failing: Failing) -> Example {
+  Example {
     sample: original.file,
     writer: original.writer,
     reader: original.reading?.0,
     failure: failing.how,
   }
+}
+
+// Saves what `original` was cut down to, in a folder that exists.
+pub fn save_shrunk(folder: Path, original: Saved, failing: Failing) {
+  claim if succeeds {
+    io.save(sample_file(folder), failing.sample) returned _
+      and io.save(listing_file(folder), listing(shrunk_example(original, failing))) returned _
+      and if failing.written is some(written) {
+        io.save(written_file(folder), written) returned _ and io.save.calls.size == 3
+      } else {
+        io.save.calls.size == 2
+      }
+  }
+
+  io.save(sample_file(folder), failing.sample)
+  if failing.written is some(written) { io.save(written_file(folder), written) }
 
   // This comes last, so that a folder with a listing in it is complete.
-  io.save(listing_file(folder), listing(example))
+  io.save(listing_file(folder), listing(shrunk_example(original, failing)))
 }

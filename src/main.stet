@@ -134,12 +134,35 @@ fn replay_example(folder: Path, example: Path, rewrite: Bool) -> u8 {
 
 // Returns none, and saves nothing, if the example passes now.
 fn shrink_into(out: Path, trial: Trial, saved: Saved, max_tries: Int) -> Shrunk? {
+  claim if succeeds {
+    shrink.run(trial, saved, max_tries) returned result
+      and if result is some(shrunk) {
+        examples.save_shrunk(out, saved, shrunk.failing) returned _
+      } else {
+        examples.save_shrunk never called
+      }
+  }
+
   shrunk = try shrink.run(trial, saved, max_tries)
   examples.save_shrunk(out, saved, shrunk.failing)
   shrunk
 }
 
 fn shrink_example(folder: Path, example: Path, options: ShrinkOptions) -> u8 {
+  // Nothing is put in the folder unless this run made it.
+  claim before shrink_into(filled, _, saved, max_tries) {
+    file_details.make_folder(filled, _, _) returned _
+      and examples.load(example) returned saved
+      and max_tries == options.tries
+  }
+
+  // It exits with 1 if it saved an example, and otherwise removes the folder.
+  claim if succeeds {
+    any shrink_into(filled, _, _, _) returned outcome {
+      if outcome is none { result == 0 and io.remove_tree(filled) returned _ } else { result == 1 }
+    }
+  }
+
   out = options.out.path()
   loaded = suite.load(folder)
   trial = prepare(folder, loaded, options.jobs else cores.count())

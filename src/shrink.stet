@@ -4,9 +4,9 @@ import ./compare
 import ./examples { Saved }
 import ./replay
 import ./search { Search }
-import ./shell { Cause }
+import ./shell { Cause, Shell }
 import ./suite { Invalid, Member }
-import ./trial { Run, Trial }
+import ./trial { Run, Trial, has_counted_failure, has_printed, has_settled }
 
 // A sample that the example's command failed on. `written` is what it was offered, if it's a
 // reader.
@@ -18,11 +18,71 @@ pub data Shrunk { failing: Failing, has_stopped: Bool }
 // Who took part in the example. Its command is the reader, or the writer if there's none.
 data Pair { writer: Member, reader: Member? }
 
-// For each writer in the suite, `compatible` has the lines of the readers that it got through to.
-data Start { failing: Failing?, compatible: List<List<Text>> }
+// A writer, and the lines of the readers that it was compatible with at the start.
+data Route { writer: Member, readers: List<Text> }
+
+// `routes` has one for each member.
+data Start { failing: Failing?, routes: List<Route> }
 
 // What a smaller sample has to have in common with the start.
-data Goal { pair: Pair, cause: Cause, compatible: List<List<Text>> }
+data Goal { pair: Pair, cause: Cause, routes: List<Route> }
+
+// Whether the example's command really failed as `failing` says, in a way that counts. For a
+// reader, that's on bytes that the example's writer printed for this sample.
+spec fn Pair.has_failed(self, runner: Trial, failing: Failing, expected: [u8]) -> Bool {
+  if @reader is some(reader) {
+    failing.written is some(written)
+      and has_printed(@writer.writer, failing.sample, written)
+      and runner.has_erred_by(reader.reader, written, :sample(expected), failing.how, failing.cause)
+      and has_settled(reader.reader, written, failing.how)
+  } else {
+    failing.written is none
+      and runner.has_erred_by(@writer.writer, failing.sample, :anything, failing.how, failing.cause)
+      and has_settled(@writer.writer, failing.sample, failing.how)
+  }
+}
+
+spec fn have_read(runner: Trial, readers: [Text], written: [u8], expected: [u8]) -> Bool {
+  every reader in readers {
+    runner.has_read(reader, written, expected, none) and has_settled(reader, written, none)
+  }
+}
+
+// Whether the sample really came back from each of its readers, and nobody was found unsteady.
+spec fn Route.has_carried(self, runner: Trial, sample: [u8], expected: [u8]) -> Bool {
+  @readers.is_empty()
+    or (has_settled(@writer.writer, sample, none)
+      and any Shell.run(_, started, offered) returned :printed(written) {
+        started == @writer.writer
+          and offered == sample
+          and have_read(runner, @readers, written, expected)
+      })
+}
+
+// Whether one of these two commands had a failure that counts, on the sample's way through them.
+spec fn have_lost(writer: Str, reader: Str, sample: [u8]) -> Bool {
+  has_counted_failure(writer, sample)
+    or any Shell.run(_, started, offered) returned :printed(written) {
+      started == writer and offered == sample and has_counted_failure(reader, written)
+    }
+}
+
+// Whether it only leaves out a reader if that pair lost the sample.
+spec fn Route.is_complete(self, runner: Trial, sample: [u8]) -> Bool {
+  every member in runner.suite.members {
+    @readers.has(member.reader) or have_lost(@writer.writer, member.reader, sample)
+  }
+}
+
+// Whether it's a real failure of the example's command, on a sample that each route carried.
+spec fn Pair.has_shown(self, runner: Trial, routes: [Route], failing: Failing) -> Bool {
+  any compare.canonical(mode, spelled) returned expected {
+    mode == runner.suite.compare
+      and spelled == failing.sample
+      and @has_failed(runner, failing, expected)
+      and every route in routes { route.has_carried(runner, failing.sample, expected) }
+  }
+}
 
 fn refusal(reason: Str) -> Invalid { Invalid { message: "can't shrink: {reason}" } }
 
@@ -57,6 +117,16 @@ fn Pair.first_failure(
 }
 
 fn compatible_readers(readers: [Text], writing: Run, readings: [Run]) -> List<Text> {
+  require readings.size <= readers.size
+  claim every line in result {
+    writing.has_passed()
+      and any at, reading in readings { reading.has_passed() and readers[at] == line }
+  }
+
+  claim every at, reading in readings {
+    if writing.has_passed() and reading.has_passed() { result.has(readers[at]) }
+  }
+
   var lines = List<Text>()
   for reader, reading in readings {
     if writing.has_passed() and reading.has_passed() { lines.push(readers[reader]) }
@@ -67,22 +137,44 @@ fn compatible_readers(readers: [Text], writing: Run, readings: [Run]) -> List<Te
 
 // Tries the saved sample on every pair.
 fn Pair.start(self, runner: Trial, sample: [u8]) -> Start {
+  claim if succeeds {
+    result.routes.map(route => route.writer) == runner.suite.members
+  }
+
+  claim if succeeds {
+    every route in result.routes { route.is_complete(runner, sample) }
+  }
+
+  claim if succeeds and result.failing is some(failing) {
+    failing.sample == sample and @has_shown(runner, result.routes, failing)
+  }
+
   members = runner.suite.members
   expected = replay.expected_from(runner.suite.compare, sample)
   writers = members.map(member => member.writer)
   readers = members.map(member => member.reader)
-  var failing: Failing? = none, compatible = List<List<Text>>()
-  for writer, writing in runner.fan_out(writers, sample, :anything) {
+  var failing: Failing? = none, routes = List<Route>()
+  for at, writing in runner.fan_out(writers, sample, :anything) {
+    invariant routes.size == at and every i, route in routes { route.writer == members[i] }
+    invariant every route in routes { route.is_complete(runner, sample) }
+    invariant every route in routes { route.has_carried(runner, sample, expected) }
+    invariant if failing is some(found) {
+      found.sample == sample and @has_failed(runner, found, expected)
+    }
+
     readings: List<Run> = match writing.ending {
       :printed(written) => runner.fan_out(readers, written, :sample(expected))
       :failed(_, _) => []
     }
 
-    if members[writer] == @writer { failing = @first_failure(members, sample, writing, readings) }
-    compatible.push(compatible_readers(readers, writing, readings))
+    if members[at] == @writer { failing = @first_failure(members, sample, writing, readings) }
+    routes.push(Route {
+      writer: members[at],
+      readers: compatible_readers(readers, writing, readings),
+    })
   }
 
-  Start { failing, compatible }
+  Start { failing, routes }
 }
 
 // How the example's command fails on a smaller sample, if it does. `writing` is its writer's run.
@@ -94,44 +186,65 @@ fn Pair.failure(self, runner: Trial, sample: [u8], expected: [u8], writing: Run)
 
 // Whether a writer is compatible with each of these readers.
 fn gets_through(runner: Trial, writing: Run, readers: [Text], expected: [u8]) -> Bool {
+  claim if succeeds and result {
+    writing.has_passed()
+      and writing.ending is :printed(written)
+      and have_read(runner, readers, written, expected)
+  }
+
+  claim if succeeds
+      and not result
+      and writing.has_passed()
+      and writing.ending is :printed(written) {
+    any reader in readers { has_counted_failure(reader, written) }
+  }
+
   writing.has_passed()
     and writing.ending is :printed(written)
     and runner.fan_out(readers, written, :sample(expected)).all(reading => reading.has_passed())
 }
 
-// Whether every pair that was compatible still is. `own` is the run of the example's writer, whose
-// other readers have to get the very bytes that failed.
-fn Goal.is_valid(self, runner: Trial, sample: [u8], expected: [u8], own: Run) -> Bool {
-  for at, readers in @compatible {
-    if readers.is_empty() { continue }
-    writer = runner.suite.members[at]
-    writing = if writer == @pair.writer {
-      own
-    } else {
-      runner.run_one(writer.writer, sample, :anything)
-    }
-
-    if not gets_through(runner, writing, readers, expected) { return false }
-  }
-
-  true
-}
-
 // Returns none if the sample can't be kept. The example's own pair goes first, since it's the
 // cheapest way to rule one out.
 fn Goal.try_sample(self, runner: Trial, sample: [u8]) -> Failing? {
+  claim if succeeds and result is some(failing) {
+    failing.sample == sample
+      and failing.cause == @cause
+      and @pair.has_shown(runner, @routes, failing)
+  }
+
   expected = compare.canonical(runner.suite.compare, sample) catch e {
     panic("a cut spoiled the sample: {e}")
   }
 
-  writing = runner.run_one(@pair.writer.writer, sample, :anything)
-  failing = try @pair.failure(runner, sample, expected, writing)
-  if failing.cause != @cause or not @is_valid(runner, sample, expected, writing) { return none }
+  own = runner.run_one(@pair.writer.writer, sample, :anything)
+  failing = try @pair.failure(runner, sample, expected, own)
+  if failing.cause != @cause { return none }
+  for at, route in @routes {
+    invariant every done in @routes[..at] { done.has_carried(runner, sample, expected) }
+
+    if route.readers.is_empty() { continue }
+
+    // The other readers of the example's writer have to get the very bytes that failed.
+    is_compatible = if route.writer == @pair.writer {
+      gets_through(runner, own, route.readers, expected)
+    } else {
+      writing = runner.run_one(route.writer.writer, sample, :anything)
+      gets_through(runner, writing, route.readers, expected)
+    }
+
+    if not is_compatible { return none }
+  }
+
   failing
 }
 
 // Samples are tried one at a time, so that the number of jobs can't change which is kept.
 fn Goal.cut_down(self, runner: Trial, take first: Failing, max_tries: Int) -> Shrunk {
+  claim if succeeds and result.failing != old first {
+    result.failing.cause == @cause and @pair.has_shown(runner, @routes, result.failing)
+  }
+
   var kept = first, search = Search(runner.suite.compare, kept.sample), tries = 0
   while search.next() is some(smaller) {
     if tries >= max_tries { return Shrunk { failing: kept, has_stopped: true } }
@@ -149,6 +262,23 @@ fn Goal.cut_down(self, runner: Trial, take first: Failing, max_tries: Int) -> Sh
 
 // Returns none if the example's command no longer fails.
 pub fn run(runner: Trial, saved: Saved, max_tries: Int) -> Shrunk? {
+  // The example's own command really failed on what's returned, as it did on the saved sample.
+  claim if succeeds and result is some(shrunk) {
+    any Pair.start(pair, _, _) returned start {
+      start.failing is some(first)
+        and pair.writer.name == saved.writer
+        and pair.reader?.name == saved.reading?.0
+        and first.sample == saved.sample
+        and first.cause == shrunk.failing.cause
+        and pair.has_shown(runner, start.routes, first)
+        and pair.has_shown(runner, start.routes, shrunk.failing)
+        // And it came back from every pair but those that lost the saved sample.
+        and start.routes.map(route => route.writer) == runner.suite.members
+        and start.routes.any(route => not route.readers.is_empty())
+        and every route in start.routes { route.is_complete(runner, saved.sample) }
+    }
+  }
+
   pair = Pair {
     writer: replay.member_named(runner.suite, saved.writer),
     reader: saved.reading.map(((name, _)) => replay.member_named(runner.suite, name)),
@@ -156,10 +286,10 @@ pub fn run(runner: Trial, saved: Saved, max_tries: Int) -> Shrunk? {
 
   start = pair.start(runner, saved.sample)
   failing = try start.failing
-  if start.compatible.all(readers => readers.is_empty()) {
+  if start.routes.all(route => route.readers.is_empty()) {
     fail refusal("no pair is compatible on the sample, so none could show that a cut is valid")
   }
 
-  goal = Goal { pair, cause: failing.cause, compatible: start.compatible }
+  goal = Goal { pair, cause: failing.cause, routes: start.routes }
   goal.cut_down(runner, failing, max_tries)
 }

@@ -3,7 +3,7 @@ import tasks
 import ./compare
 import ./evidence { Delivery, Evidence, Failure, Verdict }
 import ./examples
-import ./shell { Ending, Shell }
+import ./shell { Cause, Ending, Shell }
 import ./suite { Suite }
 
 // How many more tries a command gets, once it has failed and then passed.
@@ -21,14 +21,14 @@ pub type Wanted = anything | sample([u8])
 pub data Run { ending: Ending, unsteady: Text? = none, false_alarm: Text? = none }
 
 // The failure that counts against the command, if there is one.
-spec fn Run.counted(self) -> Text? {
+pub spec fn Run.counted(self) -> Text? {
   if @ending is :failed(how, _) { how } else { @unsteady }
 }
 
 pub fn Run.has_passed(self) -> Bool { @ending is :printed(_) and @unsteady is none }
 
 // Whether `line` was really run on `input`, and printed `output`.
-spec fn has_printed(line: Str, input: [u8], output: [u8]) -> Bool {
+pub spec fn has_printed(line: Str, input: [u8], output: [u8]) -> Bool {
   any Shell.run(_, started, offered) returned :printed(bytes) {
     started == line and offered == input and bytes == output
   }
@@ -43,7 +43,7 @@ spec fn has_failed(line: Str, input: [u8], how: Str) -> Bool {
 
 // Whether `line` was really run on `input`, and `flaw` is what was wrong with its output. That's
 // none if it printed the sample.
-spec fn Trial.has_read(self, line: Str, input: [u8], expected: [u8], flaw: Text?) -> Bool {
+pub spec fn Trial.has_read(self, line: Str, input: [u8], expected: [u8], flaw: Text?) -> Bool {
   any Shell.run(_, started, offered) returned :printed(bytes) {
     started == line
       and offered == input
@@ -57,21 +57,44 @@ spec fn Trial.has_erred(self, line: Str, input: [u8], wanted: Wanted, how: Str) 
     or (wanted is :sample(expected) and @has_read(line, input, expected, how))
 }
 
+// The same, and this was the cause.
+pub spec fn Trial.has_erred_by(
+  self,
+  line: Str,
+  input: [u8],
+  wanted: Wanted,
+  how: Str,
+  cause: Cause,
+) -> Bool {
+  (any Shell.run(_, started, offered) returned :failed(words, why) {
+    started == line and offered == input and words == how and why == cause
+  })
+    or (cause is :command(:wrong_output)
+      and wanted is :sample(expected)
+      and @has_read(line, input, expected, how))
+}
+
 spec fn Trial.has_ended(self, line: Str, input: [u8], wanted: Wanted, ending: Ending) -> Bool {
   match ending {
     :printed(output) => has_printed(line, input, output)
-    :failed(how, _) => @has_erred(line, input, wanted, how)
+    :failed(how, cause) => @has_erred_by(line, input, wanted, how, cause)
   }
 }
 
 // Whether the tries of `line` on `input` were settled, and `counted` is the failure that counts.
-spec fn has_settled(line: Str, input: [u8], counted: Text?) -> Bool {
+pub spec fn has_settled(line: Str, input: [u8], counted: Text?) -> Bool {
   any Trial.settle(_, started, offered, _, _) returned run {
     started == line and offered == input and run.counted() == counted
   }
 }
 
-spec fn Trial.has_run(self, line: Str, input: [u8], wanted: Wanted, run: Run) -> Bool {
+pub spec fn has_counted_failure(line: Str, input: [u8]) -> Bool {
+  any Trial.settle(_, started, offered, _, _) returned run {
+    started == line and offered == input and run.counted() is not none
+  }
+}
+
+pub spec fn Trial.has_run(self, line: Str, input: [u8], wanted: Wanted, run: Run) -> Bool {
   @has_ended(line, input, wanted, run.ending)
     and has_settled(line, input, run.counted())
     and if run.unsteady is some(how) { @has_erred(line, input, wanted, how) } else { true }
@@ -114,7 +137,7 @@ spec fn Trial.has_tried(self, out: Path, sample: Int, by_writer: [Delivery]) -> 
     and every writer, delivery in by_writer { @has_delivered(out, sample, writer, delivery) }
 }
 
-spec fn is_acceptable(ending: Ending, mode: compare.Mode, wanted: Wanted) -> Bool {
+pub spec fn is_acceptable(ending: Ending, mode: compare.Mode, wanted: Wanted) -> Bool {
   if ending is :printed(output) and wanted is :sample(expected) {
     compare.mismatch(mode, expected, output) is none
   } else {
@@ -225,6 +248,9 @@ pub fn Trial.fan_out(self, lines: [Text], input: [u8], wanted: Wanted) -> List<R
 
 // Judges one command on one input, just as if it had been among others.
 pub fn Trial.run_one(self, line: Str, input: [u8], wanted: Wanted) -> Run {
+  claim if succeeds { is_acceptable(result.ending, @suite.compare, wanted) }
+  claim if succeeds { @has_run(line, input, wanted, result) }
+
   @fan_out([line], input, wanted).remove(0)
 }
 
