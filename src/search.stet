@@ -11,16 +11,24 @@ import ./cuts { Cut, Outline }
 type Sweep = bulk(depth: Int, count: Size) | last
 
 // Stands for a sample, since thousands of large ones wouldn't fit in memory.
-type Digest = [u8; 32]
+pub type Digest = [u8; 32]
 
 // `pending` has the cuts that are left in this sweep, which takes them from the end.
 pub type Search {
-  mode: Mode,
-  outline: Outline,
+  pub readonly mode: Mode,
+  pub readonly outline: Outline,
   sweep: Sweep,
   pending: List<Cut>,
-  rejected: Set<Digest> = Set(),
+  pub readonly rejected: Set<Digest> = Set(),
 }
+  // The last sweep passes over no cut but those that were rejected.
+  claim if @sweep is :last {
+    every cut in @outline.single_cuts() {
+      @pending.has(cut) or @rejected.has(digest_without(@outline, cut))
+    }
+  }
+
+pub fn digest_without(outline: Outline, cut: Cut) -> Digest { sha256.sha256(outline.without(cut)) }
 
 fn first_sweep(outline: Outline, depth: Int) -> Sweep {
   longest = outline.longest_row(depth) else return :last
@@ -35,19 +43,23 @@ fn cuts_in(outline: Outline, sweep: Sweep) -> List<Cut> {
 }
 
 pub fn Search.new(mode: Mode, sample: [u8]) -> Search {
+  claim result.mode == mode
+    and result.outline == Outline(mode, sample)
+    and result.rejected.is_empty()
+
   outline = Outline(mode, sample)
   sweep = first_sweep(outline, 0)
   pending = cuts_in(outline, sweep)
   Search { mode, outline, sweep, pending }
 }
 
-fn Search.begin(edit self, sweep: Sweep) {
-  @sweep = sweep
-  @pending = cuts_in(@outline, sweep)
-}
-
 // The sample to try, which then has to be kept or rejected. It's none if no single cut is left.
 pub fn Search.next(edit self) -> List<u8>? {
+  claim @mode == old @mode and @outline == old @outline and @rejected == old @rejected
+  claim if result is none {
+    every cut in @outline.single_cuts() { @rejected.has(digest_without(@outline, cut)) }
+  }
+
   loop {
     if @pending.last() is some(cut) {
       smaller = @outline.without(cut)
@@ -55,7 +67,8 @@ pub fn Search.next(edit self) -> List<u8>? {
       _ = @pending.pop()
     } else {
       :bulk(depth, count) = @sweep else return none
-      @begin(if count > 1 { :bulk(depth, count / 2) } else { first_sweep(@outline, depth + 1) })
+      @sweep = if count > 1 { :bulk(depth, count / 2) } else { first_sweep(@outline, depth + 1) }
+      @pending = cuts_in(@outline, @sweep)
     }
   }
 }
@@ -63,12 +76,15 @@ pub fn Search.next(edit self) -> List<u8>? {
 pub fn Search.reject(edit self, smaller: [u8]) { @rejected.add(sha256.sha256(smaller)) }
 
 pub fn Search.keep(edit self, smaller: [u8]) {
+  claim @mode == old @mode and @outline == Outline(@mode, smaller) and @rejected == old @rejected
+
   made = @pending.last() else panic("only a sample that was offered is kept")
   @outline = Outline(@mode, smaller)
   if @sweep is :bulk(depth, count) {
     // Nothing before the cut has moved, so the sweep can go on from there.
     @pending = @outline.cuts(depth, count).filter(cut => cut.end <= made.start)
   } else {
-    @begin(first_sweep(@outline, 0))
+    @sweep = first_sweep(@outline, 0)
+    @pending = cuts_in(@outline, @sweep)
   }
 }

@@ -1,9 +1,11 @@
 // Cuts an example down to what makes it fail. The pairs that were compatible on its sample are all
 // that can show a smaller one to be valid, so they have to stay compatible.
+import sha256
 import ./compare
+import ./cuts { Outline }
 import ./examples { Saved }
 import ./replay
-import ./search { Search }
+import ./search { Digest, Search, digest_without }
 import ./shell { Cause, Shell }
 import ./suite { Invalid, Member }
 import ./trial { Run, Trial, has_counted_failure, has_printed, has_settled }
@@ -81,6 +83,35 @@ spec fn Pair.has_shown(self, runner: Trial, routes: [Route], failing: Failing) -
       and spelled == failing.sample
       and @has_failed(runner, failing, expected)
       and every route in routes { route.has_carried(runner, failing.sample, expected) }
+  }
+}
+
+// Whether the tries of `line` on `input` came to anything but a steady failure with this cause.
+spec fn has_ended_otherwise(line: Str, input: [u8], cause: Cause) -> Bool {
+  any Trial.run_one(_, started, offered, _) returned run {
+    started == line and offered == input and not (run.ending is :failed(_, why) and why == cause)
+  }
+}
+
+// Whether the example's command didn't fail on this sample as it did at the start.
+spec fn Goal.has_missed(self, sample: [u8]) -> Bool {
+  writer = @pair.writer.writer
+  if @pair.reader is some(reader) {
+    (any Trial.run_one(_, started, offered, _) returned run {
+      started == writer and offered == sample and match run.ending {
+        :printed(written) => has_ended_otherwise(reader.reader, written, @cause)
+        :failed(_, _) => true
+      }
+    })
+  } else {
+    has_ended_otherwise(writer, sample, @cause)
+  }
+}
+
+// Whether a sample with this digest was tried, and couldn't be kept.
+spec fn Goal.has_rejected(self, digest: Digest) -> Bool {
+  any Goal.try_sample(goal, _, tried) returned none {
+    goal == self and sha256.sha256(tried) == digest
   }
 }
 
@@ -213,6 +244,12 @@ fn Goal.try_sample(self, runner: Trial, sample: [u8]) -> Failing? {
       and @pair.has_shown(runner, @routes, failing)
   }
 
+  claim if succeeds and result is none {
+    @has_missed(sample) or any route in @routes {
+      any reader in route.readers { have_lost(route.writer.writer, reader, sample) }
+    }
+  }
+
   expected = compare.canonical(runner.suite.compare, sample) catch e {
     panic("a cut spoiled the sample: {e}")
   }
@@ -245,8 +282,21 @@ fn Goal.cut_down(self, runner: Trial, take first: Failing, max_tries: Int) -> Sh
     result.failing.cause == @cause and @pair.has_shown(runner, @routes, result.failing)
   }
 
+  claim if succeeds and not result.has_stopped {
+    outline = Outline(runner.suite.compare, result.failing.sample)
+    every cut in outline.single_cuts() { @has_rejected(digest_without(outline, cut)) }
+  }
+
+  claim Goal.try_sample.calls.size <= max(max_tries, 0)
+  claim if succeeds and result.has_stopped { Goal.try_sample.calls.size >= max_tries }
+
   var kept = first, search = Search(runner.suite.compare, kept.sample), tries = 0
   while search.next() is some(smaller) {
+    invariant tries == Goal.try_sample.calls.size and tries <= max(max_tries, 0)
+    invariant search.mode == runner.suite.compare
+      and search.outline == Outline(search.mode, kept.sample)
+    invariant every digest in search.rejected { @has_rejected(digest) }
+
     if tries >= max_tries { return Shrunk { failing: kept, has_stopped: true } }
     tries += 1
     if @try_sample(runner, smaller) is some(failing) {
@@ -278,6 +328,21 @@ pub fn run(runner: Trial, saved: Saved, max_tries: Int) -> Shrunk? {
         and every route in start.routes { route.is_complete(runner, saved.sample) }
     }
   }
+
+  // The cuts are judged against that same start.
+  claim if succeeds and result is some(shrunk) {
+    any Pair.start(pair, _, _) returned start {
+      any Goal.cut_down(goal, _, _, limit) returned ended {
+        goal.pair == pair
+          and goal.routes == start.routes
+          and goal.cause == start.failing?.cause
+          and limit == max_tries
+          and ended == shrunk
+      }
+    }
+  }
+
+  claim Pair.start.calls.size <= 1 and Goal.cut_down.calls.size <= 1
 
   pair = Pair {
     writer: replay.member_named(runner.suite, saved.writer),
