@@ -207,5 +207,21 @@ and when two explanations tie. They hold for that meaning, and can't say that it
   that the report's command names the right folder, and that a steady failure's example fails
   again.
 
+**Shrinking**
+- Proved: the example's command really failed on the sample that's saved, for the same cause as at
+  the start, and that failure counts. For a reader, the bytes that are saved are those that it failed
+  on, and the example's writer printed them for that sample.
+- Proved: that sample really came back from every pair, with neither command found unsteady, except
+  for pairs that had a failure that counts on the original. At least one pair had none.
+- Proved: unless it stopped, each single cut of the result was tried and rejected. A sample is only
+  rejected if the example's command didn't fail on it as at the start, or a pair that was compatible
+  had a failure that counts. A sample that was tried is known by its SHA-256.
+- Proved: no more samples are tried than `--tries` allows, and it only stops when they're used up.
+- Only tested, against a model: which cuts a sample has, and how what's left is spelled.
+- Only tested: that exit codes, signals and limits are told apart, the refusals, when there's nothing
+  to shrink, that all of a writer's readers get one run's bytes, that `--jobs` doesn't change the
+  result, how few tries it takes, and what's printed.
+
 **The output folder**
-- Proved: the trial doesn't begin, and so saves nothing, until the run has made the folder itself.
+- Proved: neither the trial nor the shrinking begins, and so nothing is saved, until that run has
+  made the folder itself.
