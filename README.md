@@ -113,7 +113,9 @@ with a newline. With `bytes`, a cut removes a line. A smaller sample is written 
 - Every pair that was compatible at the start still is.
 
 It ends when no single cut can be kept, or else says that it stopped at `--tries N` smaller samples,
-which is otherwise 2,000. It tries many cuts at once, so one bad part among 500 takes well under 200.
+which is otherwise 2,000. It tries many cuts at once, so one bad part among 500 takes under 200.
+Each element, member, character or line that has to stay costs about three more.
+
 FOLDER mustn't exist, and is only left if an example was saved. `replay` and `shrink` accept it, so
 you can go on from one that stopped. If no cut was kept, its sample is the same byte for byte.
 
