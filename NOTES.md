@@ -1,7 +1,10 @@
 # Notes
 
 ## Open questions
-None.
+- Should a tie between a writer and a reader ever be known? The ticket on `known` makes any finding
+  that names a listed fault one line, with one name in it, but rule 3 has the report name both. So
+  such a tie isn't known, even if both sides are listed: it's printed in full, and `run` exits with
+  1. To quiet it, the owner would have to give a line that names both.
 
 ## Rules that must always hold
 1. All readers are offered identical bytes from a given writer's run.
@@ -19,6 +22,8 @@ None.
    saved.
 10. A shrunk example still comes back from every pair that was compatible at the start.
 11. Unless `shrink` says that it stopped, no single further cut could be kept.
+12. A finding that isn't known is printed in full, and makes `run` exit with 1.
+13. Listing a fault as known never changes the table, failures.txt or an example.
 
 ## Other rules
 - Two explanations fit equally well if they have as many faults that some partner copes with, and as
@@ -65,3 +70,8 @@ None.
 - A shrunk example's example.json still names the suite's sample that it came from.
 - `shrink`'s folder may be inside the suite or the example, as `run`'s may be inside the suite. One
   that's killed can leave that folder without example.json.
+- A finding with several suspects is only known if they're all one writer's or one reader's, and all
+  on features. Its line names the first of them that's listed. So a command that fails on every
+  sample isn't known, even if every sample uses a listed feature.
+- Nor is such a finding known if one of its failures is on a sample with no feature that's listed for
+  that side, since its line would leave that failure unexplained (rule 5).
