@@ -212,7 +212,7 @@ test "every failure is in a finding, and every suspect had a part in one" (seed:
 // Each suspect, and whether it's blamed alone.
 fn verdicts(findings: [Finding], is_mirrored: Bool) -> Set<(Text, Bool)> {
   Set.of(findings.flat_map(finding => finding.suspects.map(fault => {
-    side: faults.Side = if (fault.side is :writer) == is_mirrored { :reader } else { :writer }
+    side: suite.Side = if (fault.side is :writer) == is_mirrored { :reader } else { :writer }
     (spell(Fault { ..fault, side }), finding.suspects.size == 1)
   })))
 }
@@ -247,7 +247,7 @@ test "sixty faults among twenty members are found, and so are the ties between t
   var defects = List<Defect>(), planted = Set<Text>()
   for at in 0..60 {
     (member, feature) = (Size(at % 20), any_feature(edit rng))
-    side: faults.Side = if rng.below(2) == 0 { :writer } else { :reader }
+    side: suite.Side = if rng.below(2) == 0 { :writer } else { :reader }
     (writer, reader): (Int?, Int?) = if side is :writer { (member, none) } else { (none, member) }
     defects.push(Defect { writer, reader, letters: feature, is_exact: false })
     planted.add(spell(Fault { member, side, trigger: :feature(feature) }))

@@ -1,9 +1,7 @@
 // Which faults could explain a failure.
 import ./evidence { Evidence, Failure, Pass }
 import ./fit { Facts, is_on_sample, took_part }
-import ./suite { Sample }
-
-pub type Side = writer | reader
+import ./suite { Sample, Side }
 
 // The samples on which a fault shows. `samples` is for those that no feature accounts for.
 // `sometimes` is for an unsteady command, and explains no other failure.

@@ -1,8 +1,8 @@
 // What it means for evidence to fit a fault. These definitions are only for claims. They go by the
 // samples and the verdicts alone, and share nothing with the code that works out the blame.
 import ./evidence { Evidence, Failure, Pass }
-import ./faults { Fault, Side, Trigger }
-import ./suite { Sample }
+import ./faults { Fault, Trigger }
+import ./suite { Sample, Side }
 
 // All that a diagnosis has to go on.
 pub spec data Facts { samples: List<Sample>, found: Evidence }

@@ -567,6 +567,34 @@ test "a suite that can't be used ends the program with 2" with scenarios {
   })
 }
 
+// Adds `known` to a member of the suite. Each entry is a side and a feature.
+fn list_known(name: Str, entries: [(Str, Str)]) {
+  known = entries.map(((side, feature)) => {
+    json.object().put("side", side).put("feature", feature).finish()
+  })
+
+  named = "\"name\":\"{name}\""
+  listing = read_file("suite/suite.json") else panic("there's no suite")
+  expect listing.contains(named)
+  write_file("suite/suite.json", listing.replace(named, "{named},\"known\":[{known.join(",")}]"))
+}
+
+test "a mistake in `known` ends every command with 2, before anything is run" with scenarios {
+  with_members([("acme", "record", "record crash:kit")], () => {
+    _ = run_command("run suite -o out")
+    write_file("/offered", "")
+    list_known("acme", [("reader", "ktis")])
+    command =
+      each("run suite -o new", "replay suite out/finding-1", "shrink suite out/finding-1 -o new")
+    expect run_command(command) == CommandResult {
+      exit_code: 2,
+      stderr: "crosscheck: suite.json: acme has a known fault on ktis, which no sample uses\n",
+    }
+
+    expect read_file("/offered") == "" and not io.exists("new")
+  })
+}
+
 // Saves an example of a's writer, or else of this reader on its bytes, in the folder "found".
 fn write_example(reader: Str?, sample: Str) {
   named = reader.map(name => json.quote(name)) else "null"

@@ -16,8 +16,18 @@ fn is_name(text: Str) -> Bool {
   not text.is_blank() and printf.replace_control_chars(text) == text
 }
 
+pub type Side = writer | reader
+
+// A fault that a member is already known to have, on the samples that use one feature.
+pub data Known is Json { side: Side, feature: Name }
+
 // A manufacturer. Both of its commands read standard input and write standard output.
-pub data Member is Json { name: Name, writer: ShellLine, reader: ShellLine }
+pub data Member is Json {
+  name: Name,
+  writer: ShellLine,
+  reader: ShellLine,
+  known: List<Known> = [],
+}
 
 // What each run of a member's command is allowed.
 pub data Limits is Json {
@@ -56,6 +66,17 @@ fn check_names(what: Str, names: [Text]) {
   for name in names {
     if not seen.add(name) {
       fail Invalid { message: "suite.json: {what} {name} is listed twice" }
+    }
+  }
+}
+
+fn check_known(members: [Member], samples: [ListedSample]) {
+  used = Set.of(samples.flat_map(sample => sample.features))
+  for member in members {
+    if member.known.first_where(entry => not used.has(entry.feature)) is some(entry) {
+      fail Invalid {
+        message: "suite.json: {member.name} has a known fault on {entry.feature}, which no sample uses",
+      }
     }
   }
 }
@@ -117,6 +138,7 @@ pub fn load(folder: Path) -> Suite {
   check_names("member", listing.members.map(member => member.name))
   tidied = listing.samples.map(listed => listed.tidied(folder))
   check_names("sample", tidied.map(listed => listed.file))
+  check_known(listing.members, tidied)
   samples = tidied.map(listed => load_sample(folder, listed, listing.compare))
   Suite { members: listing.members, samples, compare: listing.compare, limits: listing.limits }
 }

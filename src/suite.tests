@@ -70,3 +70,38 @@ test "a sample has to be JSON, unless the suite compares bytes" {
   expect complaint(acme, nut).starts_with("sample nut.csv isn't JSON: ")
   expect load_listing(acme, nut, `, "compare": "bytes"`).samples[0].expected == "M8,2".bytes
 }
+
+const kit = `{"file": "bolt.json", "features": ["kits"]}`
+const on_kits = `{"side": "reader", "feature": "kits"}`
+
+fn acme_knowing(known: Str) -> Text { acme.replace("}", ", \"known\": {known}}") }
+
+test "a member's known faults may be none, or repeat" {
+  expect load_listing(acme_knowing("[]"), kit).members[0].known == []
+
+  entry = Known { side: :reader, feature: "kits" }
+  known = "[{on_kits}, {on_kits.replace("reader", "writer")}, {on_kits}]"
+  expect load_listing(acme_knowing(known), kit).members[0].known
+    == [entry, Known { ..entry, side: :writer }, entry]
+}
+
+test "a known fault has to be on a feature that some sample uses" {
+  feature = each("ktis", "Kits", "kits ", "bolt.json")
+  other = acme_knowing("[{on_kits}, {on_kits.replace("kits", feature)}]").replace("acme", "cog")
+  expect complaint("{acme}, {other}", kit)
+    == "suite.json: cog has a known fault on {feature}, which no sample uses"
+}
+
+test "anything else in `known` is refused, and its place is named" {
+  (known, place) = each(
+    ("null", "known"),
+    (on_kits, "known"),
+    (`[["reader", "kits"]]`, "known[0]"),
+    (`[{"side": "both", "feature": "kits"}]`, "known[0].side"),
+    (`[{"feature": "kits"}]`, "known[0].side"),
+    (`[{"side": "reader"}]`, "known[0].feature"),
+    (`[{"side": "reader", "feature": ["kits"]}]`, "known[0].feature"),
+    (`[{"side": "reader", "feature": "kits", "until": "May"}]`, "known[0]"),
+  )
+  expect complaint(acme_knowing(known), kit).starts_with("suite.json: \"members[0].{place}\": ")
+}
