@@ -3,7 +3,7 @@
 // crosscheck shrink SUITE EXAMPLE --out FOLDER [--jobs N] [--tries N]
 //
 // Exits with 0 if all is well, with 1 if a member's command is at fault, and with 2 if it can't
-// tell.
+// tell. `run` doesn't count a fault that the suite lists as known.
 import cli
 import cores
 import file_details
@@ -13,6 +13,7 @@ import system
 import tasks
 import ./diagnosis
 import ./examples { Saved }
+import ./known
 import ./replay
 import ./report
 import ./shell { Shell }
@@ -57,10 +58,10 @@ fn prepare(folder: Path, loaded: Suite, jobs: Int) -> Trial {
   Trial { suite: loaded, shell: runner, jobs }
 }
 
-// Returns the report and the number of findings.
+// Returns the report, and the number of findings that aren't known.
 fn fill_folder(out: Path, trial: Trial, folders: report.Folders) -> (Text, Int) {
   // The examples and the report are made of one trial's evidence, and of its diagnosis.
-  claim if succeeds and result is (text, finding_count) {
+  claim if succeeds and result is (text, new_count) {
     any Trial.run(ran, held_in) returned found {
       ran == trial
         and held_in == out
@@ -70,7 +71,7 @@ fn fill_folder(out: Path, trial: Trial, folders: report.Folders) -> (Text, Int) 
             and judged == found
             and examples.save_all(out, trial.suite, findings) returned _
             and report.text(trial.suite, found, findings, folders) returned text
-            and finding_count == findings.size
+            and new_count == findings.count(finding => not known.covers(trial.suite, finding))
         }
     }
   }
@@ -88,17 +89,17 @@ fn fill_folder(out: Path, trial: Trial, folders: report.Folders) -> (Text, Int) 
 
   // This comes last, so that a folder with a report in it is complete.
   io.save("{out}/report.txt", text)
-  (text, findings.size)
+  (text, findings.count(finding => not known.covers(trial.suite, finding)))
 }
 
 fn run_suite(folder: Path, out: Path, jobs: Int) -> u8 {
   // Nothing is put in `out` unless this run made that folder.
   claim before fill_folder(filled, _, _) { file_details.make_folder(filled, _, _) returned _ }
 
-  // What's printed is the report, and the exit code is only 0 if it has no findings.
+  // What's printed is the report, and the exit code is only 0 if all of its findings are known.
   claim if succeeds {
-    any fill_folder(_, _, _) returned (text, finding_count) {
-      io.printed() == text.bytes and (result == 0) == (finding_count == 0)
+    any fill_folder(_, _, _) returned (text, new_count) {
+      io.printed() == text.bytes and (result == 0) == (new_count == 0)
     }
   }
 
@@ -108,13 +109,13 @@ fn run_suite(folder: Path, out: Path, jobs: Int) -> u8 {
 
   // This fails if the folder exists, so nothing that was there is replaced or removed.
   file_details.make_folder(out, 0o777)
-  (text, finding_count) = fill_folder(out, trial, folders) catch e {
+  (text, new_count) = fill_folder(out, trial, folders) catch e {
     as_cleanup(() => io.remove_tree(out))
     fail e
   }
 
   io.write_stdout(text)
-  if finding_count == 0 { 0 } else { 1 }
+  if new_count == 0 { 0 } else { 1 }
 }
 
 fn replay_example(folder: Path, example: Path, rewrite: Bool) -> u8 {

@@ -579,6 +579,55 @@ fn list_known(name: Str, entries: [(Str, Str)]) {
   write_file("suite/suite.json", listing.replace(named, "{named},\"known\":[{known.join(",")}]"))
 }
 
+test "a known finding takes one line, and only one that isn't known makes run exit with 1"
+    with scenarios {
+  with_members([("acme", "crash:inch", "copy"), ("bolt", "copy", "garble:kit")], () => {
+    list_known("bolt", [("reader", "kits")])
+    result = run_command("run suite -o out")
+    expect result.exit_code == 1 and result.stdout.ends_with("""
+      4/4   2/4
+
+      Finding 1. Already known: bolt's reader, on samples that use kits (3 failures)
+
+      Finding 2. Most likely at fault: acme's writer, on samples that use units
+        Explains 2 failures: acme (while writing)
+        Example: inch: acme's writer exited with 139
+        To reproduce: crosscheck replay suite out/finding-2
+
+      """)
+
+    list_known("acme", [("writer", "units")])
+    again = run_command("run suite -o again")
+    expect again.exit_code == 0 and again.stdout.ends_with("""
+      4/4   2/4
+
+      Finding 1. Already known: bolt's reader, on samples that use kits (3 failures)
+
+      Finding 2. Already known: acme's writer, on samples that use units (2 failures)
+
+      """)
+
+    expect read_file("again/report.txt") == again.stdout
+  })
+}
+
+test "a tie between a writer and a reader names both, whichever of them are listed" with scenarios {
+  with_members([("acme", "mark:inch", "copy"), ("bolt", "copy", "reject-marks")], () => {
+    if each(false, true) { list_known("acme", [("writer", "units")]) }
+    if each(false, true) { list_known("bolt", [("reader", "units")]) }
+    result = run_command("run suite -o out")
+    expect result.exit_code == 1 and result.stdout.ends_with("""
+      Finding 1. One of these is at fault, and the evidence fits each equally well:
+          - acme's writer, on samples that use units
+          - bolt's reader, on samples that use units
+        Explains 2 failures: acme -> bolt
+        Example: inch from acme: bolt's reader exited with 1
+        To reproduce: crosscheck replay suite out/finding-1
+
+      """)
+  })
+}
+
 test "a mistake in `known` ends every command with 2, before anything is run" with scenarios {
   with_members([("acme", "record", "record crash:kit")], () => {
     _ = run_command("run suite -o out")

@@ -8,6 +8,7 @@ import ./diagnosis { Finding }
 import ./evidence { Evidence, Failure }
 import ./examples { Saved }
 import ./faults { Fault, Trigger }
+import ./known
 import ./replay
 import ./shrink { Shrunk }
 import ./suite { Suite }
@@ -175,17 +176,26 @@ fn replay_command(folders: Folders, number: Int) -> Text {
   replay_line(folders.suite, "{folders.out.trim_suffix("/")}/{examples.folder_name(number)}")
 }
 
-fn describe_finding(tried: Suite, number: Int, finding: Finding, folders: Folders) -> Text {
+fn count_failures(finding: Finding) -> Text {
+  finding.failures.size.with_noun("failure", "failures")
+}
+
+fn describe_in_full(tried: Suite, number: Int, finding: Finding, folders: Folders) -> Text {
   claim result.starts_with("Finding {number}. {describe_blame(tried, finding)}")
   claim every fault in finding.suspects { result.contains(describe_fault(tried, fault)) }
   claim result.contains(describe_failure(tried, finding.example))
   claim result.contains(replay_command(folders, number))
 
-  count = finding.failures.size.with_noun("failure", "failures")
   "Finding {number}. {describe_blame(tried, finding)}"
-    + "  Explains {count}: {describe_pairs(tried, finding.failures)}\n"
+    + "  Explains {count_failures(finding)}: {describe_pairs(tried, finding.failures)}\n"
     + "  Example: {describe_failure(tried, finding.example)}\n"
     + "  To reproduce: {replay_command(folders, number)}\n"
+}
+
+fn describe_finding(tried: Suite, number: Int, finding: Finding, folders: Folders) -> Text {
+  fault =
+    known.fault_of(tried, finding) else return describe_in_full(tried, number, finding, folders)
+  "Finding {number}. Already known: {describe_fault(tried, fault)} ({count_failures(finding)})\n"
 }
 
 fn describe_findings(tried: Suite, findings: [Finding], folders: Folders) -> Text {
@@ -219,9 +229,14 @@ fn describe_false_alarms(tried: Suite, false_alarms: [Failure]) -> Text {
 pub fn text(tried: Suite, found: Evidence, findings: [Finding], folders: Folders) -> Text {
   claim result.contains(compatibility_table(tried, found))
 
-  // Every finding is printed whole, and so every suspect is named.
   claim every at, finding in findings {
     result.contains(describe_finding(tried, at + 1, finding, folders))
+  }
+
+  // Every finding that isn't known is printed whole, and so each of its suspects is named.
+  claim every at, finding in findings {
+    known.covers(tried, finding)
+      or result.contains(describe_in_full(tried, at + 1, finding, folders))
   }
 
   "Samples that came back\n\n{compatibility_table(tried, found)}"
