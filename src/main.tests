@@ -628,6 +628,69 @@ test "a tie between a writer and a reader names both, whichever of them are list
   })
 }
 
+// Every file that a run saved but its report, by name.
+fn saved_files() -> List<(Text, Text?)> {
+  var names: List<Text> = ["failures.txt"]
+  for folder in io.list_names("out").filter(name => name.starts_with("finding-")) {
+    for file in ["example.json", "sample", "written"] { names.push("{folder}/{file}") }
+  }
+
+  names.map(name => (name, read_file("out/{name}")))
+}
+
+// Which of a member's faults are listed.
+data Listed { writer_kits: Bool, writer_units: Bool, reader_kits: Bool, reader_units: Bool }
+
+fn Listed.entries(self) -> List<(Str, Str)> {
+  var entries = List<(Str, Str)>()
+  if @writer_kits { entries.push(("writer", "kits")) }
+  if @writer_units { entries.push(("writer", "units")) }
+  if @reader_kits { entries.push(("reader", "kits")) }
+  if @reader_units { entries.push(("reader", "units")) }
+  entries
+}
+
+// A model of what `known` does to one paragraph of a report. No two features come only together in
+// these suites, so each tie has both a writer and a reader.
+fn shortened(paragraph: Str, listed_faults: [Text]) -> Text {
+  [heading, explains, ..] = paragraph.lines() else return paragraph
+  (number, some(fault)) = heading.cut_text("Most likely at fault: ") else return paragraph
+  if not listed_faults.has(fault) { return paragraph }
+  "{number}Already known: {fault} ({explains.trim_prefix("  Explains ").cut(':').0})"
+}
+
+test "whatever is listed, the same is run and saved, and only known findings are shortened" (
+  all_flaws: [Flaws; 2],
+  all_listed: [Listed; 2],
+) with scenarios {
+  set_time_limit(120s)
+  members = [all_flaws[0].member("a"), all_flaws[1].member("b")].map(
+    ((name, writer, reader)) => (name, "record {writer}", "record {reader}")
+  )
+  with_members(members.map(member => (member.0[..], member.1[..], member.2[..])), () => {
+    unlisted = run_command("run suite -o out -j 1")
+    (files, offered) = (saved_files(), read_file("/offered"))
+    io.remove_tree("out")
+    write_file("/offered", "")
+
+    var listed_faults = List<Text>()
+    for at, (name, _, _) in members {
+      list_known(name, all_listed[at].entries())
+      for (side, feature) in all_listed[at].entries() {
+        listed_faults.push("{name}'s {side}, on samples that use {feature}")
+      }
+    }
+
+    result = run_command("run suite -o out -j 1")
+    expect saved_files() == files and read_file("/offered") == offered
+
+    paragraphs = unlisted.stdout.trim_end().split_text("\n\n")
+    report = paragraphs.map(paragraph => shortened(paragraph, listed_faults)).join("\n\n")
+    exit_code = if report.contains("To reproduce") { 1 } else { 0 }
+    expect result == CommandResult { exit_code, stdout: "{report}\n" }
+  })
+}
+
 test "a mistake in `known` ends every command with 2, before anything is run" with scenarios {
   with_members([("acme", "record", "record crash:kit")], () => {
     _ = run_command("run suite -o out")
