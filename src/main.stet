@@ -70,6 +70,9 @@ fn fill_folder(out: Path, trial: Trial, folders: report.Folders) -> (Text, Int) 
           samples == trial.suite.samples
             and judged == found
             and examples.save_all(out, trial.suite, findings) returned _
+            and (any io.save(_, saved, _) returned _ {
+              saved == report.all_failures(trial.suite, found).bytes
+            })
             and report.text(trial.suite, found, findings, folders) returned text
             and new_count == findings.count(finding => not known.covers(trial.suite, finding))
         }

@@ -193,6 +193,17 @@ fn describe_in_full(tried: Suite, number: Int, finding: Finding, folders: Folder
 }
 
 fn describe_finding(tried: Suite, number: Int, finding: Finding, folders: Folders) -> Text {
+  claim known.covers(tried, finding) or result == describe_in_full(tried, number, finding, folders)
+  claim if known.fault_of(tried, finding) is some(fault) {
+    result.starts_with("Finding {number}. Already known: {describe_fault(tried, fault)}")
+  }
+
+  // Whatever the suite lists, a writer and a reader that are both suspected are both named.
+  claim if (any fault in finding.suspects { fault.side is :writer })
+      and any fault in finding.suspects { fault.side is :reader } {
+    result == describe_in_full(tried, number, finding, folders)
+  }
+
   fault =
     known.fault_of(tried, finding) else return describe_in_full(tried, number, finding, folders)
   "Finding {number}. Already known: {describe_fault(tried, fault)} ({count_failures(finding)})\n"
@@ -229,14 +240,9 @@ fn describe_false_alarms(tried: Suite, false_alarms: [Failure]) -> Text {
 pub fn text(tried: Suite, found: Evidence, findings: [Finding], folders: Folders) -> Text {
   claim result.contains(compatibility_table(tried, found))
 
+  // Every finding is printed, and that's in full unless it's known.
   claim every at, finding in findings {
     result.contains(describe_finding(tried, at + 1, finding, folders))
-  }
-
-  // Every finding that isn't known is printed whole, and so each of its suspects is named.
-  claim every at, finding in findings {
-    known.covers(tried, finding)
-      or result.contains(describe_in_full(tried, at + 1, finding, folders))
   }
 
   "Samples that came back\n\n{compatibility_table(tried, found)}"
@@ -250,6 +256,23 @@ pub fn all_failures(tried: Suite, found: Evidence) -> Text {
     failure => (failure.sample, failure.writer, failure.reader else -1)
   )
   failures.map(failure => "{describe_failure(tried, failure)}\n").join("")
+}
+
+// Of a member, the table and failures.txt only go by its name, and so not by its known faults.
+pub proof fn known_faults_are_ignored(
+  tried: Suite,
+  other: Suite,
+  found: Evidence,
+  failure: Failure,
+) {
+  require tried.samples == other.samples
+  require tried.members.size == other.members.size
+  require every at, member in tried.members { member.name == other.members[at].name }
+  claim if table_rows(tried, found) returns rows and table_rows(other, found) returns others {
+    rows == others
+  }
+
+  claim describe_failure(tried, failure) == describe_failure(other, failure)
 }
 
 fn show_sample(sample: [u8]) -> Text {
