@@ -113,6 +113,19 @@ check(make(known), exit_code=1, report=r"""
       To reproduce: crosscheck replay suite out/finding-1
     """)
 
+# The entry that matches is found among very many.
+features = [f"f{at}" for at in range(5000)]
+samples = SAMPLES[:2] + [("all.json", features, "p")]
+known = {"b": [{**MARKS, "feature": feature} for feature in features] * 20 + [MARKS]}
+check(make(known, samples=samples), exit_code=0, report=r"""
+    writer \ reader    a    b    c
+    a                3/3  2/3  3/3
+    b                3/3  2/3  3/3
+    c                3/3  2/3  3/3
+
+    Finding 1. Already known: b's reader, on samples that use marks (3 failures)
+    """)
+
 # A fault on a single sample is never known.
 samples = SAMPLES[:2] + [("ask.json", ["marks"], "?")]
 check(make({"b": [MARKS]}, samples=samples), exit_code=1, report=r"""
