@@ -44,7 +44,7 @@ It only tries once, so the example of a command that fails only sometimes may pa
     To reproduce: crosscheck replay demo tmp/small
 
 All three exit with 0 if all is well, with 1 if a member's command failed, and with 2 if the work
-couldn't be done.
+couldn't be done. `run` also exits with 0 if all of its findings are already known.
 
 ## A suite
 A suite is a folder with samples and a suite.json:
@@ -69,6 +69,31 @@ A suite is a folder with samples and a suite.json:
 - `compare` and `limits` are optional. The values above are the defaults, except that memory has no
   limit unless you set one. Do set one if a command might take all that the machine has.
 - Blame is sharpest if there's a sample with no features, and one with each feature alone.
+
+## Faults that are already known
+A fix can take months. So that a new finding stands out meanwhile, a member may list its faults:
+
+    {"name": "bolt", "writer": "…", "reader": "…", "known": [{"side": "reader", "feature": "escapes"}]}
+
+An entry has just those two fields. `side` is `writer` or `reader`, and some sample has to use the
+feature, or else every command exits with 2. A finding that names that side of the member, on samples
+that use that feature, keeps its number and place but takes one line:
+
+    Finding 2. Already known: bolt's reader, on samples that use escapes (8 failures)
+
+`run` exits with 0 if every finding is known. The commands that are run, the table, failures.txt and
+the examples stay the same, so `replay` and `shrink` work on a known finding's folder too.
+
+**Remove an entry once its fault is fixed,** since it would also cover a new fault on that feature.
+Nothing will remind you: an entry that no finding matches changes nothing.
+
+These are never known, and are printed in full:
+- A fault on every sample, on single samples, or of a command that fails only sometimes, and any tie
+  that has one of those in it.
+- A tie between a writer and a reader, even if both are listed, since the report has to name both.
+
+A tie between features of one writer or one reader is known if one of them is listed, and each of its
+failures is on a sample with a feature that's listed for that side.
 
 ## What commands share
 Each run of a command has its own input, its own processes and its own folder, which is removed
@@ -184,9 +209,13 @@ and when two explanations tie. They hold for that meaning, and can't say that it
 - Proved: the report names every fault that's in any best explanation, and only says "Most likely at
   fault" of one that's in all of them. So if a writer's fault and a reader's fit equally well, both
   are named as possibilities. That holds for a feature and for a single sample, after findings are
-  merged, and when the search gives up.
+  merged, and when the search gives up. The one exception is a known finding, whose suspects are all
+  one writer's or one reader's. Its line names that command, with just one of the features.
 - Proved: where a partner is broken, a working writer's fault and a working reader's are both named
   as possibilities, if one is in a best explanation and the other can explain all that it can.
+- Proved: a finding that suspects both a writer and a reader is printed in full, whatever is listed
+  as known. So where faults are listed, that both are named as possibilities also rests on rivals
+  coming in the same finding, which is only tested.
 - Only tested, against trying every set: that a search that finishes names nobody else, that rivals
   come in the same finding, and the number in "2 of these". It's also only tested that the search
   finishes at a consortium's size, with faults that follow the features. It can give up on others.
@@ -197,6 +226,18 @@ and when two explanations tie. They hold for that meaning, and can't say that it
   failures that happened, and one of its suspects took part in each.
 - Only tested: that each of a finding's suspects took part in one of its failures.
 - Checked on every run: that the search comes back with an explanation, and that no finding is empty.
+
+**Known faults**
+- Proved: a finding that isn't known is printed in full, and `run` exits with 0 just if there's none.
+- Proved: a finding is known just if its suspects are all on features and all one writer's or one
+  reader's, one of them is listed, and each of its failures is on a sample with a feature that's
+  listed for that side. That writer or reader took part in each of those failures.
+- Proved: for the same results, the table's cells and the wording of each failure don't depend on
+  `known`. Every finding gets its example, known or not.
+- Only tested, against the same suite without `known`: that the same commands are run, and that
+  failures.txt, the examples and the rest of the report come out the same.
+- Only tested: that a listed fault that's blamed alone is always known, the count on its line, and
+  that bad entries are refused.
 
 **Examples**
 - Proved: the bytes that a reader failed on are held under a name for that sample and writer, and
