@@ -169,8 +169,9 @@ does counts as a fault that some partner copes with. **That rule has limits:**
 So mend or remove what's broken, and run the suite again.
 
 ## What's proved, and what's tested
-The proofs are about runs that finish. src/fit.stet says what it means for evidence to fit a fault,
-and when two explanations tie. They hold for that meaning, and can't say that it's the best one.
+The proofs are about runs that finish. Those about blame follow the rule in "How blame is worked
+out", which src/fit.stet states exactly, and can't say that it's the best rule. All of them start
+from the suite and the options as they were read. Reading those is only tested.
 
 **The same bytes for every reader**
 - Proved: when a writer's bytes are fanned out, every run of a reader is given those same bytes.
@@ -183,15 +184,16 @@ and when two explanations tie. They hold for that meaning, and can't say that it
 - Only tested: that no command passes after its time limit, even while the program is busy.
 
 **Which failures count**
-- Proved: a command has a failure on an input just if a later try failed, or, with one job, a first
-  try that the machine could make and that didn't run out of time. Any other failed first try is
-  only excused after six good tries.
+- Proved: a failure on any try after the first counts. A failed first try only counts by itself with
+  one job, and not if it ran out of time or the machine couldn't make it. One that doesn't count by
+  itself is only excused after six good tries.
 - Only tested: that nothing else is running during those tries, that each first try is the one
   that's weighed for its command, that running out of time is told from other failures, and that
   readers get a writer's first good bytes.
-- Proved: each unsteady failure is in a finding that blames just the command that failed.
-- Only tested: that each such command has one finding, their order, which failure is the example,
-  failures.txt and the list at the end.
+- Proved: once a failure is marked as unsteady, it's in a finding that blames just the command that
+  failed. Telling an unsteady failure from an ordinary one is only tested.
+- Only tested: that each unsteady command has one finding, their order, which failure is the example,
+  failures.txt and the list at the end of the report.
 
 **The table**
 - Proved: a cell counts the samples that came back from its row's writer and its column's reader. A
@@ -201,34 +203,35 @@ and when two explanations tie. They hold for that meaning, and can't say that it
   reader's output wasn't accepted.
 - Proved: a command's output is used if it exited with 0, all of it was read, and the time that was
   measured is within the limit, and not otherwise.
-- Only tested: that suite.json is read rightly, that normalized JSON is the same just when the
-  values are, that a repeated name is caught, that a member's line reaches `sh`, and how the cells
-  are laid out.
+- Only tested: that normalized JSON is the same just when the values are, that a repeated name is
+  caught, that a member's line reaches `sh`, and how the cells are laid out.
 
 **Ties**, among the findings that aren't about unsteady commands
 - Proved: the report names every fault that's in any best explanation, and only says "Most likely at
   fault" of one that's in all of them. So if a writer's fault and a reader's fit equally well, both
   are named as possibilities. That holds for a feature and for a single sample, after findings are
-  merged, and when the search gives up. The one exception is a known finding, whose suspects are all
-  one writer's or one reader's. Its line names that command, with just one of the features.
+  merged, and when the search gives up. The one exception is a known finding, whose line names just
+  one of its features.
 - Proved: where a partner is broken, a working writer's fault and a working reader's are both named
   as possibilities, if one is in a best explanation and the other can explain all that it can.
 - Proved: a finding that suspects both a writer and a reader is printed in full, whatever is listed
-  as known. So where faults are listed, that both are named as possibilities also rests on rivals
-  coming in the same finding, which is only tested.
-- Only tested, against trying every set: that a search that finishes names nobody else, that rivals
-  come in the same finding, and the number in "2 of these". It's also only tested that the search
-  finishes at a consortium's size, with faults that follow the features. It can give up on others.
+  as known. That two faults that tie come in the same finding is only tested.
+- Only tested, against trying every set: that a search that finishes names nobody else, and the
+  number in "2 of these".
+- Only tested: that the search finishes for 20 members with 60 faults on features. With denser
+  failures it can give up, even in a smaller suite, and then the finding says so.
 - Only tested: how a fault's samples are listed. The report gives the first three and a count.
 
 **Every failure is explained**
-- Proved: some fault fits every failure, and every failure is in a finding. A finding only has
-  failures that happened, and one of its suspects took part in each.
-- Only tested: that each of a finding's suspects took part in one of its failures.
+- Proved: each failure has a fault that fits it, and is in a finding. A finding only has failures
+  that happened, and one of its suspects took part in each.
+- Only tested: that each of a finding's suspects took part in one of its failures, and the count and
+  the pairs on its `Explains` line.
 - Checked on every run: that the search comes back with an explanation, and that no finding is empty.
 
 **Known faults**
-- Proved: a finding that isn't known is printed in full, and `run` exits with 0 just if there's none.
+- Proved: a finding that isn't known is printed in full, and `run`'s exit code is 0 just if every
+  finding is known. Passing that code on to the shell is only tested.
 - Proved: a finding is known just if its suspects are all on features and all one writer's or one
   reader's, one of them is listed, and each of its failures is on a sample with a feature that's
   listed for that side. That writer or reader took part in each of those failures.
@@ -240,9 +243,9 @@ and when two explanations tie. They hold for that meaning, and can't say that it
   that bad entries are refused.
 
 **Examples**
-- Proved: the bytes that a reader failed on are held under a name for that sample and writer, and
-  no other bytes are. Each finding's example is one of its own failures, and is saved with that
-  failure's sample and a copy of what's held for it.
+- Proved: each finding's example is one of its own failures, and is saved with that failure's sample.
+  The bytes that a reader failed on go into a file for that sample and writer, which the run never
+  replaces, and the example gets a copy of that file.
 - Proved: without `--rewrite`, `replay` of a reader's failure runs nothing but the reader that the
   example names, on the bytes that it read from the example. Otherwise the example's writer gets the
   saved sample, and its reader, if it has one, gets what that wrote.
@@ -258,13 +261,15 @@ and when two explanations tie. They hold for that meaning, and can't say that it
   for pairs that had a failure that counts on the original. At least one pair had none.
 - Proved: unless it stopped, each single cut of the result was tried and rejected. A sample is only
   rejected if the example's command didn't fail on it as at the start, or a pair that was compatible
-  had a failure that counts. A sample that was tried is known by its SHA-256.
+  had a failure that counts. Samples with the same SHA-256 count as one.
 - Proved: no more samples are tried than `--tries` allows, and it only stops when they're used up.
-- Only tested, against a model: which cuts a sample has, and how what's left is spelled.
+- Only tested, against a model: which cuts a sample has, and how what's left is spelled. That the
+  result comes from the original by cuts alone is also only tested.
 - Only tested: that exit codes, signals and limits are told apart, the refusals, when there's nothing
   to shrink, that all of a writer's readers get one run's bytes, that `--jobs` doesn't change the
   result, how few tries it takes, and what's printed.
 
 **The output folder**
-- Proved: neither the trial nor the shrinking begins, and so nothing is saved, until that run has
-  made the folder itself.
+- Proved: `run` and `shrink` don't begin their work, and so save nothing, until they've made the
+  folder themselves.
+- Only tested: that a folder that was already there is never removed.
