@@ -3,6 +3,8 @@
 import json
 import os
 import pathlib
+import random
+import resource
 import subprocess
 
 PROGRAM = os.environ["PROGRAM"]
@@ -51,5 +53,51 @@ def eight_thousand_levels_are_removed():
     assert crosscheck("replay deep deep.out/finding-1", 1, 10) == "Fails: a's reader exited with 3\n"
 
 
+def plant(path, seed, depth, size=8000):
+    """Makes about `size` entries in `depth` levels, where any of a level's folders leads on."""
+    rng = random.Random(seed)
+    path.mkdir()
+    level = os.open(path, os.O_RDONLY)
+    for _ in range(depth):
+        names = [f"{at}{'x' * rng.choice([0, 1, 200])}" for at in range(size // depth)]
+        onward = rng.choice(names)
+        for name in names:
+            if name == onward or rng.random() < 0.5:
+                os.mkdir(name, dir_fd=level)
+            else:
+                os.mknod(name, dir_fd=level)
+        below = os.open(onward, os.O_RDONLY, dir_fd=level)
+        os.close(level)
+        level = below
+    os.close(level)
+
+
+def processor_seconds(work):
+    """What the children use, which depends less on a busy machine than the time that passes."""
+    before = sum(resource.getrusage(resource.RUSAGE_CHILDREN)[:2])
+    work()
+    return sum(resource.getrusage(resource.RUSAGE_CHILDREN)[:2]) - before
+
+
+def whatever_is_left_clearing_up_costs_about_what_rm_does():
+    # The reader's first try takes a tree that's ready made, so that making it isn't counted.
+    make_suite("shapes", ['test ! -e "$SUITE/tree" || mv "$SUITE/tree" .; exit 3', "cat"])
+    crosscheck("run shapes --out found", 1)
+    tree = HERE / "shapes/tree"
+    lines = [
+        "run shapes --out out{}",
+        "replay shapes found/finding-1",
+        "shrink shapes found/finding-1 --out out{}",
+    ]
+    for seed, depth in enumerate([1, 20, 400, 8000, 4000, 8000]):
+        plant(tree, seed, depth)
+        by_rm = processor_seconds(lambda: subprocess.run(["rm", "-rf", tree], check=True))
+        plant(tree, seed, depth)
+        line = lines[seed % 3].format(seed)
+        by_us = processor_seconds(lambda: crosscheck(line, 1))
+        assert not tree.exists() and by_us < 4 * by_rm + 0.5, (line, depth, by_us, by_rm)
+
+
 a_reader_that_nests_folders_without_end_only_costs_its_time_limit()
 eight_thousand_levels_are_removed()
+whatever_is_left_clearing_up_costs_about_what_rm_does()
