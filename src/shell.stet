@@ -1,6 +1,7 @@
 // Runs one of a member's commands, apart from every other run.
 import exec
 import io
+import ./scratch
 import ./suite { Limits }
 
 // `suite_path` is absolute, since commands start in another folder.
@@ -52,8 +53,8 @@ fn own_folder_variables(folder: Str) -> List<exec.Variable> {
   ]
 }
 
-fn Shell.start_options(self, scratch: Path) -> exec.Start {
-  claim if succeeds { result.folder == scratch and result.group is :tree(_) }
+fn Shell.start_options(self, folder: Path) -> exec.Start {
+  claim if succeeds { result.folder == folder and result.group is :tree(_) }
 
   // A core file would take time and disk space from the runs beside this one.
   var limits: List<exec.ResourceLimit> = [exec.ResourceLimit { resource: :core, soft: 0, hard: 0 }]
@@ -62,8 +63,8 @@ fn Shell.start_options(self, scratch: Path) -> exec.Start {
   }
 
   exec.Start {
-    folder: scratch,
-    env: own_folder_variables(io.real_path(scratch))
+    folder,
+    env: own_folder_variables(io.real_path(folder))
       + [exec.Variable { name: "SUITE", value: @suite_path }],
     // A tree has its own process group, and nothing that the command starts outlives it.
     group: :tree(linger),
@@ -81,8 +82,8 @@ fn Shell.execute(self, line: Str, input: [u8]) -> Execution {
       or any exec.run(_, _, _, _, _, _) failed problem { problem.result == result.run }
   }
 
-  io.with_temp_folder(scratch => {
-    options = @start_options(scratch)
+  scratch.with_folder(folder => {
+    options = @start_options(folder)
     started = Clock.monotonic()
     run = exec.run(
       exec.any_program("sh", ["-c", line]),
