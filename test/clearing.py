@@ -12,6 +12,10 @@ HERE = pathlib.Path.cwd()
 SCRATCH = HERE / "scratch"
 SCRATCH.mkdir()
 
+# Root ignores modes, so it gives up that right, and stays the same user.
+RIGHTS = "-dac_override,-dac_read_search,-fowner"
+PLAINLY = ["setpriv", f"--bounding-set={RIGHTS}", f"--inh-caps={RIGHTS}"] if os.geteuid() == 0 else []
+
 
 def make_suite(name, readers, **limits):
     folder = HERE / name
@@ -28,7 +32,7 @@ def make_suite(name, readers, **limits):
 def crosscheck(line, exit_code, seconds=60):
     """Returns what it printed, which has to be in time, with no complaint and nothing left."""
     done = subprocess.run(
-        [PROGRAM, *line.split()],
+        [*PLAINLY, PROGRAM, *line.split()],
         env={**os.environ, "TMPDIR": str(SCRATCH)},
         capture_output=True,
         text=True,
@@ -51,6 +55,26 @@ def eight_thousand_levels_are_removed():
     make_suite("deep", [f"{nest}; exit 3"], timeout_seconds=60)
     assert "a's reader exited with 3\n" in crosscheck("run deep --out deep.out", 1, 20)
     assert crosscheck("replay deep deep.out/finding-1", 1, 10) == "Fails: a's reader exited with 3\n"
+
+
+def read_only_folders_are_removed_and_what_they_link_to_is_spared():
+    links = 'ln -s "$SUITE/ref" pkg/x/link; ln "$SUITE/ref/f" pkg/x/hard'
+    readers = [
+        "cp /bin/sh pkg/x/f; chmod -R a-w pkg",
+        "chmod 000 pkg/x pkg .",
+        f"{links}; chmod 000 pkg/x; chmod 555 pkg .",
+    ]
+    for at, reader in enumerate(readers):
+        make_suite(f"locked{at}", ["cat", f"set -e; mkdir -p pkg/x; {reader}; cat"])
+        ref = HERE / f"locked{at}/ref"
+        ref.mkdir()
+        (ref / "f").write_text("keep\n")
+        (ref / "f").chmod(0o444)
+        ref.chmod(0o555)
+        assert "No findings" in crosscheck(f"run locked{at} --out locked{at}.out", 0)
+        assert [path.stat().st_mode & 0o777 for path in (ref, ref / "f")] == [0o555, 0o444]
+        assert (ref / "f").read_text() == "keep\n"
+        ref.chmod(0o755)
 
 
 def plant(path, seed, depth, size=8000):
@@ -100,4 +124,5 @@ def whatever_is_left_clearing_up_costs_about_what_rm_does():
 
 a_reader_that_nests_folders_without_end_only_costs_its_time_limit()
 eight_thousand_levels_are_removed()
+read_only_folders_are_removed_and_what_they_link_to_is_spared()
 whatever_is_left_clearing_up_costs_about_what_rm_does()
