@@ -13,6 +13,8 @@ with Fs, Disk, Disks, FileInfo, FileControl = FakeDisk.new(),
 fn make_neighbor() {
   io.make_folders("/tmp/other/inner")
   io.save("/tmp/other/inner/file", "keep")
+  file_details.chmod("/tmp/other/inner/file", 0o444)
+  file_details.chmod("/tmp/other", 0o555)
 }
 
 fn describe_tmp() -> List<Text> {
@@ -38,9 +40,13 @@ fn litter(own: Path, edit rng: random.Rng) {
       }
     }
   }
+
+  for folder in reverse folders { file_details.chmod(folder, rng.below(0o10000)) }
 }
 
-test "whatever a command leaves, all of it goes, and nothing else changes" (seed: u64) {
+test "whatever a command leaves, and with any modes, all of it goes, and nothing else changes" (
+  seed: u64,
+) {
   var rng = random.new(seed)
   make_neighbor()
   before = describe_tmp()
