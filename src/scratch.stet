@@ -6,6 +6,9 @@ import tasks
 // How many levels of a tree are open at once. Moving a folder costs more than going into it.
 const max_open_levels = 8
 
+// The mode that lets a folder's owner list it, empty it and move it.
+const all_rights = 0o700
+
 // Calls `work` with a new, empty folder, which is gone afterward.
 pub fn with_folder<T: Owned, E>(work: fn(Path) -> T fails E | io.Error) -> T {
   io.with_temp_folder(folder => {
@@ -20,9 +23,11 @@ pub fn with_folder<T: Owned, E>(work: fn(Path) -> T fails E | io.Error) -> T {
 // `io.remove_tree` takes time by the square of a tree's depth. So this only goes a few levels down,
 // and moves the folders that it meets there up to the top, to wait their turn.
 //
-// A removal only fails as `:not_empty` for a real folder, so no link is followed.
+// A removal only fails as `:not_empty` for a real folder, so no link is followed. And only such a
+// folder has its mode changed, since a file may be a hard link to one outside.
 fn remove(path: Path) {
   io.remove(path, durable: false) catch io.Error { reason: :not_empty, .. } {
+    file_details.chmod(path, all_rights)
     top = io.Folder.open_to_edit(path)
     names = top.list_names()
     device = file_details.metadata_of(top).device
@@ -51,6 +56,10 @@ fn Clearing.remove(edit self, folder: io.Folder, name: Str, level: Int) {
 
       // What's on a disk that's mounted here isn't the command's own.
       if details.device != @device { return }
+      if (details.mode & all_rights) != all_rights {
+        file_details.set_metadata(folder, name, mode: all_rights)
+      }
+
       if level == max_open_levels { return @move_to_top(folder, name) }
       below = folder.subfolder(name)
       for entry in below.list_names() { @remove(below, entry, level + 1) }
