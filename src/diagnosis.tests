@@ -271,3 +271,37 @@ test "sixty faults among twenty members are found, and so are the ties between t
   found = observe(count, many_tags, (w, r, s) => defects.any(defect => defect.hits(w, r, s)))
   expect summary(diagnose(samples_of(many_tags), found)).sorted() == planted.keys().sorted()
 }
+
+// One sample with no features, and `count` that have `each_has` out of `feature_count`.
+fn dense_tags(count: Int, each_has: Int, feature_count: Size) -> List<Text> {
+  var rng = random.new(1), dense: List<Text> = [""]
+  var features = List.filled_by(feature_count, at => "{Char.of(u32(0x100 + at)) else panic("no")}")
+  for _ in 0..count {
+    rng.shuffle(edit features)
+    dense.push(features[..each_has].join(""))
+  }
+
+  dense
+}
+
+// How many faults of each command are named by the findings that give up.
+fn tangled_counts(findings: [Finding]) -> List<(Text, Int)> {
+  var counts = Map<Text, Int>()
+  for finding in findings.filter(finding => finding.needed is none) {
+    for fault in finding.suspects { counts.increment(spell(fault).cut(':').0) }
+  }
+
+  counts.map((command, count) => (copy command, count))
+}
+
+test "giving up on the dense suite only names the one reader that fails" {
+  dense = dense_tags(59, 100, 300)
+  letters = dense.map(features => features[..])
+  found = observe(3, letters, (_, r, s) => r == a and s != "")
+  expect tangled_counts(diagnose(samples_of(letters), found, effort: 0)) == [("a.reader", 300)]
+
+  // A dead reader might have coped with anything, so nobody can be left out.
+  broken = observe(3, letters, (_, r, s) => r == c or (r == a and s != ""))
+  expect tangled_counts(diagnose(samples_of(letters), broken, effort: 0)).sorted()
+    == [("a.reader", 300), ("a.writer", 300), ("b.writer", 300), ("c.reader", 1), ("c.writer", 300)]
+}
