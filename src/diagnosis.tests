@@ -305,3 +305,57 @@ test "giving up on the dense suite only names the one reader that fails" {
   expect tangled_counts(diagnose(samples_of(letters), broken, effort: 0)).sorted()
     == [("a.reader", 300), ("a.writer", 300), ("b.writer", 300), ("c.reader", 1), ("c.writer", 300)]
 }
+
+fn spell_all(suspects: [Fault]) -> List<Text> { Set.of(suspects.map(spell)).keys().sorted() }
+
+// Each tangle has the suspects of each of its failures. A failure is left out if it has all of
+// another's suspects and more, and the rest hang together by the suspects that they share.
+fn tangles(pattern: Pattern, found: Evidence) -> List<List<Set<Fault>>> {
+  clues = found.failures().map(failure => Set.of(pattern.suspects(failure)))
+  var tangled = List<List<Set<Fault>>>()
+  for clue in clues {
+    if clues.any(other => other.size < clue.size and clue.has_all(other)) { continue }
+    linked = tangled.filter(tangle => tangle.any(other => other.has_any(clue)))
+    tangled.retain(tangle => not linked.has(tangle))
+    tangled.push(linked.flat_map(tangle => tangle) + [clue])
+  }
+
+  tangled
+}
+
+test "giving up names just the faults that nobody copes with if they're enough, and else all" (
+  seed: u64,
+) {
+  var rng = random.new(seed)
+  count = 1 + rng.below(4)
+  (breaks, crashes) = (random_defects(edit rng, count), random_defects(edit rng, count))
+  found = observe(
+    count,
+    tags,
+    (w, r, s) => breaks.any(defect => defect.hits(w, r, s)),
+    (w, s) => crashes.any(defect => defect.writer is not none and defect.hits(w, 0, s)),
+  )
+
+  pattern = Pattern(samples_of(tags), found)
+  expected = tangles(pattern, found).map(tangle => {
+    everyone = tangle.flat_map(clue => clue.keys())
+    plain = everyone.filter(fault => not pattern.counts_as_tolerated(fault))
+    are_enough = tangle.all(clue => clue.any(fault => plain.has(fault)))
+    spell_all(if are_enough { plain } else { everyone })
+  })
+
+  // Findings on single samples may have been merged, so those are taken apart again.
+  findings = diagnose(samples_of(tags), found, effort: 0)
+  named = findings.flat_map(finding => finding.suspects.flat_map(one_by_one))
+  expect spell_all(named) == expected.flat_map(names => names).sorted()
+
+  // And nobody is left out whom a whole search would name.
+  for finding in diagnose(samples_of(tags), found) {
+    expect finding.suspects.flat_map(one_by_one).all(fault => named.has(fault))
+  }
+}
+
+fn one_by_one(fault: Fault) -> List<Fault> {
+  :samples(numbers) = fault.trigger else return [fault]
+  numbers.map(sample => Fault { ..fault, trigger: :samples([sample]) })
+}
