@@ -1,11 +1,5 @@
 # Notes
 
-## Open questions
-- Should a tie between a writer and a reader ever be known? The ticket on `known` makes any finding
-  that names a listed fault one line, with one name in it, but rule 3 has the report name both. So
-  such a tie isn't known, even if both sides are listed: it's printed in full, and `run` exits with
-  1. To quiet it, the owner would have to give a line that names both.
-
 ## Rules that must always hold
 1. All readers are offered identical bytes from a given writer's run.
 2. One reader's crash never changes another's result.
@@ -24,6 +18,9 @@
 11. Unless `shrink` says that it stopped, no single further cut could be kept.
 12. A finding that isn't known is printed in full, and makes `run` exit with 1.
 13. Listing a fault as known never changes the table, failures.txt or an example.
+14. Clearing up after a command never removes or changes anything outside its own folder, even
+    through a link.
+15. A search that gives up still names every fault that's in any best explanation.
 
 ## Other rules
 - Two explanations fit equally well if they have as many faults that some partner copes with, and as
@@ -48,6 +45,8 @@
   only the writer is blamed.
 - A command fails if something that it started is still running a second after it exits, since its
   output may be incomplete. That process is killed.
+- A command's folder is removed whatever its depth and modes, in about the time that `rm -rf` takes.
+  A disk that's still mounted in it is left alone, and standard error says that the folder stayed.
 - The limit on output applies to standard output and standard error, each on its own. The limit on
   memory applies to each of a command's processes.
 - A command can't write a core file.
@@ -56,8 +55,8 @@
 - A sample's file has to be inside the suite, and no link may lead out of it. Its path can't have
   `..` in it, and the report spells it in the shortest way, without `./`.
 - An example uses its saved sample, and the suite's commands and limits as they are now.
-- If a tangle of failures takes more than a few seconds' search, the finding says so and names every
-  suspect in it.
+- If a tangle of failures takes more than a few seconds' search, the finding says so. It can be
+  known like any other, if all that it names are one writer's or one reader's features.
 - If the machine can't start `sh` at all, or the run is interrupted, nobody is blamed and the
   output folder is removed. A folder without report.txt is from a run that was killed.
 - `shrink` tries a smaller sample at most once. Meeting it again doesn't use up a try, and nor does

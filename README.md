@@ -168,6 +168,12 @@ does counts as a fault that some partner copes with. **That rule has limits:**
 
 So mend or remove what's broken, and run the suite again.
 
+Failures that share suspects form a *tangle*. The search gives up on one that would take more than a
+few seconds, and its finding says so. If the faults that no partner copes with are enough to explain
+all of the tangle's failures, it names only those. Otherwise it names every suspect. **That rule has
+a limit:** one failure in the tangle that needs a fault that some partner copes with brings them all
+back. So while any side is broken, a tangle among those that work names sound members too.
+
 ## What's proved, and what's tested
 The proofs are about runs that finish. Those about blame follow the rule in "How blame is worked
 out", which src/fit.stet states exactly, and can't say that it's the best rule. All of them start
@@ -220,6 +226,8 @@ from the suite and the options as they were read. Reading those is only tested.
   number in "2 of these".
 - Only tested: that the search finishes for 20 members with 60 faults on features. With denser
   failures it can give up, even in a smaller suite, and then the finding says so.
+- Only tested, against a model: that giving up names nobody else where the faults that no partner
+  copes with are enough, and every suspect otherwise.
 - Only tested: how a fault's samples are listed. The report gives the first three and a count.
 
 **Every failure is explained**

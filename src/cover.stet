@@ -36,7 +36,7 @@ pub spec fn Choice.is_cheapest(self, clues: [Clue], costs: [Cost]) -> Bool {
 //
 // That count assumes that covers of one cost are of one size, which the caller's costs ensure.
 //
-// If the search gave up, `needed` is none, and no suspect of these clues has been ruled out.
+// If the search gave up, `needed` is none, and only `narrow` has ruled out any suspect.
 pub data Group { suspects: List<Size>, needed: Int? }
 
 pub spec fn are_naming(groups: [Group], suspect: Size) -> Bool {
@@ -381,11 +381,23 @@ fn Cheapest.groups(self, open: [Clue]) -> List<Group> {
   found
 }
 
+// If the suspects that cost just 1 are a cover, this drops each suspect that costs more than all of
+// those together, since no cheapest cover can have it.
+fn narrow(clues: [Clue], costs: [Cost]) -> List<Clue> {
+  claim is_narrowed(clues, result, costs)
+
+  if not clues.all(clue => clue.any(suspect => costs[suspect] == 1)) { return clues }
+  cheap = suspects_of(clues).filter(suspect => costs[suspect] == 1)
+  narrowed = clues.map(clue => clue.filter(suspect => costs[suspect] <= cheap.size))
+  proof cheap_cover_narrows(Choice { suspects: cheap }, clues, narrowed, costs)
+  narrowed
+}
+
 fn solve_part(part: [Clue], costs: [Cost], limit: Int, effort: Int) -> List<Group> {
   claim is_solution(result, part, costs)
 
   var search = Search { costs, effort }
-  found = search.cover(part, limit) catch OutOfEffort {} {
+  found = search.cover(essential(part), limit) catch OutOfEffort {} {
     everyone = Group { suspects: suspects_of(part), needed: none }
     proof giving_up_agrees(everyone, part, costs)
     return [everyone]
@@ -411,7 +423,9 @@ pub fn solve(take clues: List<Clue>, costs: [Cost], effort: Int) -> List<Group> 
     // The groups so far leave room for every cheapest cover of the whole.
     invariant agree_on(groups, kept, joined(parts, 0, at), costs)
 
-    more = solve_part(part, costs, cost_of_all, effort)
+    narrowed = narrow(part, costs)
+    more = solve_part(narrowed, costs, cost_of_all, effort)
+    proof narrowing_loses_nothing(more, part, narrowed, costs)
     proof part_agrees(groups, more, kept, parts, at, costs)
     groups.append(more)
   }

@@ -158,7 +158,8 @@ fn number(suspects: [Fault], edit numbers: Map<Fault, Size>) -> Clue {
   clue.sorted()
 }
 
-// Being tolerated costs more than any number of faults that aren't.
+// Being tolerated costs more than any number of faults that aren't. So where those are enough, even
+// a search that gives up names no others.
 fn Case.costs(self, pattern: Pattern) -> List<Cost> {
   claim every facts: Facts {
     if pattern.is_of(facts) { @has_costs(result, facts) }

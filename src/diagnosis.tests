@@ -146,10 +146,14 @@ test "the example is the simplest failure that no other finding explains" {
   expect findings[1].example == Failure { sample: 2, writer: b, reader: b, how: "broke" }
 }
 
-test "a search that gives up names every suspect" {
+test "a search that gives up names every suspect, unless those that nobody copes with are enough" {
   found = observe(2, ["", "f"], (w, _, s) => w == a and s == "f")
-  expect summary(diagnose(samples_of(["", "f"]), found, effort: 0))
-    == ["some of a.writer:f a.reader:f b.reader:f"]
+  expect summary(diagnose(samples_of(["", "f"]), found, effort: 0)) == ["some of a.writer:f"]
+
+  // Here the others cope with every fault that could explain b -> c.
+  wider = observe(3, ["", "f"], (w, r, s) => (w == a or (w == b and r == c)) and s == "f")
+  expect summary(diagnose(samples_of(["", "f"]), wider, effort: 0))
+    == ["some of a.writer:f b.writer:f a.reader:f b.reader:f c.reader:f"]
 }
 
 // Breaks some rows, columns and single pairs, each on one feature or on one sample.

@@ -61,9 +61,13 @@ test "a tie between a member's own writer and reader isn't known" {
   expect standings(suite_of(["", "f"], ["b.writer:f", "b.reader:f"]), found) == ["new"]
 }
 
-test "a tangle of writers and readers that the search gave up on isn't known" {
+test "a tangle that the search gave up on isn't known if it names writers and readers" {
   found = observe(3, ["", "f"], (_, r, s) => r == 1 and s == "f")
-  expect standings(suite_of(["", "f"], ["b.reader:f"]), found, effort: 0) == ["new"]
+  expect standings(suite_of(["", "f"], ["b.reader:f"]), found, effort: 0) == ["b.reader:f"]
+
+  // With a dead reader, giving up can't leave the writers out.
+  broken = observe(3, ["", "f"], (_, r, s) => r == 2 or (r == 1 and s == "f"))
+  expect standings(suite_of(["", "f"], ["b.reader:f"]), broken, effort: 0) == ["new", "new"]
 }
 
 type Party = a | b | c

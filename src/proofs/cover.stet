@@ -301,6 +301,41 @@ proof fn giving_up_agrees(group: Group, clues: [Clue], costs: [Cost]) {
   has_only_suspects(clues, costs)
 }
 
+// Whether `narrowed` has only lost suspects, and none that a cheapest cover needs.
+spec fn is_narrowed(clues: [Clue], narrowed: [Clue], costs: [Cost]) -> Bool {
+  (every clue in clues { implies(narrowed, clue) })
+    and (clues.has([]) or not narrowed.has([]))
+    and every choice: Choice {
+      if choice.is_cheapest(clues, costs) { choice.covers(narrowed) }
+    }
+}
+
+// A suspect that costs more than a whole cover is in no cheapest one.
+proof fn cheap_cover_narrows(cheap: Choice, clues: [Clue], narrowed: [Clue], costs: [Cost]) {
+  require cheap.covers(clues), every x in cheap.suspects { cost_of(x, costs) == 1 }
+  require narrowed.size == clues.size,
+    every at, clue in clues {
+      every x: Size {
+        narrowed[at].has(x) == (clue.has(x) and cost_of(x, costs) <= cheap.suspects.size)
+      }
+    }
+
+  claim is_narrowed(clues, narrowed, costs)
+
+  prove cheap.cost(costs) == cheap.suspects.size
+  prove cheap.covers(narrowed)
+  prove every choice: Choice {
+    if choice.is_cheapest(clues, costs) { choice.covers(narrowed) }
+  } by {
+    prove every x in choice.suspects { cost_of(x, costs) <= choice.cost(costs) }
+  }
+}
+
+proof fn narrowing_loses_nothing(groups: [Group], clues: [Clue], narrowed: [Clue], costs: [Cost]) {
+  require is_narrowed(clues, narrowed, costs), is_solution(groups, narrowed, costs)
+  claim is_solution(groups, clues, costs)
+}
+
 spec fn Cheapest.leaves_open(self, clues: [Clue], open: [Clue]) -> Bool {
   (every clue in clues {
     (any x in clue { @in_all.has(x) }) or implies(open, clue)
