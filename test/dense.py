@@ -1,0 +1,81 @@
+#!/usr/bin/env python3
+"""Times the built program's search for blame, on suites whose samples have many features."""
+import json
+import os
+import pathlib
+import random
+import resource
+import subprocess
+
+# `grep 0` only passes the first sample, which has no features.
+SOUND, BAD_READER, BAD_WRITER = ("cat", "cat"), ("cat", "grep 0"), ("grep 0", "cat")
+
+
+def draw(count, each_has, out_of, seed=1):
+    rng = random.Random(seed)
+    return [[f"f{x}" for x in rng.sample(range(out_of), each_has)] for _ in range(count)]
+
+
+def make_suite(name, members, tags):
+    folder = pathlib.Path(name)
+    folder.mkdir()
+    samples = [{"file": f"s{at}.json", "features": each} for at, each in enumerate([[]] + tags)]
+    for sample in samples:
+        (folder / sample["file"]).write_text("1\n" if sample["features"] else "0\n")
+
+    listed = [{"name": n, "writer": w, "reader": r} for n, (w, r) in zip("abcdefgh", members)]
+    (folder / "suite.json").write_text(json.dumps({"members": listed, "samples": samples}))
+    return [os.environ["PROGRAM"], "run", name, "--out", f"{name}.out"]
+
+
+def findings(name, members, tags, seconds):
+    """The limit is on time spent computing, since other scripts share the machine."""
+    before = resource.getrusage(resource.RUSAGE_CHILDREN).ru_utime
+    done = subprocess.run(make_suite(name, members, tags), capture_output=True, text=True)
+    took = resource.getrusage(resource.RUSAGE_CHILDREN).ru_utime - before
+    assert (done.returncode, done.stderr) == (1, ""), done.stderr
+    assert took < seconds, (name, took)
+    return [finding.splitlines() for finding in done.stdout.split("\n\n")[2:]]
+
+
+def commands_in(finding):
+    return {line[6:].partition(",")[0] for line in finding if line.startswith("    - ")}
+
+
+def the_dense_suite_takes_seconds():
+    [finding] = findings("dense", [BAD_READER, SOUND, SOUND], draw(59, 100, 300), 10)
+    assert "too tangled" in finding[0] and commands_in(finding) == {"a's reader"}, finding
+
+    found = findings("eight", [BAD_WRITER] * 6 + [SOUND] * 2, draw(59, 100, 300), 30)
+    assert [commands_in(finding) for finding in found] == [{f"{n}'s writer"} for n in "abcdef"]
+
+
+def searches_that_finished_still_do():
+    [finding] = findings("tie", [BAD_READER, SOUND, SOUND], draw(30, 8, 40), 10)
+    tied = "16 28 30 31 36 4 8 1 13 27 39 14 33 34 22 29 35 11 21 32 38 2 23 10 3".split()
+    assert finding[:-1] == [
+        "Finding 1. 5 of these are at fault, and the evidence fits each equally well:",
+        *(f"    - a's reader, on samples that use f{number}" for number in tied),
+        "  Explains 90 failures: a, b, c -> a",
+        "  Example: s5.json from a: a's reader exited with 1",
+    ], finding
+
+    drawn = draw(40, 99, 300, seed=2)
+    tags = [each + ["bolts" if at < 24 else "nuts"] for at, each in enumerate(drawn)]
+    found = findings("planted", [BAD_READER, SOUND, SOUND], tags, 10)
+    assert [finding[:-1] for finding in found] == [
+        [
+            "Finding 1. Most likely at fault: a's reader, on samples that use bolts",
+            "  Explains 72 failures: a, b, c -> a",
+            "  Example: s1.json from a: a's reader exited with 1",
+        ],
+        [
+            "Finding 2. Most likely at fault: a's reader, on samples that use nuts",
+            "  Explains 48 failures: a, b, c -> a",
+            "  Example: s25.json from a: a's reader exited with 1",
+        ],
+    ], found
+
+
+the_dense_suite_takes_seconds()
+searches_that_finished_still_do()
