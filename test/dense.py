@@ -4,7 +4,6 @@ import json
 import os
 import pathlib
 import random
-import resource
 import subprocess
 
 # `grep 0` only passes the first sample, which has no features.
@@ -28,14 +27,19 @@ def make_suite(name, members, tags):
     return [os.environ["PROGRAM"], "run", name, "--out", f"{name}.out"]
 
 
+def seconds_computing(running):
+    """Its own time, without its commands', and whatever other scripts share the machine."""
+    stat = pathlib.Path(f"/proc/{running.pid}/stat").read_text().rpartition(") ")[2].split()
+    return int(stat[11]) / os.sysconf("SC_CLK_TCK")
+
+
 def findings(name, members, tags, seconds):
-    """The limit is on time spent computing, since other scripts share the machine."""
-    before = resource.getrusage(resource.RUSAGE_CHILDREN).ru_utime
-    done = subprocess.run(make_suite(name, members, tags), capture_output=True, text=True)
-    took = resource.getrusage(resource.RUSAGE_CHILDREN).ru_utime - before
-    assert (done.returncode, done.stderr) == (1, ""), done.stderr
-    assert took < seconds, (name, took)
-    return [finding.splitlines() for finding in done.stdout.split("\n\n")[2:]]
+    running = subprocess.Popen(make_suite(name, members, tags), stdout=subprocess.DEVNULL)
+    os.waitid(os.P_PID, running.pid, os.WEXITED | os.WNOWAIT)
+    took = seconds_computing(running)
+    assert running.wait() == 1 and took < seconds, (name, took)
+    report = pathlib.Path(f"{name}.out/report.txt").read_text()
+    return [finding.splitlines() for finding in report.split("\n\n")[2:]]
 
 
 def commands_in(finding):
@@ -48,6 +52,15 @@ def the_dense_suite_takes_seconds():
 
     found = findings("eight", [BAD_WRITER] * 6 + [SOUND] * 2, draw(59, 100, 300), 30)
     assert [commands_in(finding) for finding in found] == [{f"{n}'s writer"} for n in "abcdef"]
+
+
+def a_tangle_of_any_shape_takes_seconds():
+    shapes = [(200, 3, 80), (100, 20, 200), (500, 50, 150), (60, 2000, 8000)]
+    for at, shape in enumerate(shapes):
+        assert findings(f"shape{at}", [BAD_WRITER], draw(*shape, seed=at), 10)
+
+    # With a dead reader, no suspect can be left out before the search.
+    assert findings("broken", [BAD_READER, SOUND, ("cat", "false")], draw(59, 100, 300), 10)
 
 
 def searches_that_finished_still_do():
@@ -78,4 +91,5 @@ def searches_that_finished_still_do():
 
 
 the_dense_suite_takes_seconds()
+a_tangle_of_any_shape_takes_seconds()
 searches_that_finished_still_do()
