@@ -57,6 +57,7 @@
 - An example uses its saved sample, and the suite's commands and limits as they are now.
 - If a tangle of failures takes more than a few seconds' search, the finding says so. It can be
   known like any other, if all that it names are one writer's or one reader's features.
+  The search counts its steps, not its time, so the same results give the same report anywhere.
 - If the machine can't start `sh` at all, or the run is interrupted, nobody is blamed and the
   output folder is removed. A folder without report.txt is from a run that was killed.
 - `shrink` tries a smaller sample at most once. Meeting it again doesn't use up a try, and nor does

@@ -6,6 +6,7 @@
 part proofs/cover
 
 import graph
+import ./marks { Marks }
 
 // In rising order, and never empty.
 pub type Clue = List<Size>
@@ -133,25 +134,59 @@ fn cheaper(take a: Cheapest, take b: Cheapest) -> Cheapest {
   Cheapest { ..a, in_any: a.in_any.union(b.in_any), in_all: a.in_all.intersection(b.in_all) }
 }
 
+// A branch-and-bound search. `effort` is how many more steps it may take, where a step is about one
+// look at one suspect. `marks` is lent to whichever function needs it, and is cleared each time.
+type Search { costs: [Cost], effort: Int, marks: Marks }
+
+// What it takes to handle a clue, and to compare two, apart from the steps for their suspects.
+const steps_per_clue = 24
+const steps_per_comparison = 2
+
+// Whether `longer` has all of the other's suspects. Both are in rising order.
+fn includes(longer: [Size], shorter: [Size], edit effort: Int) -> Bool {
+  claim if result {
+    every suspect in shorter { longer.has(suspect) }
+  }
+
+  var at = 0
+  has_all = shorter.all(suspect => {
+    while at < longer.size and longer[at] < suspect { at += 1 }
+    longer.get(at) == suspect
+  })
+
+  effort -= steps_per_comparison + at
+  has_all
+}
+
 // Drops each clue that has all of another's suspects, since whatever covers that one covers it too.
 // The shortest come first in the result.
-fn essential(take clues: List<Clue>) -> List<Clue> {
+fn Search.essential(edit self, take clues: List<Clue>) -> List<Clue> {
   claim every clue in result { (old clues).has(clue) }
   claim every clue in old clues { implies(result, clue) }
   claim have_same_covers(result, old clues)
 
   clues.sort_by(clue => clue.size)
-  var kept = List<Clue>(), by_first = Map<Size, List<Int>>()
+
+  // `by_first` has a row for each suspect that a kept clue begins with, and `marks` says which.
+  @marks.clear()
+  var kept = List<Clue>(), by_first = List<List<Int>>(), last_first = 0
   spec sorted = clues
   for done, clue in take clues {
     invariant every earlier in sorted[..done] { implies(kept, earlier) }
 
-    is_implied = clue.any(suspect => {
-      by_first.get(suspect) is some(others) and others.any(at => kept[at].all(x => clue.has(x)))
-    })
+    var is_implied = false
+    for from, suspect in clue {
+      if suspect > last_first { break }
+      row = @marks.get(suspect) else continue
+      is_implied = by_first[row].any(at => includes(clue[from..], kept[at], edit @effort))
+      if is_implied { break }
+    }
 
     if is_implied { continue }
-    by_first.get_or_insert(clue[0], []).push(kept.size)
+    row = @marks.get_or_insert(clue[0], by_first.size)
+    last_first = max(last_first, clue[0])
+    by_first.grow_to(row + 1, [])
+    by_first[row].push(kept.size)
     kept.push(clue)
   }
 
@@ -159,23 +194,31 @@ fn essential(take clues: List<Clue>) -> List<Clue> {
 }
 
 // Splits clues into parts that have no suspect in common, and so can be covered separately.
-fn independent_parts(take clues: List<Clue>) -> List<List<Clue>> {
+fn independent_parts(take clues: List<Clue>, edit first_clue: Marks) -> List<List<Clue>> {
   claim is_split_into(old clues, result)
 
-  var links = graph.UnionFind.new(), first_clue = Map<Size, Size>()
+  first_clue.clear()
+  var links = graph.UnionFind.new()
   for at, clue in clues {
     invariant every i in 0..at {
       is_linked(links, first_clue, clues[i], links.smallest_in_set(i))
     }
 
+    // Most suspects lead straight to the root that this clue has already, and need no union.
+    var root = at
     for done, suspect in clue {
+      invariant links.smallest_in_set(root) == links.smallest_in_set(at)
       invariant every i in 0..at {
         is_linked(links, first_clue, clues[i], links.smallest_in_set(i))
       }
 
       invariant is_linked(links, first_clue, clue[..done], links.smallest_in_set(at))
 
-      _ = links.union(at, first_clue.get_or_insert(suspect, at))
+      other = first_clue.get_or_insert(suspect, root)
+      if other != root {
+        _ = links.union(at, other)
+        root = links.find(at)
+      }
     }
   }
 
@@ -200,20 +243,24 @@ fn independent_parts(take clues: List<Clue>) -> List<List<Clue>> {
 }
 
 // No cover costs less than this. Each clue in turn is charged all that its suspects can still pay.
-fn lower_bound(clues: [Clue], costs: [Cost]) -> Int {
+fn lower_bound(clues: [Clue], costs: [Cost], edit unspent: Marks) -> Int {
   claim costs_at_least(clues, costs, result)
 
-  var unspent = Map<Size, Int>(), total = 0
+  unspent.clear()
+  var total = 0
   for done, clue in clues {
     invariant has_charged(unspent, costs, clues[..done], total)
 
     spec earlier = unspent
+
+    // Most clues have a suspect that has paid all it can, and it's soon found.
+    if clue.any(x => unspent.get(x) == 0) { continue }
     left: List<Int> = clue.map(x => unspent.get(x) else costs[x])
     charge = left.min() else panic("a clue is never empty")
     for at, suspect in clue {
       invariant is_charged(earlier, unspent, costs, clue[..at], charge)
 
-      unspent[suspect] = left[at] - charge
+      unspent.set(suspect, left[at] - charge)
     }
 
     total += charge
@@ -230,19 +277,26 @@ fn lower_bound(clues: [Clue], costs: [Cost]) -> Int {
   total
 }
 
-fn commonest_suspect(clues: [Clue]) -> Size {
-  var counts = Map<Size, Int>()
+// Of those that tie, it's the one that comes first.
+fn commonest_suspect(clues: [Clue], edit counts: Marks) -> Size {
+  counts.clear()
+  var most = 0
   for clue in clues {
-    for suspect in clue { counts.increment(suspect) }
+    for suspect in clue {
+      count = (counts.get(suspect) else 0) + 1
+      counts.set(suspect, count)
+      most = max(most, count)
+    }
   }
 
-  (counts.entry_list().max_by(entry => entry.value) else panic("a part is never empty")).key
+  for clue in clues {
+    if clue.first_where(suspect => counts.get(suspect) == most) is some(suspect) { return suspect }
+  }
+
+  panic("a part is never empty")
 }
 
 data OutOfEffort {}
-
-// A branch-and-bound search. `effort` is how many more clues it may look at.
-type Search { costs: [Cost], effort: Int }
 
 spec fn is_answer(answer: Cheapest?, clues: [Clue], costs: [Cost], limit: Int) -> Bool {
   match answer {
@@ -257,11 +311,13 @@ fn Search.cover(edit self, take clues: List<Clue>, limit: Int) -> Cheapest? {
   claim @costs == old @costs
   claim if succeeds { is_answer(result, old clues, @costs, limit) }
 
-  @effort -= clues.size
+  @effort -= clues.sum(clue => steps_per_clue + clue.size)
   if @effort < 0 { fail OutOfEffort {} }
 
-  parts = independent_parts(clues)
-  bounds = parts.map(part => lower_bound(part, @costs))
+  // Many branches end here, without the work of being split up.
+  if lower_bound(clues, @costs, edit @marks) > limit { return none }
+  parts = independent_parts(clues, edit @marks)
+  bounds = parts.map(part => lower_bound(part, @costs, edit @marks))
   var slack = limit - bounds.sum(), whole = Cheapest {}
   proof nothing_sums_up(whole, @costs)
   proof rest_costs_its_bounds(old clues, parts, bounds, @costs, 0, 0)
@@ -302,14 +358,14 @@ fn Search.cover_part(edit self, clues: [Clue], limit: Int) -> Cheapest? {
   claim @costs == old @costs
   claim if succeeds { is_answer(result, clues, @costs, limit) }
 
-  pivot = commonest_suspect(clues)
+  pivot = commonest_suspect(clues, edit @marks)
   having = @cover_with(pivot, clues, limit)
   if clues.any(clue => clue == [pivot]) {
     prove have_same_covers(clues, clues + [[pivot]])
     return having
   }
 
-  others = essential(without(pivot, clues))
+  others = @essential(without(pivot, clues))
   prove is_either(clues, clues + [[pivot]], others)
   lacking = @cover(others, having?.cost else limit) else return having
   cheaper(having else return lacking, lacking)
@@ -338,7 +394,12 @@ fn Search.cover_with(edit self, pivot: Size, clues: [Clue], limit: Int) -> Cheap
 fn without(pivot: Size, clues: [Clue]) -> List<Clue> {
   claim is_either(clues, clues + [[pivot]], result)
 
-  clues.map(clue => clue.filter(suspect => suspect != pivot))
+  var rest = copy clues
+  for edit clue in rest {
+    if clue.find(pivot) is some(at) { _ = clue.remove(at) }
+  }
+
+  rest
 }
 
 fn suspects_of(clues: [Clue]) -> List<Size> {
@@ -348,8 +409,8 @@ fn suspects_of(clues: [Clue]) -> List<Size> {
 }
 
 // The clues that no certain suspect covers, with only the suspects that are still in question.
-fn Cheapest.open_clues(self, clues: [Clue]) -> List<Clue> {
-  claim @leaves_open(clues, result)
+fn Cheapest.open_clues(self, clues: [Clue], edit search: Search) -> List<Clue> {
+  claim @leaves_open(clues, result) and search.costs == old search.costs
 
   open = clues
     .filter(clue => not clue.any(suspect => @in_all.has(suspect)))
@@ -361,20 +422,21 @@ fn Cheapest.open_clues(self, clues: [Clue]) -> List<Clue> {
       or open.has(clue.filter(suspect => @in_any.has(suspect)))
   }
 
-  essential(open)
+  search.essential(open)
 }
 
 // Suspects that all cheapest covers have stand alone. The rest are grouped by the clues left over.
-fn Cheapest.groups(self, open: [Clue]) -> List<Group> {
+fn Cheapest.groups(self, open: [Clue], edit marks: Marks) -> List<Group> {
   claim @is_shown_by(result, open)
 
   var found = @in_all.keys().sorted().map(suspect => Group { suspects: [suspect], needed: 1 })
-  parts = independent_parts(open)
+  parts = independent_parts(open, edit marks)
   for at, part in parts {
     invariant every i in 0..at { are_naming_all(found, parts[i]) }
     invariant @is_as_sure_as(found, open)
 
     suspects = suspects_of(part)
+    proof lone_suspect_is_certain(open, part, suspects)
     found.push(Group { suspects, needed: @example.count(suspect => suspects.has(suspect)) })
   }
 
@@ -393,20 +455,21 @@ fn narrow(clues: [Clue], costs: [Cost]) -> List<Clue> {
   narrowed
 }
 
-fn solve_part(part: [Clue], costs: [Cost], limit: Int, effort: Int) -> List<Group> {
-  claim is_solution(result, part, costs)
+fn Search.solve_part(edit self, part: [Clue], limit: Int, effort: Int) -> List<Group> {
+  claim @costs == old @costs and is_solution(result, part, @costs)
 
-  var search = Search { costs, effort }
-  found = search.cover(essential(part), limit) catch OutOfEffort {} {
+  shortest = @essential(part)
+  @effort = effort
+  found = @cover(shortest, limit) catch OutOfEffort {} {
     everyone = Group { suspects: suspects_of(part), needed: none }
-    proof giving_up_agrees(everyone, part, costs)
+    proof giving_up_agrees(everyone, part, @costs)
     return [everyone]
   }
 
   best = found else panic("all the suspects together are a cover")
-  open = best.open_clues(part)
-  groups = best.groups(open)
-  proof groups_agree(best, groups, part, open, costs)
+  open = best.open_clues(part, edit self)
+  groups = best.groups(open, edit @marks)
+  proof groups_agree(best, groups, part, open, @costs)
   groups
 }
 
@@ -414,17 +477,17 @@ fn solve_part(part: [Clue], costs: [Cost], limit: Int, effort: Int) -> List<Grou
 pub fn solve(take clues: List<Clue>, costs: [Cost], effort: Int) -> List<Group> {
   claim is_solution(result, old clues, costs)
 
-  var groups = List<Group>()
+  var groups = List<Group>(), search = Search { costs, effort, marks: Marks(costs.size) }
   cost_of_all = costs.sum()
-  shortest = essential(clues)
+  shortest = search.essential(clues)
   spec kept = shortest
-  parts = independent_parts(shortest)
+  parts = independent_parts(shortest, edit search.marks)
   for at, part in parts {
     // The groups so far leave room for every cheapest cover of the whole.
     invariant agree_on(groups, kept, joined(parts, 0, at), costs)
 
     narrowed = narrow(part, costs)
-    more = solve_part(narrowed, costs, cost_of_all, effort)
+    more = search.solve_part(narrowed, cost_of_all, effort)
     proof narrowing_loses_nothing(more, part, narrowed, costs)
     proof part_agrees(groups, more, kept, parts, at, costs)
     groups.append(more)

@@ -23,12 +23,12 @@ test "a hundred separate ties don't multiply" {
     clue
   })
 
-  expect solve(clues, List.filled(200, Cost(1)), 10)
+  expect solve(clues, List.filled(200, Cost(1)), 10 * steps_per_clue)
     == clues.map(suspects => Group { suspects, needed: 1 })
 }
 
 test "a search that gives up rules nobody out, and spoils no other part" {
-  expect solve([[0, 1], [0, 2], [0, 3], [4]], [1, 1, 1, 1, 1], 2)
+  expect solve([[0, 1], [0, 2], [0, 3], [4]], [1, 1, 1, 1, 1], 2 * steps_per_clue)
     == [Group { suspects: [4], needed: 1 }, Group { suspects: [0, 1, 2, 3], needed: none }]
 }
 

@@ -10,8 +10,9 @@ import ./faults { Fault, Pattern }
 import ./fit { Explanation, Facts, took_part }
 import ./suite { Sample }
 
-// A few seconds' search for each tangle of failures.
-const default_effort = 5_000_000
+// A few seconds' search for each tangle of failures. It's in steps and not in time, so that a
+// slower machine gives the same report.
+const default_effort = 250_000_000
 
 // `needed` of the suspects are at fault, and the evidence doesn't say which. It's none if the
 // search gave up. `example` is one of `failures`.

@@ -195,7 +195,7 @@ test "every failure is in a finding, and every suspect had a part in one" (seed:
     (w, s) => crashes.any(defect => defect.writer is not none and defect.hits(w, 0, s)),
   )
 
-  findings = diagnose(samples_of(tags), found, if hurry { 5 } else { default_effort })
+  findings = diagnose(samples_of(tags), found, if hurry { 150 } else { default_effort })
   for failure in found.failures() {
     expect findings.any(finding => finding.failures.has(failure))
   }

@@ -46,23 +46,18 @@ spec fn is_split_into(clues: [Clue], parts: [List<Clue>]) -> Bool {
 }
 
 // Whether the first clue of each of these suspects is in the set that has this root.
-spec fn is_linked(
-  links: graph.UnionFind,
-  first_clue: Map<Size, Size>,
-  suspects: [Size],
-  root: Int,
-) -> Bool {
+spec fn is_linked(links: graph.UnionFind, first_clue: Marks, suspects: [Size], root: Int) -> Bool {
   every suspect in suspects {
     first_clue.get(suspect) is some(first) and links.smallest_in_set(first) == root
   }
 }
 
-spec fn can_pay(unspent: Map<Size, Int>, costs: [Cost], suspect: Size) -> Int {
+spec fn can_pay(unspent: Marks, costs: [Cost], suspect: Size) -> Int {
   unspent.get(suspect) else cost_of(suspect, costs)
 }
 
 // Whether every cover has paid `total`, on top of what its suspects can still pay.
-spec fn has_charged(unspent: Map<Size, Int>, costs: [Cost], clues: [Clue], total: Int) -> Bool {
+spec fn has_charged(unspent: Marks, costs: [Cost], clues: [Clue], total: Int) -> Bool {
   (every suspect: Size { can_pay(unspent, costs, suspect) >= 0 }) and every choice: Choice {
     if choice.covers(clues) {
       choice.cost(costs) >= total + choice.suspects.sum(x => can_pay(unspent, costs, x))
@@ -70,21 +65,15 @@ spec fn has_charged(unspent: Map<Size, Int>, costs: [Cost], clues: [Clue], total
   }
 }
 
-spec fn is_charged(
-  earlier: Map<Size, Int>,
-  later: Map<Size, Int>,
-  costs: [Cost],
-  clue: [Size],
-  charge: Int,
-) -> Bool {
+spec fn is_charged(earlier: Marks, later: Marks, costs: [Cost], clue: [Size], charge: Int) -> Bool {
   every x: Size {
     can_pay(later, costs, x) == can_pay(earlier, costs, x) - if clue.has(x) { charge } else { 0 }
   }
 }
 
 proof fn someone_pays(
-  earlier: Map<Size, Int>,
-  later: Map<Size, Int>,
+  earlier: Marks,
+  later: Marks,
   costs: [Cost],
   clue: [Size],
   charge: Int,
@@ -358,6 +347,14 @@ spec fn Cheapest.is_as_sure_as(self, groups: [Group], open: [Clue]) -> Bool {
     if choice.covers(open) and (every x in @in_all { choice.suspects.has(x) }) {
       are_sure_only_of(groups, choice)
     }
+  }
+}
+
+proof fn lone_suspect_is_certain(clues: [Clue], part: [Clue], suspects: [Size]) {
+  require every clue in part { clues.has(clue) }
+  require every x: Size { suspects.has(x) == mentions(part, x) }
+  claim every choice: Choice {
+    if choice.covers(clues) and suspects is [only] { choice.suspects.has(only) }
   }
 }
 
