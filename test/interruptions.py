@@ -81,3 +81,43 @@ os.mknod('$NOTES/ready'); time.sleep(60)"
 """
 make_suite("deep", [("cat", nest)], [("0", [])], timeout_seconds=60)
 interrupt("run deep --out out", says_ready, signal.SIGTERM)
+
+# The rest try each other place where the program can be for long, in each command that gets there.
+make_suite("brief", [("cat", "exit 3"), ("cat", "cat")], [("0", [])])
+assert subprocess.run([os.environ["PROGRAM"], "run", "brief", "-o", "found"]).returncode == 1
+make_suite("deep-too", [("cat", nest), ("cat", "cat")], [("0", [])], timeout_seconds=60)
+interrupt("replay deep-too found/finding-1", says_ready, signal.SIGHUP)
+interrupt("shrink deep-too found/finding-1 --out out", says_ready, signal.SIGINT)
+
+# While it's clearing up already.
+make_suite("ended", [("cat", nest.replace("time.sleep(60)", "exit(3)"))], [("0", [])])
+running = start("run ended --out out", says_ready)
+time.sleep(0.1)
+running.send_signal(signal.SIGTERM)
+ends_cleanly(running, signal.SIGTERM)
+
+# When clearing up takes long. A pause stands in for a tree that would take as long to make.
+running = start("run deep --out out", says_ready)
+running.send_signal(signal.SIGTERM)
+time.sleep(0.1)
+running.send_signal(signal.SIGSTOP)
+time.sleep(11)
+running.send_signal(signal.SIGCONT)
+ends_cleanly(running, signal.SIGTERM)
+
+# While it's printing a report that nobody reads.
+make_suite("wordy", [("cat", "exit 3")], [("0", [f"f{at:0500}" for at in range(2000)])])
+running = start("run wordy --out out", lambda _: (HERE / "out/report.txt").exists())
+time.sleep(0.5)
+running.send_signal(signal.SIGINT)
+ends_cleanly(running, signal.SIGINT)
+
+# While it's comparing many large outputs, which takes over ten seconds in all.
+reader = 'cat; echo; echo >> "$NOTES/read"'
+members = [("cat", reader)] + [("false", reader)] * 49
+make_suite("large", members, [(json.dumps([{"b": 1.5, "a": 2}] * 500_000), [])])
+(HERE / "read").touch()
+running = start("run large --out out", lambda _: (HERE / "read").stat().st_size >= 50)
+time.sleep(0.5)
+running.send_signal(signal.SIGTERM)
+ends_cleanly(running, signal.SIGTERM)
