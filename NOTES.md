@@ -21,6 +21,7 @@
 14. Clearing up after a command never removes or changes anything outside its own folder, even
     through a link.
 15. A search that gives up still names every fault that's in any best explanation.
+16. An interrupted run leaves no folder behind.
 
 ## Other rules
 - Two explanations fit equally well if they have as many faults that some partner copes with, and as
@@ -60,6 +61,10 @@
   The search counts its steps, not its time, so the same results give the same report anywhere.
 - If the machine can't start `sh` at all, or the run is interrupted, nobody is blamed and the
   output folder is removed. A folder without report.txt is from a run that was killed.
+- SIGINT, SIGTERM and SIGHUP stop the work within a few seconds. The program then ends as soon as its
+  folders are removed, however long that takes. A second Ctrl-C ends it at once, and may leave them.
+- A run counts as interrupted until its report has been printed. If standard output is only closed or
+  full, the output folder stays.
 - `shrink` tries a smaller sample at most once. Meeting it again doesn't use up a try, and nor does
   the start.
 - While shrinking a reader's example, a writer that's unsteady on a smaller sample only rules it out

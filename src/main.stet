@@ -85,7 +85,10 @@ fn fill_folder(out: Path, trial: Trial, folders: report.Folders) -> (Text, Int) 
   }
 
   found = trial.run(out)
-  findings = diagnosis.diagnose(trial.suite.samples, found) + unsteady.findings(found)
+
+  // The search never waits, so it only hears of a signal by being on another thread.
+  blamed = cores.compute(() => diagnosis.diagnose(trial.suite.samples, found)) else fail NoAnswer {}
+  findings = blamed + unsteady.findings(found)
   examples.save_all(out, trial.suite, findings)
   io.save("{out}/failures.txt", report.all_failures(trial.suite, found))
   text = report.text(trial.suite, found, findings, folders)
@@ -93,6 +96,17 @@ fn fill_folder(out: Path, trial: Trial, folders: report.Folders) -> (Text, Int) 
   // This comes last, so that a folder with a report in it is complete.
   io.save("{out}/report.txt", text)
   (text, findings.count(finding => not known.covers(trial.suite, finding)))
+}
+
+// This goes ahead after a signal, however long the commands' folders took to remove.
+fn discard(out: Path) { tasks.uncanceled(forever, () => io.remove_tree(out)) }
+
+// The folder is complete by now, so only an interruption takes it away.
+fn print_outcome(out: Path, text: Str) {
+  io.write_stdout(text) catch e {
+    if e.reason is :canceled { discard(out) }
+    fail e
+  }
 }
 
 fn run_suite(folder: Path, out: Path, jobs: Int) -> u8 {
@@ -113,11 +127,11 @@ fn run_suite(folder: Path, out: Path, jobs: Int) -> u8 {
   // This fails if the folder exists, so nothing that was there is replaced or removed.
   file_details.make_folder(out, 0o777)
   (text, new_count) = fill_folder(out, trial, folders) catch e {
-    as_cleanup(() => io.remove_tree(out))
+    discard(out)
     fail e
   }
 
-  io.write_stdout(text)
+  print_outcome(out, text)
   if new_count == 0 { 0 } else { 1 }
 }
 
@@ -175,18 +189,18 @@ fn shrink_example(folder: Path, example: Path, options: ShrinkOptions) -> u8 {
   // This fails if the folder exists, so nothing that was there is replaced or removed.
   file_details.make_folder(out, 0o777)
   outcome = shrink_into(out, trial, saved, options.tries) catch e {
-    as_cleanup(() => io.remove_tree(out))
+    discard(out)
     fail e
   }
 
   shrunk = outcome else {
-    as_cleanup(() => io.remove_tree(out))
+    discard(out)
     io.write_stdout("Nothing to shrink: the example passes now\n")
     return 0
   }
 
   folders = report.Folders { suite: folder.display(), out: out.display() }
-  io.write_stdout(report.shrink_summary(saved, shrunk, folders))
+  print_outcome(out, report.shrink_summary(saved, shrunk, folders))
   1
 }
 
@@ -210,6 +224,7 @@ fn perform_or_complain(command: Command) -> u8 {
       suite.Invalid(invalid) => complain(invalid.message)
       shell.NotRun(not_run) => complain("couldn't run a command: {not_run.reason}")
       io.Error(failure) => complain(failure.unquoted())
+      NoAnswer(_) => complain("interrupted")
     }
   }
 }
@@ -218,8 +233,10 @@ fn main() -> u8 {
   options = cli.read<Options>("crosscheck") catch e { return cli.report(e) }
 
   // A signal cancels the work, which then needs time to stop its commands and remove its folders.
-  (exit_code, received) =
-    sockets.until_signal([:int, :term, :hup], 10s, () => { perform_or_complain(options.command) })
+  // That takes as long as the commands' leavings need, and a second Ctrl-C cuts it short.
+  (exit_code, received) = sockets.until_signal([:int, :term, :hup], forever, () => {
+    perform_or_complain(options.command)
+  })
 
   if received is some(signal) { Signals.exit_with_signal(signal) }
   exit_code

@@ -9,13 +9,13 @@ const max_open_levels = 8
 // The mode that lets a folder's owner list it, empty it and move it.
 const all_rights = 0o700
 
-// Calls `work` with a new, empty folder, which is gone afterward.
+// Calls `work` with a new, empty folder, which is gone afterward, even after a signal.
 pub fn with_folder<T: Owned, E>(work: fn(Path) -> T fails E | io.Error) -> T {
   io.with_temp_folder(folder => {
     outcome = work(folder)
 
     // `with_temp_folder` tries again on anything that's left, and logs why it has to stay.
-    as_cleanup(() => remove(folder)) catch _ {}
+    tasks.uncanceled(forever, () => remove(folder)) catch _ {}
     outcome
   })
 }

@@ -4,6 +4,7 @@
 // cuts whole rows, then halves, and so on down to single items. One cut can free another that was
 // rejected earlier, so it ends by going over every single cut, and starts again if one is kept.
 import sha256
+import tasks
 import ./compare { Mode }
 import ./cuts { Cut, Outline }
 
@@ -56,11 +57,14 @@ pub fn Search.new(mode: Mode, sample: [u8]) -> Search {
 // The sample to try, which then has to be kept or rejected. It's none if no single cut is left.
 pub fn Search.next(edit self) -> List<u8>? {
   claim @mode == old @mode and @outline == old @outline and @rejected == old @rejected
-  claim if result is none {
+  claim if succeeds and result is none {
     every cut in @outline.single_cuts() { @rejected.has(digest_without(@outline, cut)) }
   }
 
   loop {
+    // Passing over the rejected cuts of a large sample takes long, and a signal mustn't wait for
+    // it.
+    if not tasks.yield_now() { fail NoAnswer {} }
     if @pending.last() is some(cut) {
       smaller = @outline.without(cut)
       if not @rejected.has(sha256.sha256(smaller)) { return smaller }

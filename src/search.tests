@@ -1,3 +1,5 @@
+import tasks
+
 // Returns the last sample that was kept, and every one that was tried.
 fn shrink(mode: Mode, sample: Str, is_kept: fn(Str) -> Bool) -> (Text, List<Text>) {
   var search = Search(mode, sample), kept: Text = sample, tried = List<Text>()
@@ -18,6 +20,11 @@ fn shrink(mode: Mode, sample: Str, is_kept: fn(Str) -> Bool) -> (Text, List<Text
 test "if nothing is kept, the search ends when each single cut has been tried" {
   expect shrink(:json, "[1, 2]", _ => false) == ("[1, 2]", ["[]\n", "[1]\n", "[2]\n"])
   expect shrink(:json, "12", _ => true) == ("12", [])
+}
+
+test "a search stops once its task is canceled" {
+  var search = Search(:json, "[1, 2]")
+  expect tasks.limit_waits(0s, () => search.next()) fails NoAnswer {}
 }
 
 test "a cut that a deeper one frees is still made" {

@@ -240,6 +240,9 @@ pub fn Trial.fan_out(self, lines: [Text], input: [u8], wanted: Wanted) -> List<R
   for at, unjudged in take first_tries {
     invariant runs.size == at and every i, run in runs { @has_run(lines[i], input, wanted, run) }
 
+    // Judging a large output takes seconds, and has no wait at which to notice a signal. One that
+    // was noticed already is tested for first, since yielding long after it prints a warning.
+    if tasks.is_canceled() or not tasks.yield_now() { fail NoAnswer {} }
     runs.push(@settle(lines[at], input, wanted, @judge(unjudged, wanted)))
   }
 

@@ -76,7 +76,7 @@ interrupt("run dense --out out", has_computed(2), signal.SIGINT)
 
 nest = """python3 -c "
 import os, time
-for _ in range(15000): os.mkdir('part'); os.chdir('part')
+for _ in range(8000): os.mkdir('part'); os.chdir('part')
 os.mknod('$NOTES/ready'); time.sleep(60)"
 """
 make_suite("deep", [("cat", nest)], [("0", [])], timeout_seconds=60)
