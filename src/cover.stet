@@ -104,13 +104,23 @@ spec fn Cheapest.is_join_of(self, a: Cheapest, b: Cheapest) -> Bool {
     and every x: Size { @in_all.has(x) == (a.in_all.has(x) or b.in_all.has(x)) }
 }
 
+// A long tie is handed up through every level of the search, so only the smaller set is copied.
+fn merge_into(edit suspects: Set<Size>, take more: Set<Size>) {
+  claim every x: Size {
+    suspects.has(x) == ((old suspects).has(x) or (old more).has(x))
+  }
+
+  if more.size > suspects.size { swap(edit suspects, edit more) }
+  suspects.add_all(more)
+}
+
 // Adds the covers of other clues, which have no suspect in common with these.
-fn Cheapest.join(edit self, other: Cheapest) {
-  claim @is_join_of(old self, other)
+fn Cheapest.join(edit self, take other: Cheapest) {
+  claim @is_join_of(old self, old other)
 
   @cost += other.cost
   @example.extend(other.example)
-  @in_any.add_all(other.in_any)
+  merge_into(edit @in_any, take other.in_any)
   @in_all.add_all(other.in_all)
 }
 
@@ -131,7 +141,8 @@ fn cheaper(take a: Cheapest, take b: Cheapest) -> Cheapest {
 
   if a.cost < b.cost { return a }
   if b.cost < a.cost { return b }
-  Cheapest { ..a, in_any: a.in_any.union(b.in_any), in_all: a.in_all.intersection(b.in_all) }
+  merge_into(edit a.in_any, take b.in_any)
+  Cheapest { ..a, in_all: a.in_all.intersection(b.in_all) }
 }
 
 // A branch-and-bound search. `effort` is how many more steps it may take, where a step is about one
@@ -344,9 +355,9 @@ fn Search.cover(edit self, take clues: List<Clue>, limit: Int) -> Cheapest? {
 
     best = try @cover_part(part, bounds[at] + slack)
     slack -= best.cost - bounds[at]
-    spec earlier = whole
+    spec (earlier, solved) = (whole, best)
     whole.join(best)
-    proof summaries_join(whole, earlier, best, joined(parts, 0, at), part, @costs)
+    proof summaries_join(whole, earlier, solved, joined(parts, 0, at), part, @costs)
   }
 
   proof parts_have_same_covers(old clues, parts)
@@ -385,9 +396,9 @@ fn Search.cover_with(edit self, pivot: Size, clues: [Clue], limit: Int) -> Cheap
 
   proof pivot_adds_its_cost(clues, pivot, @costs, limit + 1)
   var best = try @cover(clues.filter(clue => not clue.has(pivot)), limit - alone.cost)
-  spec rest = best
+  spec (rest, lone) = (best, alone)
   best.join(alone)
-  proof pivot_joins(best, rest, alone, clues, pivot, @costs)
+  proof pivot_joins(best, rest, lone, clues, pivot, @costs)
   best
 }
 
