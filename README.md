@@ -46,6 +46,10 @@ It only tries once, so the example of a command that fails only sometimes may pa
 All three exit with 0 if all is well, with 1 if a member's command failed, and with 2 if the work
 couldn't be done. `run` also exits with 0 if all of its findings are already known.
 
+Ctrl-C or SIGTERM stops the commands and the search, and removes their folders and the output
+folder. It waits for that removal, which takes about as long as `rm -rf` would, unless you press
+Ctrl-C again.
+
 ## A suite
 A suite is a folder with samples and a suite.json:
 
@@ -97,10 +101,10 @@ failures is on a sample with a feature that's listed for that side.
 
 ## What commands share
 Each run of a command has its own input, its own processes and its own folder, which is removed
-afterward. It gets your variables, except that `HOME`, `TMPDIR`, `TMP`, `TEMP`, `TEMPDIR`,
-`XDG_RUNTIME_DIR` and the four `XDG_…_HOME` variables for caches, settings, data and state all lead
-into that folder. So a command that needs something from your home folder has to be told where it
-is, as in `PYTHONUSERBASE=/home/me/.local acme-pdx encode`.
+afterward, even if it's read-only. It gets your variables, except that `HOME`, `TMPDIR`, `TMP`,
+`TEMP`, `TEMPDIR`, `XDG_RUNTIME_DIR` and the four `XDG_…_HOME` variables for caches, settings, data
+and state all lead into that folder. So a command that needs something from your home folder has to
+be told where it is, as in `PYTHONUSERBASE=/home/me/.local acme-pdx encode`.
 
 All the rest is shared. **A reader that crashes and leaves a lock or a damaged file in one of these
 places can still make another fail, and get it blamed:**
@@ -228,6 +232,7 @@ from the suite and the options as they were read. Reading those is only tested.
   failures it can give up, even in a smaller suite, and then the finding says so.
 - Only tested, against a model: that giving up names nobody else where the faults that no partner
   copes with are enough, and every suspect otherwise.
+- Only tested: that a tangle takes seconds, with up to 400 samples or 2,000 features on each.
 - Only tested: how a fault's samples are listed. The report gives the first three and a count.
 
 **Every failure is explained**
@@ -281,3 +286,9 @@ from the suite and the options as they were read. Reading those is only tested.
 - Proved: `run` and `shrink` don't begin their work, and so save nothing, until they've made the
   folder themselves.
 - Only tested: that a folder that was already there is never removed.
+
+**Clearing up**
+- Only tested: that a command's folder is removed whatever its depth and modes, at about the cost of
+  `rm -rf`, and that nothing changes where a link in it leads.
+- Only tested: that a signal ends the program within seconds and leaves no folder, while it runs
+  commands, clears up, compares outputs, searches or prints.
