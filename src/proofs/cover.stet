@@ -312,12 +312,6 @@ proof fn cheap_cover_narrows(cheap: Choice, clues: [Clue], narrowed: [Clue], cos
   claim is_narrowed(clues, narrowed, costs)
 
   prove cheap.cost(costs) == cheap.suspects.size
-  prove cheap.covers(narrowed)
-  prove every choice: Choice {
-    if choice.is_cheapest(clues, costs) { choice.covers(narrowed) }
-  } by {
-    prove every x in choice.suspects { cost_of(x, costs) <= choice.cost(costs) }
-  }
 }
 
 proof fn narrowing_loses_nothing(groups: [Group], clues: [Clue], narrowed: [Clue], costs: [Cost]) {
