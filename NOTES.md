@@ -10,7 +10,8 @@
    part in.
 6. Every finding has an example that can be run again, with the very bytes that failed.
 7. A command that's found unsteady is never shown as compatible on that input, and no partner is
-   blamed for that failure.
+   blamed for that failure. A writer's input is one sample. A reader's is one writer's bytes for one
+   sample, even if another writer's bytes are the same.
 8. A failure that only happened beside other commands never counts against anyone.
 9. A shrunk example really failed, in the same way as at the start, with the very bytes that are
    saved.
