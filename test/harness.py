@@ -1,0 +1,80 @@
+"""What the scripts share: named checks, suites on disk, and runs of the built program."""
+import collections
+import json
+import os
+import pathlib
+import subprocess
+import textwrap
+
+PROGRAM = os.environ["PROGRAM"]
+TOP = pathlib.Path.cwd()
+
+# The program makes its commands' folders here.
+SCRATCH = TOP / "scratch"
+SCRATCH.mkdir()
+os.environ["TMPDIR"] = str(SCRATCH)
+
+Member = collections.namedtuple("Member", "name writer reader known", defaults=["cat", "cat", None])
+Sample = collections.namedtuple("Sample", "file contents features", defaults=[None])
+Outcome = collections.namedtuple("Outcome", "exit_code stdout stderr")
+
+
+def check(function):
+    """Runs a check at once, in a new folder that commands know as $NOTES."""
+    folder = TOP / function.__name__
+    folder.mkdir()
+    os.chdir(folder)
+    os.environ["NOTES"] = str(folder)
+    function()
+    assert_no_scratch()
+
+
+def assert_no_scratch():
+    left = list(SCRATCH.iterdir())
+    assert not left, left
+
+
+def write_files(folder, files):
+    """`files` has text or bytes, by name."""
+    folder = pathlib.Path(folder)
+    folder.mkdir()
+    for name, contents in files.items():
+        (folder / name).write_bytes(contents.encode() if isinstance(contents, str) else contents)
+
+
+def read_files(folder):
+    """Returns the text of every file below a folder, by its path from there."""
+    paths = [path for path in pathlib.Path(folder).rglob("*") if path.is_file()]
+    return {str(path.relative_to(folder)): path.read_bytes().decode() for path in paths}
+
+
+def make_suite(members, samples, folder="suite", compare=None, **limits):
+    """Whatever isn't given is left out of suite.json."""
+
+    def given(**fields):
+        return {name: value for name, value in fields.items() if value is not None}
+
+    listing = given(
+        members=[given(**member._asdict()) for member in members],
+        samples=[given(file=sample.file, features=sample.features) for sample in samples],
+        compare=compare,
+        limits=limits or None,
+    )
+    files = {sample.file: sample.contents for sample in samples}
+    write_files(folder, {**files, "suite.json": json.dumps(listing)})
+
+
+def crosscheck(*arguments, prefix=(), seconds=None):
+    """Runs the program to its end. `prefix` is a command to run it under."""
+    done = subprocess.run([*prefix, PROGRAM, *arguments], capture_output=True, timeout=seconds)
+    return Outcome(done.returncode, done.stdout.decode(), done.stderr.decode())
+
+
+def expect(outcome, exit_code, stdout, stderr=""):
+    assert outcome == (exit_code, stdout, stderr), outcome
+
+
+def expect_report(*options, exit_code, report, out="out"):
+    """Runs the suite. `report` may be indented, and starts after the first line."""
+    printed = "Samples that came back\n" + textwrap.dedent(report)
+    expect(crosscheck("run", "suite", "--out", out, *options), exit_code, printed)
