@@ -64,6 +64,13 @@ def make_suite(members, samples, folder="suite", compare=None, **limits):
     write_files(folder, {**files, "suite.json": json.dumps(listing)})
 
 
+def make_example(file, sample, writer, reader, written, failure="exited with 4"):
+    """Saves an example in the folder `found`. One without a reader has no bytes."""
+    listing = {"sample": file, "writer": writer, "reader": reader, "failure": failure}
+    files = {"example.json": json.dumps(listing), "sample": sample}
+    write_files("found", {**files, "written": written} if reader else files)
+
+
 def crosscheck(*arguments, prefix=(), seconds=None):
     """Runs the program to its end. `prefix` is a command to run it under."""
     done = subprocess.run([*prefix, PROGRAM, *arguments], capture_output=True, timeout=seconds)
