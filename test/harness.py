@@ -77,6 +77,28 @@ def crosscheck(*arguments, prefix=(), seconds=None):
     return Outcome(done.returncode, done.stdout.decode(), done.stderr.decode())
 
 
+def start(*arguments, stdout=subprocess.PIPE, stderr=subprocess.PIPE):
+    return subprocess.Popen([PROGRAM, *arguments], stdout=stdout, stderr=stderr)
+
+
+def process_stat(pid):
+    """The fields of a process's stat file that follow its name."""
+    return pathlib.Path(f"/proc/{pid}/stat").read_text().rpartition(") ")[2].split()
+
+
+def seconds_computing(running):
+    """The program's own time, without its commands', whatever else shares the machine."""
+    return int(process_stat(running.pid)[11]) / os.sysconf("SC_CLK_TCK")
+
+
+def is_running(pid_file):
+    """Whether the process that last wrote its id to this file is still alive."""
+    try:
+        return process_stat(pathlib.Path(pid_file).read_text().split()[-1])[0] != "Z"
+    except FileNotFoundError:
+        return False
+
+
 def expect(outcome, exit_code, stdout, stderr=""):
     assert outcome == (exit_code, stdout, stderr), outcome
 

@@ -1,123 +1,130 @@
 #!/usr/bin/env python3
-"""Interrupts the built program in the middle of its longest jobs."""
+"""Interrupts the built program at each place where it can be for long."""
 import json
-import os
 import pathlib
 import random
 import signal
-import subprocess
 import time
 
-HERE = pathlib.Path.cwd()
-SCRATCH = HERE / "scratch"
-SCRATCH.mkdir()
-os.environ.update(TMPDIR=str(SCRATCH), NOTES=str(HERE))
+from harness import (
+    Member,
+    Sample,
+    assert_no_scratch,
+    check,
+    crosscheck,
+    is_running,
+    make_suite,
+    seconds_computing,
+    start,
+)
+
+RUN = "run suite --out out"
+PLAIN = [Sample("plain", "0")]
+
+NESTS = """python3 -c "
+import os, time
+for _ in range(8000): os.mkdir('part'); os.chdir('part')
+os.mknod('$NOTES/ready'); time.sleep(60)"
+"""
 
 
-def make_suite(name, members, samples, **limits):
-    """Each sample is its contents and its features."""
-    folder = HERE / name
-    folder.mkdir()
-    for at, (contents, _) in enumerate(samples):
-        (folder / f"s{at}").write_text(contents)
-
-    listing = {
-        "members": [{"name": f"m{at}", "writer": w, "reader": r} for at, (w, r) in enumerate(members)],
-        "samples": [{"file": f"s{at}", "features": tags} for at, (_, tags) in enumerate(samples)],
-        "limits": limits,
-    }
-    (folder / "suite.json").write_text(json.dumps(listing))
-
-
-def start(line, is_ready):
+def start_until(line, is_ready):
     """Returns the program once it has got as far as `is_ready` says."""
-    (HERE / "ready").unlink(missing_ok=True)
-    command = [os.environ["PROGRAM"], *line.split()]
-    running = subprocess.Popen(command, stdout=subprocess.PIPE, stderr=subprocess.PIPE)
+    pathlib.Path("ready").unlink(missing_ok=True)
+    running = start(*line.split())
     while not is_ready(running):
         assert running.poll() is None, line
         time.sleep(0.01)
     return running
 
 
-def says_ready(_):
-    return (HERE / "ready").exists()
+def has_made(path):
+    return lambda _: pathlib.Path(path).exists()
 
 
-def has_computed(seconds):
-    def is_ready(running):
-        stat = pathlib.Path(f"/proc/{running.pid}/stat").read_text().rpartition(") ")[2].split()
-        return int(stat[11]) > seconds * os.sysconf("SC_CLK_TCK")
-
-    return is_ready
-
-
-def ends_cleanly(running, number):
+def expect_clean_end(running, number, seconds=5):
     try:
-        assert running.wait(5) == -number
+        assert running.wait(seconds) == -number
     finally:
         running.kill()
 
     assert running.stderr.read() == b""
-    assert not (HERE / "out").exists() and not list(SCRATCH.iterdir())
+    assert not pathlib.Path("out").exists()
+    assert_no_scratch()
 
 
-def interrupt(line, is_ready, number):
-    running = start(line, is_ready)
+def interrupt(line, is_ready, number, delay=0, seconds=5):
+    running = start_until(line, is_ready)
+    time.sleep(delay)
     running.send_signal(number)
-    ends_cleanly(running, number)
+    expect_clean_end(running, number, seconds)
 
 
-# Twelve tangles, each of which takes all of the search's effort.
-rng = random.Random(1)
-dense = [("1", [f"f{x}" for x in rng.sample(range(300), 100)]) for _ in range(40)]
-make_suite("dense", [("grep 0", "cat")] * 12, [("0", [])] + dense)
-interrupt("run dense --out out", has_computed(2), signal.SIGINT)
+@check
+def while_a_command_ignores_the_signal():
+    reader = """trap '' TERM; cd "$NOTES"; echo $$ > pid.new; mv pid.new pid; sleep 60"""
+    make_suite([Member("a", reader=reader)], PLAIN)
+    interrupt(RUN, has_made("pid"), signal.SIGTERM, seconds=30)
+    assert not is_running("pid")
 
-nest = """python3 -c "
-import os, time
-for _ in range(8000): os.mkdir('part'); os.chdir('part')
-os.mknod('$NOTES/ready'); time.sleep(60)"
-"""
-make_suite("deep", [("cat", nest)], [("0", [])], timeout_seconds=60)
-interrupt("run deep --out out", says_ready, signal.SIGTERM)
 
-# The rest try each other place where the program can be for long, in each command that gets there.
-make_suite("brief", [("cat", "exit 3"), ("cat", "cat")], [("0", [])])
-assert subprocess.run([os.environ["PROGRAM"], "run", "brief", "-o", "found"]).returncode == 1
-make_suite("deep-too", [("cat", nest), ("cat", "cat")], [("0", [])], timeout_seconds=60)
-interrupt("replay deep-too found/finding-1", says_ready, signal.SIGHUP)
-interrupt("shrink deep-too found/finding-1 --out out", says_ready, signal.SIGINT)
+@check
+def while_it_searches():
+    # Twelve tangles, each of which takes all of the search's effort.
+    rng = random.Random(1)
+    dense = [Sample(f"s{at}", "1", [f"f{x}" for x in rng.sample(range(300), 100)]) for at in range(40)]
+    make_suite([Member(f"m{at}", writer="grep 0") for at in range(12)], PLAIN + dense)
+    interrupt(RUN, lambda running: seconds_computing(running) > 2, signal.SIGINT)
 
-# While it's clearing up already.
-make_suite("ended", [("cat", nest.replace("time.sleep(60)", "exit(3)"))], [("0", [])])
-running = start("run ended --out out", says_ready)
-time.sleep(0.1)
-running.send_signal(signal.SIGTERM)
-ends_cleanly(running, signal.SIGTERM)
 
-# When clearing up takes long. A pause stands in for a tree that would take as long to make.
-running = start("run deep --out out", says_ready)
-running.send_signal(signal.SIGTERM)
-time.sleep(0.1)
-running.send_signal(signal.SIGSTOP)
-time.sleep(11)
-running.send_signal(signal.SIGCONT)
-ends_cleanly(running, signal.SIGTERM)
+@check
+def while_a_command_of_run_has_a_deep_folder():
+    make_suite([Member("a", reader=NESTS)], PLAIN, timeout_seconds=60)
+    interrupt(RUN, has_made("ready"), signal.SIGTERM)
 
-# While it's printing a report that nobody reads.
-make_suite("wordy", [("cat", "exit 3")], [("0", [f"f{at:0500}" for at in range(2000)])])
-running = start("run wordy --out out", lambda _: (HERE / "out/report.txt").exists())
-time.sleep(0.5)
-running.send_signal(signal.SIGINT)
-ends_cleanly(running, signal.SIGINT)
 
-# While it's comparing many large outputs, which takes over ten seconds in all.
-reader = 'cat; echo; echo >> "$NOTES/read"'
-members = [("cat", reader)] + [("false", reader)] * 49
-make_suite("large", members, [(json.dumps([{"b": 1.5, "a": 2}] * 500_000), [])])
-(HERE / "read").touch()
-running = start("run large --out out", lambda _: (HERE / "read").stat().st_size >= 50)
-time.sleep(0.5)
-running.send_signal(signal.SIGTERM)
-ends_cleanly(running, signal.SIGTERM)
+@check
+def while_a_command_of_replay_or_shrink_has_a_deep_folder():
+    make_suite([Member("a", reader="exit 3"), Member("b")], PLAIN, "brief")
+    assert crosscheck("run", "brief", "-o", "found").exit_code == 1
+    make_suite([Member("a", reader=NESTS), Member("b")], PLAIN, timeout_seconds=60)
+    interrupt("replay suite found/finding-1", has_made("ready"), signal.SIGHUP)
+    interrupt("shrink suite found/finding-1 --out out", has_made("ready"), signal.SIGINT)
+
+
+@check
+def while_it_is_clearing_up_already():
+    make_suite([Member("a", reader=NESTS.replace("time.sleep(60)", "exit(3)"))], PLAIN)
+    interrupt(RUN, has_made("ready"), signal.SIGTERM, delay=0.1)
+
+
+@check
+def when_clearing_up_takes_long():
+    make_suite([Member("a", reader=NESTS)], PLAIN, timeout_seconds=60)
+    running = start_until(RUN, has_made("ready"))
+    running.send_signal(signal.SIGTERM)
+    time.sleep(0.1)
+
+    # A pause stands in for a tree that would take as long to make.
+    running.send_signal(signal.SIGSTOP)
+    time.sleep(11)
+    running.send_signal(signal.SIGCONT)
+    expect_clean_end(running, signal.SIGTERM)
+
+
+@check
+def while_it_prints_a_report_that_nobody_reads():
+    wordy = Sample("wordy", "0", [f"f{at:0500}" for at in range(2000)])
+    make_suite([Member("a", reader="exit 3")], [wordy])
+    interrupt(RUN, has_made("out/report.txt"), signal.SIGINT, delay=0.5)
+
+
+@check
+def while_it_compares_many_large_outputs():
+    # That would take over ten seconds in all.
+    reader = 'cat; echo; echo >> "$NOTES/read"'
+    members = [Member(f"m{at}", "cat" if at == 0 else "false", reader) for at in range(50)]
+    make_suite(members, [Sample("large", json.dumps([{"b": 1.5, "a": 2}] * 500_000))])
+    read = pathlib.Path("read")
+    read.touch()
+    interrupt(RUN, lambda _: read.stat().st_size >= 50, signal.SIGTERM, delay=0.5)
