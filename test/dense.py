@@ -1,10 +1,11 @@
 #!/usr/bin/env python3
 """Times the built program's search for blame, on suites whose samples have many features."""
-import json
 import os
 import pathlib
 import random
 import subprocess
+
+from harness import Member, Sample, check, make_suite, seconds_computing, start
 
 # `grep 0` only passes the first sample, which has no features.
 SOUND, BAD_READER, BAD_WRITER = ("cat", "cat"), ("cat", "grep 0"), ("grep 0", "cat")
@@ -15,26 +16,12 @@ def draw(count, each_has, out_of, seed=1):
     return [[f"f{x}" for x in rng.sample(range(out_of), each_has)] for _ in range(count)]
 
 
-def make_suite(name, members, tags):
-    folder = pathlib.Path(name)
-    folder.mkdir()
-    samples = [{"file": f"s{at}.json", "features": each} for at, each in enumerate([[]] + tags)]
-    for sample in samples:
-        (folder / sample["file"]).write_text("1\n" if sample["features"] else "0\n")
-
-    listed = [{"name": n, "writer": w, "reader": r} for n, (w, r) in zip("abcdefgh", members)]
-    (folder / "suite.json").write_text(json.dumps({"members": listed, "samples": samples}))
-    return [os.environ["PROGRAM"], "run", name, "--out", f"{name}.out"]
-
-
-def seconds_computing(running):
-    """Its own time, without its commands', and whatever other scripts share the machine."""
-    stat = pathlib.Path(f"/proc/{running.pid}/stat").read_text().rpartition(") ")[2].split()
-    return int(stat[11]) / os.sysconf("SC_CLK_TCK")
-
-
-def findings(name, members, tags, seconds):
-    running = subprocess.Popen(make_suite(name, members, tags), stdout=subprocess.DEVNULL)
+def findings(name, commands, tags, seconds):
+    """Returns the lines of each finding, which have to take under `seconds` to work out."""
+    members = [Member(letter, *pair) for letter, pair in zip("abcdefgh", commands)]
+    samples = [Sample(f"s{at}.json", "1\n" if each else "0\n", each) for at, each in enumerate([[]] + tags)]
+    make_suite(members, samples, name)
+    running = start("run", name, "--out", f"{name}.out", stdout=subprocess.DEVNULL, stderr=None)
     os.waitid(os.P_PID, running.pid, os.WEXITED | os.WNOWAIT)
     took = seconds_computing(running)
     assert running.wait() == 1 and took < seconds, (name, took)
@@ -46,6 +33,7 @@ def commands_in(finding):
     return {line[6:].partition(",")[0] for line in finding if line.startswith("    - ")}
 
 
+@check
 def the_dense_suite_takes_seconds():
     [finding] = findings("dense", [BAD_READER, SOUND, SOUND], draw(59, 100, 300), 10)
     assert "too tangled" in finding[0] and commands_in(finding) == {"a's reader"}, finding
@@ -54,6 +42,7 @@ def the_dense_suite_takes_seconds():
     assert [commands_in(finding) for finding in found] == [{f"{n}'s writer"} for n in "abcdef"]
 
 
+@check
 def a_tangle_of_any_shape_takes_seconds():
     shapes = [(200, 3, 80), (100, 20, 200), (500, 50, 150), (60, 2000, 8000)]
     for at, shape in enumerate(shapes):
@@ -63,6 +52,7 @@ def a_tangle_of_any_shape_takes_seconds():
     assert findings("broken", [BAD_READER, SOUND, ("cat", "false")], draw(59, 100, 300), 10)
 
 
+@check
 def searches_that_finished_still_do():
     [finding] = findings("tie", [BAD_READER, SOUND, SOUND], draw(30, 8, 40), 10)
     tied = "16 28 30 31 36 4 8 1 13 27 39 14 33 34 22 29 35 11 21 32 38 2 23 10 3".split()
@@ -88,8 +78,3 @@ def searches_that_finished_still_do():
             "  Example: s25.json from a: a's reader exited with 1",
         ],
     ], found
-
-
-the_dense_suite_takes_seconds()
-a_tangle_of_any_shape_takes_seconds()
-searches_that_finished_still_do()
