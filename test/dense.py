@@ -5,7 +5,7 @@ import pathlib
 import random
 import subprocess
 
-from harness import Member, Sample, check, make_suite, seconds_computing, start
+from harness import Member, Sample, check, expect_saved, make_suite, seconds_computing, start
 
 # `grep 0` only passes the first sample, which has no features.
 SOUND, BAD_READER, BAD_WRITER = ("cat", "cat"), ("cat", "grep 0"), ("grep 0", "cat")
@@ -40,6 +40,24 @@ def the_dense_suite_takes_seconds():
 
     found = findings("eight", [BAD_WRITER] * 6 + [SOUND] * 2, draw(59, 100, 300), 30)
     assert [commands_in(finding) for finding in found] == [{f"{n}'s writer"} for n in "abcdef"]
+
+
+@check
+def giving_up_lists_every_feature_of_the_reader_that_fails():
+    tags = draw(30, 20, 200)
+    [finding] = findings("suite", [BAD_READER, SOUND, SOUND], tags, 10)
+    features = dict.fromkeys(feature for each in tags for feature in sorted(each))
+    assert finding == [
+        "Finding 1. These failures are too tangled to search through. Any of these may be at fault:",
+        *(f"    - a's reader, on samples that use {feature}" for feature in features),
+        "  Explains 90 failures: a, b, c -> a",
+        "  Example: s1.json from a: a's reader exited with 1",
+        "  To reproduce: crosscheck replay suite suite.out/finding-1",
+    ], finding
+
+    failures = [f"s{at}.json from {w}: a's reader exited with 1" for at in range(1, 31) for w in "abc"]
+    example = (Sample("s1.json", "1\n"), "a", "a", "exited with 1", "1\n")
+    expect_saved(failures, [example], out="suite.out")
 
 
 @check

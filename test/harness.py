@@ -107,3 +107,19 @@ def expect_report(*options, exit_code, report, out="out"):
     """Runs the suite. `report` may be indented, and starts after the first line."""
     printed = "Samples that came back\n" + textwrap.dedent(report)
     expect(crosscheck("run", "suite", "--out", out, *options), exit_code, printed)
+    assert pathlib.Path(out, "report.txt").read_text() == printed
+
+
+def expect_saved(failures, examples, out="out"):
+    """Compares all that a run saved but its report, byte for byte. `failures` are lines, and each
+    example is a Sample, its writer and reader, how it failed and the bytes that were written."""
+    expected = {"failures.txt": "".join(f"{line}\n" for line in failures)}
+    for number, (sample, writer, reader, failure, written) in enumerate(examples, 1):
+        listing = {"sample": sample.file, "writer": writer, "reader": reader, "failure": failure}
+        expected[f"finding-{number}/example.json"] = json.dumps(listing, indent=2) + "\n"
+        expected[f"finding-{number}/sample"] = sample.contents
+        expected[f"finding-{number}/written"] = written
+
+    saved = read_files(out)
+    del saved["report.txt"]
+    assert saved == expected, saved

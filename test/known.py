@@ -1,6 +1,6 @@
 #!/usr/bin/env python3
 """Runs suites of real commands that list known faults, and compares whole reports."""
-from harness import Member, Sample, check, crosscheck, expect, expect_report, make_suite
+from harness import Member, Sample, check, crosscheck, expect, expect_report, expect_saved, make_suite
 
 PLAIN = Sample("plain.json", '"p"\n', [])
 MARK = Sample("mark.json", '"!"\n', ["marks"])
@@ -141,6 +141,45 @@ def the_fault_of_an_unsteady_command_is_never_known():
           Example: mark.json from a: b's reader exited with 4
           To reproduce: crosscheck replay suite out/finding-1
         """)
+
+
+@check
+def a_tie_between_a_writer_and_a_reader_is_printed_in_full_though_both_are_listed():
+    strict = "read w; read x; case $w$x in a*'!'*) exit 4;; esac; echo \"$x\""
+    a = Member("a", "echo a; cat", "read w; cat", [{**MARKS, "side": "writer"}])
+    make_suite([a, Member("b", "echo b; cat", strict, [MARKS])], [PLAIN, MARK])
+    expect_report(exit_code=1, report=r"""
+        writer \ reader    a    b
+        a                2/2  1/2
+        b                2/2  2/2
+
+        Finding 1. One of these is at fault, and the evidence fits each equally well:
+            - a's writer, on samples that use marks
+            - b's reader, on samples that use marks
+          Explains 1 failure: a -> b
+          Example: mark.json from a: b's reader exited with 4
+          To reproduce: crosscheck replay suite out/finding-1
+        """)
+
+    failures = ["mark.json from a: b's reader exited with 4"]
+    expect_saved(failures, [(MARK, "a", "b", "exited with 4", 'a\n"!"\n')])
+
+
+@check
+def a_tie_between_the_features_of_one_reader_is_known_as_the_one_that_is_listed():
+    both = Sample("both.json", '"!#"\n', ["hashes", "marks"])
+    make_suite(members({"b": [MARKS]}), [PLAIN, both])
+    expect_report(exit_code=0, report=r"""
+        writer \ reader    a    b    c
+        a                2/2  1/2  2/2
+        b                2/2  1/2  2/2
+        c                2/2  1/2  2/2
+
+        Finding 1. Already known: b's reader, on samples that use marks (3 failures)
+        """)
+
+    failures = [f"both.json from {writer}: b's reader exited with 4" for writer in "abc"]
+    expect_saved(failures, [(both, "a", "b", "exited with 4", '"!#"\n')])
 
 
 @check

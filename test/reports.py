@@ -1,6 +1,6 @@
 #!/usr/bin/env python3
 """Runs the built program on small suites of real commands, and compares whole reports."""
-from harness import Member, Sample, check, expect_report, make_suite
+from harness import Member, Sample, check, expect_report, expect_saved, make_suite
 
 PLAIN = [Sample("plain.json", "1\n", [])]
 BOTH = PLAIN + [Sample("name.json", "2\n", ["unicode"])]
@@ -178,3 +178,56 @@ def beside_a_dead_reader_one_fault_still_beats_two():
           Example: name.json from a: a's reader exited with 4
           To reproduce: crosscheck replay suite out/finding-2
         """)
+
+
+@check
+def a_fault_that_takes_two_features_names_three_samples_and_a_lead():
+    alone = [
+        Sample("plain.json", '"p"\n'),
+        Sample("mark.json", '"!"\n', ["marks"]),
+        Sample("hash.json", '"#"\n', ["hashes"]),
+    ]
+    both = [Sample(f"both{n}.json", f'"!#{"x" * n}"\n', ["marks", "hashes"]) for n in range(1, 5)]
+    reader = "x=$(cat); case $x in *'!#'*) exit 4;; esac; printf '%s\\n' \"$x\""
+    make_suite([Member("a"), Member("b", reader=reader), Member("c")], alone + both)
+    expect_report(out="new results", exit_code=1, report=r"""
+        writer \ reader    a    b    c
+        a                7/7  3/7  7/7
+        b                7/7  3/7  7/7
+        c                7/7  3/7  7/7
+
+        Finding 1. Most likely at fault: b's reader, on both1.json, both2.json, both3.json and 1 more (no one feature accounts for it; hashes with marks is a lead)
+          Explains 12 failures: a, b, c -> b
+          Example: both1.json from a: b's reader exited with 4
+          To reproduce: crosscheck replay suite 'new results/finding-1'
+        """)
+
+    failures = [f"{s.file} from {writer}: b's reader exited with 4" for s in both for writer in "abc"]
+    expect_saved(failures, [(both[0], "a", "b", "exited with 4", '"!#x"\n')], out="new results")
+
+
+@check
+def with_bytes_a_flood_and_a_missing_newline_are_both_failures():
+    nut = Sample("nut.csv", "M8,2\n")
+    members = [Member("a"), Member("b", reader="yes"), Member("c", reader="tr -d '\\n'")]
+    make_suite(members, [nut], compare="bytes", output_mib=1)
+    expect_report(exit_code=1, report=r"""
+        writer \ reader    a    b    c
+        a                1/1  0/1  0/1
+        b                1/1  0/1  0/1
+        c                1/1  0/1  0/1
+
+        Finding 1. Most likely at fault: b's reader, on every sample
+          Explains 3 failures: a, b, c -> b
+          Example: nut.csv from a: b's reader printed over 1 MiB
+          To reproduce: crosscheck replay suite out/finding-1
+
+        Finding 2. Most likely at fault: c's reader, on every sample
+          Explains 3 failures: a, b, c -> c
+          Example: nut.csv from a: c's reader printed M8,2 where the sample has M8,2\x0a
+          To reproduce: crosscheck replay suite out/finding-2
+        """)
+
+    hows = {"b": "printed over 1 MiB", "c": r"printed M8,2 where the sample has M8,2\x0a"}
+    failures = [f"nut.csv from {w}: {r}'s reader {how}" for w in "abc" for r, how in hows.items()]
+    expect_saved(failures, [(nut, "a", reader, how, "M8,2\n") for reader, how in hows.items()])

@@ -98,6 +98,13 @@ def an_example_with_no_compatible_pair_is_refused():
 
 
 @check
+def an_example_of_a_reader_is_refused_if_it_now_fails_while_writing():
+    prepare([Member("a", writer="exit 3"), Member("b")], "[1]\n")
+    reason = "the example now fails while writing: a's writer exited with 3"
+    expect(shrink(), 2, "", f"crosscheck: can't shrink: {reason}\n")
+
+
+@check
 def it_says_when_it_stopped_at_the_limit_on_tries():
     prepare(signing(PLAIN, reads("*1*2*) exit 4;;")), "[1, 2]\n")
     expect_shrunk("--tries 1", "7 to 7", "[1, 2]", "b's reader exited with 4", last=STOPPED)
