@@ -3,110 +3,9 @@ import exec
 import json
 import tasks
 import server/scenarios { CommandResult, read_file, run_command, start_command, write_file }
-
-// A command copies its input to its output, but for what its words say. A word such as
-// "crash:kit" only applies to an input that has "kit" in it, and "crash@2:kit" only to the second
-// time that this line is run on such an input. "need:kit" applies to an input that lacks it.
-fn fake_shell(_program: Str) -> u8 {
-  play(Env.args()[1], io.read_stdin()) catch e { panic("the fake shell failed: {e}") }
-}
-
-fn play(line: Str, input: [u8]) -> u8 {
-  var output = copy input
-  if line.has('@') { io.append_lines("/tries", "{try_name(line, input)}\n") }
-  for word in line.words() {
-    (step, trigger) = word.cut(':')
-    (action, on_try) = step.cut('@')
-    if input.contains(trigger else "") == (action == "need") { continue }
-    if on_try is some(number) and number.to_int() != try_count(line, input) { continue }
-    match action {
-      "copy" | "behave" => {}
-      "crash" => return 139
-      "need" => return 5
-      "shout" => {
-        _ = Stderr.write("\u{1b}[2Jno\n")
-        return 1
-      }
-      "hang" => _ = tasks.sleep(24h)
-      "garble" => output = "[]".bytes
-      "mark" => output = concat([output, "\t"])
-      "reject-marks" => if input.contains("\t") { return 1 }
-      // Writes different bytes on every run.
-      "stamp" => output = concat([output, " ".repeat(add_line("/stamps", "x"))])
-      "record" => _ = add_line("/offered", input)
-      // While one command hogs the machine, a frail one fails.
-      "hog" => {
-        io.save("/hogged", "")
-        _ = tasks.sleep(2s)
-        io.remove("/hogged")
-      }
-      "frail" => {
-        _ = tasks.sleep(1s)
-        if io.exists("/hogged") { return 1 }
-      }
-      // A library that locks its cache, and one that gets as far as unlocking it.
-      "lock" => io.save_new(lock_file(), "") catch io.Error { reason: :exists, .. } { return 1 }
-      "unlock" => io.remove(lock_file())
-      else => panic("no such action")
-    }
-  }
-
-  io.write_stdout(output)
-  0
-}
-
-fn try_name(line: Str, input: [u8]) -> Text { "{line} on {json.quote(input.utf8_lossy())}" }
-
-// How often a line with an @ in it has been run on this input.
-fn try_count(line: Str, input: [u8]) -> Int {
-  io.read_text("/tries").lines().count(tried => tried == try_name(line, input))
-}
-
-fn lock_file() -> Path { "{Env.get("HOME") else "/tmp"}/.pdx.lock" }
-
-// Returns how many lines the file then has.
-fn add_line(path: Path, line: [u8]) -> Int {
-  io.append_lines(path, concat([line, "\n"]))
-  io.read_text(path).lines().size
-}
-
-// Each member is a name, a writer and a reader. A sample is named for the features that it uses.
-fn write_suite(members: [(Str, Str, Str)]) {
-  listed = members.map(((name, writer, reader)) => {
-    json.object().put("name", name).put("writer", writer).put("reader", reader).finish()
-  })
-
-  samples = [
-    `{"file": "plain"}`,
-    `{"file": "kit", "features": ["kits"]}`,
-    `{"file": "inch", "features": ["units"]}`,
-    `{"file": "kit-inch", "features": ["kits", "units"]}`,
-  ]
-  for file in ["plain", "kit", "inch", "kit-inch"] { write_file("suite/{file}", json.quote(file)) }
-  write_file(
-    "suite/suite.json",
-    "\{\"members\": [{listed.join(",")}], \"samples\": [{samples.join(",")}]}",
-  )
-}
-
-fn with_members(members: [(Str, Str, Str)], scene: fn()) {
-  scenarios.run(
-    main,
-    autostart: false,
-    files: [("/tmp/other", "")],
-    other_programs: fake_shell,
-    () => {
-      write_suite(members)
-      scene()
-    },
-  )
-}
-
-// The cells of the report's table, a row at a time.
-fn cells(report: Str) -> List<Text> {
-  rows = report.split_text("\n\n").get(1) else panic("there's no table")
-  rows.lines()[1..].map(row => row.words().list()[1..].join(" "))
-}
+import ./end_to_end/fake_shell { try_count }
+import ./end_to_end/flaws { Flaws, comes_back }
+import ./end_to_end/machine { cells, mixed, replayed, with_members, write_suite }
 
 test "members that agree get a full table, and exit code 0" with scenarios {
   with_members([("acme", "copy", "copy"), ("bolt", "copy", "copy")], () => {
@@ -131,13 +30,6 @@ test "a writer's failures fill its row, and a reader's its column" with scenario
     expect result.exit_code == 1 and cells(result.stdout) == ["2/4 1/4", "4/4 3/4"]
   })
 }
-
-// Only bolt rejects what acme marks, so either of them may be wrong.
-const mixed: [(Str, Str, Str)] = [
-  ("acme", "mark:inch", "garble:kit-inch"),
-  ("bolt", "copy", "reject-marks"),
-  ("cog", "crash:plain", "copy"),
-]
 
 test "the report names each fault, and both sides of a tie" with scenarios {
   with_members(mixed, () => {
@@ -307,11 +199,6 @@ test "the folder has the report, and each example has the very bytes that failed
   })
 }
 
-fn replayed(arguments: Str) -> (Int, Text) {
-  result = run_command("replay suite {arguments}")
-  (result.exit_code, result.stdout + result.stderr)
-}
-
 test "each example fails again as it did, and passes once its reader or writer is fixed"
     with scenarios {
   with_members(mixed, () => {
@@ -346,22 +233,6 @@ test "replay offers the bytes that failed, though the writer would now write oth
     // The example is from the second of the writer's four runs, and the rewrite is its fifth.
     expect read_file("/offered") == "\"kit\"  \n\"kit\"     \n"
   })
-}
-
-// The samples that a flaw shows on, by a word in their names. No name has "nothing" in it.
-type Showing = nothing | kit | inch | plain
-
-data Flaws { crashes: Showing, marks: Showing, garbles: Showing, rejects_marks: Bool }
-
-fn Flaws.member(self, name: Str) -> (Text, Text, Text) {
-  strictness = if @rejects_marks { "reject-marks" } else { "copy" }
-  (name, "crash:{@crashes.name} mark:{@marks.name}", "{strictness} garble:{@garbles.name}")
-}
-
-fn comes_back(sample: Str, writer: Flaws, reader: Flaws) -> Bool {
-  not sample.contains(writer.crashes.name)
-    and not sample.contains(reader.garbles.name)
-    and not (sample.contains(writer.marks.name) and reader.rejects_marks)
 }
 
 // This covers what the proofs don't: the table's layout, and an example's way through the disk.
