@@ -174,6 +174,19 @@ fn random_defects(edit rng: random.Rng, member_count: Int) -> List<Defect> {
   })
 }
 
+// Some of its defects break pairs, and others make writers crash.
+fn random_world(seed: u64, max_members: Int) -> Evidence {
+  var rng = random.new(seed)
+  count = 1 + rng.below(max_members)
+  (breaks, crashes) = (random_defects(edit rng, count), random_defects(edit rng, count))
+  observe(
+    count,
+    tags,
+    (w, r, s) => breaks.any(defect => defect.hits(w, r, s)),
+    (w, s) => crashes.any(defect => defect.writer is not none and defect.hits(w, 0, s)),
+  )
+}
+
 fn has_part(fault: Fault, failure: Failure) -> Bool {
   member = if fault.side is :writer { failure.writer } else { failure.reader else return false }
   member == fault.member and match fault.trigger {
@@ -185,16 +198,7 @@ fn has_part(fault: Fault, failure: Failure) -> Bool {
 }
 
 test "every failure is in a finding, and every suspect had a part in one" (seed: u64, hurry: Bool) {
-  var rng = random.new(seed)
-  count = 1 + rng.below(5)
-  (breaks, crashes) = (random_defects(edit rng, count), random_defects(edit rng, count))
-  found = observe(
-    count,
-    tags,
-    (w, r, s) => breaks.any(defect => defect.hits(w, r, s)),
-    (w, s) => crashes.any(defect => defect.writer is not none and defect.hits(w, 0, s)),
-  )
-
+  found = random_world(seed, 5)
   findings = diagnose(samples_of(tags), found, if hurry { 150 } else { default_effort })
   for failure in found.failures() {
     expect findings.any(finding => finding.failures.has(failure))
@@ -312,6 +316,11 @@ test "giving up on the dense suite only names the one reader that fails" {
 
 fn spell_all(suspects: [Fault]) -> List<Text> { Set.of(suspects.map(spell)).keys().sorted() }
 
+fn one_by_one(fault: Fault) -> List<Fault> {
+  :samples(numbers) = fault.trigger else return [fault]
+  numbers.map(sample => Fault { ..fault, trigger: :samples([sample]) })
+}
+
 // Each tangle has the suspects of each of its failures. A failure is left out if it has all of
 // another's suspects and more, and the rest hang together by the suspects that they share.
 fn tangles(pattern: Pattern, found: Evidence) -> List<List<Set<Fault>>> {
@@ -330,16 +339,7 @@ fn tangles(pattern: Pattern, found: Evidence) -> List<List<Set<Fault>>> {
 test "giving up names just the faults that nobody copes with if they're enough, and else all" (
   seed: u64,
 ) {
-  var rng = random.new(seed)
-  count = 1 + rng.below(4)
-  (breaks, crashes) = (random_defects(edit rng, count), random_defects(edit rng, count))
-  found = observe(
-    count,
-    tags,
-    (w, r, s) => breaks.any(defect => defect.hits(w, r, s)),
-    (w, s) => crashes.any(defect => defect.writer is not none and defect.hits(w, 0, s)),
-  )
-
+  found = random_world(seed, 4)
   pattern = Pattern(samples_of(tags), found)
   expected = tangles(pattern, found).map(tangle => {
     everyone = tangle.flat_map(clue => clue.keys())
@@ -357,9 +357,4 @@ test "giving up names just the faults that nobody copes with if they're enough, 
   for finding in diagnose(samples_of(tags), found) {
     expect finding.suspects.flat_map(one_by_one).all(fault => named.has(fault))
   }
-}
-
-fn one_by_one(fault: Fault) -> List<Fault> {
-  :samples(numbers) = fault.trigger else return [fault]
-  numbers.map(sample => Fault { ..fault, trigger: :samples([sample]) })
 }

@@ -1,23 +1,5 @@
 import ./evidence { Evidence }
-import ./suite { Known, Limits, Member }
-import ./worlds { observe, samples_of, spell }
-
-// Members a, b and c. An entry is spelled as in "b.reader:f".
-fn suite_of(tags: [Str], entries: [Str]) -> Suite {
-  var members = List<Member>()
-  for name in ["a", "b", "c"] {
-    var member = Member { name, writer: "w", reader: "r" }
-    for side in suite.Side.all {
-      for feature in entries.filter_map(entry => entry.strip_prefix("{name}.{side.name}:")) {
-        member.known.push(Known { side, feature })
-      }
-    }
-
-    members.push(member)
-  }
-
-  Suite { members, samples: samples_of(tags), compare: :json, limits: Limits {} }
-}
+import ./worlds { observe, spell, suite_of }
 
 // For each finding, the fault that it's known as, or "new".
 fn standings(tried: Suite, found: Evidence, effort: Int = 1000) -> List<Text> {
@@ -27,7 +9,20 @@ fn standings(tried: Suite, found: Evidence, effort: Int = 1000) -> List<Text> {
 
 // Where b's reader fails on the samples that are `rejected`.
 fn of_b(tags: [Str], rejected: [Str], entries: [Str]) -> List<Text> {
-  standings(suite_of(tags, entries), observe(3, tags, (_, r, s) => r == 1 and rejected.has(s)))
+  standings(suite_of(3, tags, entries), observe(3, tags, (_, r, s) => r == 1 and rejected.has(s)))
+}
+
+type Party = a | b | c
+type Letter = f | g | h
+
+// One side of a member, which fails on a feature with one partner, or else with all of them.
+data Flaw { party: Party, side: suite.Side, letter: Letter, partner: Party?, is_listed: Bool }
+
+fn Flaw.hits(self, writer: Int, reader: Int, letters: Str) -> Bool {
+  (own, other) = if @side is :writer { (writer, reader) } else { (reader, writer) }
+  own == Int(@party)
+    and letters.contains(@letter.name)
+    and (@partner is none or @partner.map(party => Int(party)) == other)
 }
 
 test "an entry has to match in member, side and feature" {
@@ -58,29 +53,16 @@ test "a tie that takes two faults isn't known by an entry for one" {
 
 test "a tie between a member's own writer and reader isn't known" {
   found = observe(3, ["", "f"], (w, r, s) => w == 1 and r == 1 and s == "f")
-  expect standings(suite_of(["", "f"], ["b.writer:f", "b.reader:f"]), found) == ["new"]
+  expect standings(suite_of(3, ["", "f"], ["b.writer:f", "b.reader:f"]), found) == ["new"]
 }
 
 test "a tangle that the search gave up on isn't known if it names writers and readers" {
   found = observe(3, ["", "f"], (_, r, s) => r == 1 and s == "f")
-  expect standings(suite_of(["", "f"], ["b.reader:f"]), found, effort: 0) == ["b.reader:f"]
+  expect standings(suite_of(3, ["", "f"], ["b.reader:f"]), found, effort: 0) == ["b.reader:f"]
 
   // With a dead reader, giving up can't leave the writers out.
   broken = observe(3, ["", "f"], (_, r, s) => r == 2 or (r == 1 and s == "f"))
-  expect standings(suite_of(["", "f"], ["b.reader:f"]), broken, effort: 0) == ["new", "new"]
-}
-
-type Party = a | b | c
-type Letter = f | g | h
-
-// One side of a member, which fails on a feature with one partner, or else with all of them.
-data Flaw { party: Party, side: suite.Side, letter: Letter, partner: Party?, is_listed: Bool }
-
-fn Flaw.hits(self, writer: Int, reader: Int, letters: Str) -> Bool {
-  (own, other) = if @side is :writer { (writer, reader) } else { (reader, writer) }
-  own == Int(@party)
-    and letters.contains(@letter.name)
-    and (@partner is none or @partner.map(party => Int(party)) == other)
+  expect standings(suite_of(3, ["", "f"], ["b.reader:f"]), broken, effort: 0) == ["new", "new"]
 }
 
 test "whatever the flaws, a finding that blames one fault is known just if that's listed" (
@@ -90,7 +72,7 @@ test "whatever the flaws, a finding that blames one fault is known just if that'
   entries = flaws
     .filter(flaw => flaw.is_listed)
     .map(flaw => "{flaw.party.name}.{flaw.side.name}:{flaw.letter.name}")
-  tried = suite_of(tags, entries.map(entry => entry[..]))
+  tried = suite_of(3, tags, entries.map(entry => entry[..]))
   found = observe(3, tags, (w, r, s) => flaws.any(flaw => flaw.hits(w, r, s)))
   for finding in diagnosis.diagnose(tried.samples, found) {
     if finding.suspects is [only] {

@@ -1,22 +1,20 @@
-import ./suite { Limits, Member }
-import ./worlds { observe, samples_of }
+import ./worlds { observe, suite_of }
 
 // The report on members a, b and so on, whose samples are named for their features.
-fn report_on(names: [Str], tags: [Str], breaks: fn(Int, Int, Str) -> Bool, effort: Int) -> Text {
-  tried = Suite {
-    members: names.map(name => Member { name, writer: "w", reader: "r" }),
-    samples: samples_of(tags),
-    compare: :json,
-    limits: Limits {},
-  }
-
-  found = observe(names.size, tags, breaks)
+fn report_on(
+  member_count: Int,
+  tags: [Str],
+  breaks: fn(Int, Int, Str) -> Bool,
+  effort: Int,
+) -> Text {
+  tried = suite_of(member_count, tags)
+  found = observe(member_count, tags, breaks)
   findings = diagnosis.diagnose(tried.samples, found, effort)
   text(tried, found, findings, Folders { suite: "my suite", out: "out/" })
 }
 
 test "a tie of several faults names all of them, and a folder's name is quoted" {
-  expect report_on(["a", "b"], ["", "f"], (_, _, s) => s == "f", 1000).ends_with("""
+  expect report_on(2, ["", "f"], (_, _, s) => s == "f", 1000).ends_with("""
     Finding 1. 2 of these are at fault, and the evidence fits each equally well:
         - a's writer, on samples that use f
         - b's writer, on samples that use f
@@ -31,7 +29,7 @@ test "a tie of several faults names all of them, and a folder's name is quoted" 
 
 test "a tie on samples that no feature accounts for names both sides, after they're merged" {
   tags: [Str] = ["f", "g", "h", "fg", "gh"]
-  report = report_on(["a", "b"], tags, (w, r, s) => w == 0 and r == 1 and s.size == 2, 1000)
+  report = report_on(2, tags, (w, r, s) => w == 0 and r == 1 and s.size == 2, 1000)
   expect report.contains("""
     Finding 1. One of these is at fault, and the evidence fits each equally well:
         - a's writer, on fg, gh (no one feature accounts for it)
@@ -41,7 +39,7 @@ test "a tie on samples that no feature accounts for names both sides, after they
 }
 
 test "a search that gave up says so" {
-  expect report_on(["a"], ["", "f"], (_, _, s) => s == "f", 0).contains("""
+  expect report_on(1, ["", "f"], (_, _, s) => s == "f", 0).contains("""
     too tangled to search through. Any of these may be at fault:
         - a's writer, on samples that use f
         - a's reader, on samples that use f
@@ -50,7 +48,7 @@ test "a search that gave up says so" {
 
 test "a fault that takes two features is reported with what its samples share" {
   tags: [Str] = ["fhi", "ghi", "fg", "fgh", "fgi", "fghi"]
-  expect report_on(["a", "b"], tags, (w, _, s) => w == 0 and s.contains("fg"), 1000).contains(
+  expect report_on(2, tags, (w, _, s) => w == 0 and s.contains("fg"), 1000).contains(
     "a's writer, on fg, fgh, fgi and 1 more (no one feature accounts for it; f with g is a lead)"
   )
 }

@@ -1,7 +1,10 @@
-// Made-up evidence, for tests. Members are a, b, c and so on, and a feature is a letter too.
+// Made-up suites and evidence, for tests. Members are a, b, c and so on, and a feature is a letter
+// too.
 import ./evidence { Delivery, Evidence, Verdict }
 import ./faults { Fault }
-import ./suite { Sample }
+import ./suite { Known, Limits, Member, Sample, Side, Suite }
+
+fn name_of(member: Int) -> Text { "{Char(u8('a' + member))}" }
 
 // "fg" is a sample with the features f and g.
 pub fn samples_of(tags: [Str]) -> List<Sample> {
@@ -11,6 +14,23 @@ pub fn samples_of(tags: [Str]) -> List<Sample> {
     contents: [],
     expected: [],
   })
+}
+
+// Each of `known` is a fault that the suite lists, spelled as in "b.reader:f".
+pub fn suite_of(member_count: Int, tags: [Str], known: [Str] = []) -> Suite {
+  var members = List<Member>()
+  for at in 0..member_count {
+    var member = Member { name: name_of(at), writer: "w", reader: "r" }
+    for side in Side.all {
+      for feature in known.filter_map(entry => entry.strip_prefix("{member.name}.{side.name}:")) {
+        member.known.push(Known { side, feature })
+      }
+    }
+
+    members.push(member)
+  }
+
+  Suite { members, samples: samples_of(tags), compare: :json, limits: Limits {} }
 }
 
 // `breaks` is given a writer, a reader and a sample's features, and `crashes` all but the reader.
@@ -51,5 +71,5 @@ pub fn spell(fault: Fault) -> Text {
     :sometimes => "?"
   }
 
-  "{Char(u8('a' + fault.member))}.{fault.side.name}:{trigger}"
+  "{name_of(fault.member)}.{fault.side.name}:{trigger}"
 }
