@@ -49,25 +49,25 @@ fn listing_file(folder: Path) -> Path { "{folder}/example.json" }
 fn sample_file(folder: Path) -> Path { "{folder}/sample" }
 fn written_file(folder: Path) -> Path { "{folder}/written" }
 
-fn example_of(tried: Suite, failure: Failure) -> Example {
-  claim result.writer == tried.members[failure.writer].name
+fn example_of(suite: Suite, failure: Failure) -> Example {
+  claim result.writer == suite.members[failure.writer].name
   claim (result.reader is none) == (failure.reader is none)
-  claim if failure.reader is some(reader) { result.reader == tried.members[reader].name }
+  claim if failure.reader is some(reader) { result.reader == suite.members[reader].name }
 
   Example {
-    sample: tried.samples[failure.sample].file,
-    writer: tried.members[failure.writer].name,
-    reader: failure.reader.map(reader => tried.members[reader].name),
+    sample: suite.samples[failure.sample].file,
+    writer: suite.members[failure.writer].name,
+    reader: failure.reader.map(reader => suite.members[reader].name),
     failure: failure.how,
   }
 }
 
 fn listing(example: Example) -> Text { "{json.pretty(json.encode(example))}\n" }
 
-fn save(out: Path, folder: Path, tried: Suite, failure: Failure) {
+fn save(out: Path, folder: Path, suite: Suite, failure: Failure) {
   claim if succeeds {
-    io.save(listing_file(folder), listing(example_of(tried, failure))) returned _
-      and io.save(sample_file(folder), tried.samples[failure.sample].contents) returned _
+    io.save(listing_file(folder), listing(example_of(suite, failure))) returned _
+      and io.save(sample_file(folder), suite.samples[failure.sample].contents) returned _
       and io.save.calls.size == 2
   }
 
@@ -79,8 +79,8 @@ fn save(out: Path, folder: Path, tried: Suite, failure: Failure) {
   claim if succeeds and failure.reader is not none { io.copy_file returned _ }
 
   io.make_folders(folder)
-  io.save(listing_file(folder), listing(example_of(tried, failure)))
-  io.save(sample_file(folder), tried.samples[failure.sample].contents)
+  io.save(listing_file(folder), listing(example_of(suite, failure)))
+  io.save(sample_file(folder), suite.samples[failure.sample].contents)
   if failure.reader is not none {
     io.copy_file(held_file(out, failure.sample, failure.writer), written_file(folder))
   }
@@ -88,16 +88,16 @@ fn save(out: Path, folder: Path, tried: Suite, failure: Failure) {
 
 fn folder_of(out: Path, number: Int) -> Path { "{out}/{folder_name(number)}" }
 
-pub fn save_all(out: Path, tried: Suite, findings: [Finding]) {
+pub fn save_all(out: Path, suite: Suite, findings: [Finding]) {
   claim if succeeds {
     every at, finding in findings {
-      save(out, folder_of(out, at + 1), tried, finding.example) returned _
+      save(out, folder_of(out, at + 1), suite, finding.example) returned _
     }
   }
 
   claim if succeeds { save.calls.size == findings.size }
 
-  for at, finding in findings { save(out, folder_of(out, at + 1), tried, finding.example) }
+  for at, finding in findings { save(out, folder_of(out, at + 1), suite, finding.example) }
   io.remove_tree("{out}/held")
 }
 

@@ -6,48 +6,48 @@ import ./faults { Fault }
 import ./fit { took_part }
 import ./suite { Side, Suite }
 
-pub spec fn has_entry(tried: Suite, member: Int, side: Side, feature: Str) -> Bool {
-  tried.members.get(member) is some(listing)
+pub spec fn has_entry(suite: Suite, member: Int, side: Side, feature: Str) -> Bool {
+  suite.members.get(member) is some(listing)
     and any entry in listing.known { entry.side == side and entry.feature == feature }
 }
 
 // Whether the fault's member has an entry for that side, on a feature of this sample.
-pub spec fn is_foreseen(tried: Suite, fault: Fault, sample: Int) -> Bool {
-  tried.samples.get(sample) is some(given)
-    and any feature in given.features { has_entry(tried, fault.member, fault.side, feature) }
+pub spec fn is_foreseen(suite: Suite, fault: Fault, sample: Int) -> Bool {
+  suite.samples.get(sample) is some(given)
+    and any feature in given.features { has_entry(suite, fault.member, fault.side, feature) }
 }
 
 // Whether it's a listed suspect, and a line that names it alone hides no other command or failure.
-spec fn can_stand_for(tried: Suite, fault: Fault, finding: Finding) -> Bool {
+spec fn can_stand_for(suite: Suite, fault: Fault, finding: Finding) -> Bool {
   finding.suspects.has(fault)
     and fault.trigger is :feature(name)
-    and has_entry(tried, fault.member, fault.side, name)
+    and has_entry(suite, fault.member, fault.side, name)
     and (every rival in finding.suspects {
       rival.member == fault.member and rival.side == fault.side and rival.trigger is :feature(_)
     })
-    and every failure in finding.failures { is_foreseen(tried, fault, failure.sample) }
+    and every failure in finding.failures { is_foreseen(suite, fault, failure.sample) }
 }
 
 // Whether the fault is on a feature, and its member has an entry for that side and feature.
-fn is_listed(tried: Suite, fault: Fault) -> Bool {
+fn is_listed(suite: Suite, fault: Fault) -> Bool {
   claim result
-    == (fault.trigger is :feature(name) and has_entry(tried, fault.member, fault.side, name))
+    == (fault.trigger is :feature(name) and has_entry(suite, fault.member, fault.side, name))
 
   fault.trigger is :feature(name)
-    and tried.members[fault.member].known.any(
+    and suite.members[fault.member].known.any(
       entry => entry.side == fault.side and entry.feature == name
     )
 }
 
 // The listed fault that a finding is reported as, or none if the finding isn't known.
-pub fn fault_of(tried: Suite, finding: Finding) -> Fault? {
+pub fn fault_of(suite: Suite, finding: Finding) -> Fault? {
   claim if result is some(fault) {
-    can_stand_for(tried, fault, finding)
+    can_stand_for(suite, fault, finding)
   } else {
-    every fault in finding.suspects { not can_stand_for(tried, fault, finding) }
+    every fault in finding.suspects { not can_stand_for(suite, fault, finding) }
   }
 
-  listed = try finding.suspects.first_where(fault => is_listed(tried, fault))
+  listed = try finding.suspects.first_where(fault => is_listed(suite, fault))
 
   // One line names one command, so it can't stand for a tie between a writer and a reader.
   for rival in finding.suspects {
@@ -57,8 +57,8 @@ pub fn fault_of(tried: Suite, finding: Finding) -> Fault? {
 
   // A tie can take several faults, and the entry for one of them doesn't explain the others.
   for failure in finding.failures {
-    features = tried.samples[failure.sample].features
-    if not features.any(name => is_listed(tried, Fault { ..listed, trigger: :feature(name) })) {
+    features = suite.samples[failure.sample].features
+    if not features.any(name => is_listed(suite, Fault { ..listed, trigger: :feature(name) })) {
       return none
     }
   }
@@ -66,16 +66,16 @@ pub fn fault_of(tried: Suite, finding: Finding) -> Fault? {
   listed
 }
 
-pub fn covers(tried: Suite, finding: Finding) -> Bool { fault_of(tried, finding) is not none }
+pub fn covers(suite: Suite, finding: Finding) -> Bool { fault_of(suite, finding) is not none }
 
 // A failure is only passed over if its own writer or reader has an entry for a feature of its
 // sample.
-pub proof fn nothing_new_is_quieted(tried: Suite, found: Evidence, finding: Finding) {
+pub proof fn nothing_new_is_quieted(suite: Suite, found: Evidence, finding: Finding) {
   require finding.is_borne_out(found)
-  claim if covers(tried, finding) {
+  claim if covers(suite, finding) {
     every failure in finding.failures {
       any fault in finding.suspects {
-        took_part(fault, failure) and is_foreseen(tried, fault, failure.sample)
+        took_part(fault, failure) and is_foreseen(suite, fault, failure.sample)
       }
     }
   }

@@ -2,9 +2,9 @@ import ./evidence { Evidence }
 import ./worlds { observe, spell, suite_of }
 
 // For each finding, the fault that it's known as, or "new".
-fn standings(tried: Suite, found: Evidence, effort: Int = 1000) -> List<Text> {
-  findings = diagnosis.diagnose(tried.samples, found, effort)
-  findings.map(finding => fault_of(tried, finding).map(spell) else "new")
+fn standings(suite: Suite, found: Evidence, effort: Int = 1000) -> List<Text> {
+  findings = diagnosis.diagnose(suite.samples, found, effort)
+  findings.map(finding => fault_of(suite, finding).map(spell) else "new")
 }
 
 // Where b's reader fails on the samples that are `rejected`.
@@ -72,11 +72,11 @@ test "whatever the flaws, a finding that blames one fault is known just if that'
   entries = flaws
     .filter(flaw => flaw.is_listed)
     .map(flaw => "{flaw.party.name}.{flaw.side.name}:{flaw.letter.name}")
-  tried = suite_of(3, tags, entries.map(entry => entry[..]))
+  suite = suite_of(3, tags, entries.map(entry => entry[..]))
   found = observe(3, tags, (w, r, s) => flaws.any(flaw => flaw.hits(w, r, s)))
-  for finding in diagnosis.diagnose(tried.samples, found) {
+  for finding in diagnosis.diagnose(suite.samples, found) {
     if finding.suspects is [only] {
-      expect fault_of(tried, finding) == if entries.has(spell(only)) { only } else { none }
+      expect fault_of(suite, finding) == if entries.has(spell(only)) { only } else { none }
     }
   }
 }

@@ -16,9 +16,9 @@ import ./examples { Saved }
 import ./known
 import ./replay
 import ./report
-import ./shell { Shell }
+import ./shell { NotRun, Shell }
 import ./shrink { Shrunk }
-import ./suite { Suite }
+import ./suite { Invalid, Suite }
 import ./trial { Trial }
 import ./unsteady
 
@@ -53,9 +53,9 @@ RunOptions is cli.Cli { out as "-o --out FOLDER", jobs as "-j --jobs" }
 ReplayOptions is cli.Cli
 ShrinkOptions is cli.Cli { out as "-o --out FOLDER", jobs as "-j --jobs" }
 
-fn prepare(folder: Path, loaded: Suite, jobs: Int) -> Trial {
-  runner = Shell { suite_path: io.real_path(folder), limits: loaded.limits }
-  Trial { suite: loaded, shell: runner, jobs }
+fn prepare(folder: Path, suite: Suite, jobs: Int) -> Trial {
+  shell = Shell { suite_path: io.real_path(folder), limits: suite.limits }
+  Trial { suite, shell, jobs }
 }
 
 // Returns the report, and the number of findings that aren't known.
@@ -120,8 +120,8 @@ fn run_suite(folder: Path, out: Path, jobs: Int) -> u8 {
     }
   }
 
-  loaded = suite.load(folder)
-  trial = prepare(folder, loaded, jobs)
+  suite = Suite.load(folder)
+  trial = prepare(folder, suite, jobs)
   folders = report.Folders { suite: folder.display(), out: out.display() }
 
   // This fails if the folder exists, so nothing that was there is replaced or removed.
@@ -144,8 +144,8 @@ fn replay_example(folder: Path, example: Path, rewrite: Bool) -> u8 {
     any replay.run(_, _, _) returned outcome { (result == 0) == not outcome.has_failed }
   }
 
-  loaded = suite.load(folder)
-  outcome = replay.run(prepare(folder, loaded, 1), examples.load(example), rewrite)
+  suite = Suite.load(folder)
+  outcome = replay.run(prepare(folder, suite, 1), examples.load(example), rewrite)
   io.write_stdout("{outcome.message}\n")
   if outcome.has_failed { 1 } else { 0 }
 }
@@ -182,8 +182,8 @@ fn shrink_example(folder: Path, example: Path, options: ShrinkOptions) -> u8 {
   }
 
   out = options.out.path()
-  loaded = suite.load(folder)
-  trial = prepare(folder, loaded, options.jobs else cores.count())
+  suite = Suite.load(folder)
+  trial = prepare(folder, suite, options.jobs else cores.count())
   saved = examples.load(example)
 
   // This fails if the folder exists, so nothing that was there is replaced or removed.
@@ -221,8 +221,8 @@ fn perform_or_complain(command: Command) -> u8 {
     // An interruption makes whatever was under way fail, which isn't worth reporting.
     if tasks.is_canceled() { return 2 }
     match e {
-      suite.Invalid(invalid) => complain(invalid.message)
-      shell.NotRun(not_run) => complain("couldn't run a command: {not_run.reason}")
+      Invalid(invalid) => complain(invalid.message)
+      NotRun(not_run) => complain("couldn't run a command: {not_run.reason}")
       io.Error(failure) => complain(failure.unquoted())
       NoAnswer(_) => complain("interrupted")
     }

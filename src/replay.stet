@@ -8,11 +8,11 @@ import ./trial { Trial }
 
 pub data Outcome { has_failed: Bool, message: Text }
 
-pub fn member_named(loaded: Suite, name: Str) -> Member {
-  claim succeeds == loaded.members.any(member => member.name == name)
-  claim if succeeds { result.name == name and loaded.members.has(result) }
+pub fn member_named(suite: Suite, name: Str) -> Member {
+  claim succeeds == suite.members.any(member => member.name == name)
+  claim if succeeds { result.name == name and suite.members.has(result) }
 
-  loaded.members.first_where(member => member.name == name)
+  suite.members.first_where(member => member.name == name)
     else fail Invalid { message: "suite.json has no member called {name}" }
 }
 
@@ -27,32 +27,32 @@ pub fn expected_from(mode: compare.Mode, sample: [u8]) -> List<u8> {
   }
 }
 
-fn read_back(runner: Trial, reader: Member, written: [u8], sample: [u8]) -> Outcome {
+fn read_back(trial: Trial, reader: Member, written: [u8], sample: [u8]) -> Outcome {
   claim if succeeds {
     any Trial.attempt(_, line, offered, wanted) returned ending {
       line == reader.reader
         and offered == written
         and wanted is :sample(expected)
-        and compare.canonical(runner.suite.compare, sample) == expected
+        and compare.canonical(trial.suite.compare, sample) == expected
         and result.has_failed == (ending is :failed(_, _))
     }
   }
 
-  expected = expected_from(runner.suite.compare, sample)
+  expected = expected_from(trial.suite.compare, sample)
   who = "{reader.name}'s reader"
-  match runner.attempt(reader.reader, written, :sample(expected)) {
+  match trial.attempt(reader.reader, written, :sample(expected)) {
     :printed(_) => Outcome { has_failed: false, message: "Passes: {who} printed the sample" }
     :failed(how, _) => failed(who, how)
   }
 }
 
 // The reader is offered the saved bytes, unless `rewrite` asks for the writer to be run again.
-pub fn run(runner: Trial, saved: Saved, rewrite: Bool) -> Outcome {
+pub fn run(trial: Trial, saved: Saved, rewrite: Bool) -> Outcome {
   // Nothing is run but the example's reader, on the saved bytes, and the outcome is that run's.
   claim before Shell.run(_, line, offered) {
     if not rewrite and saved.reading is some((name, written)) {
       offered == written
-        and runner.suite.members.any(member => member.name == name and member.reader == line)
+        and trial.suite.members.any(member => member.name == name and member.reader == line)
     }
   }
 
@@ -66,9 +66,7 @@ pub fn run(runner: Trial, saved: Saved, rewrite: Bool) -> Outcome {
   claim if succeeds and (rewrite or saved.reading is none) {
     any Trial.attempt(_, line, offered, _) returned ending {
       offered == saved.sample
-        and runner.suite.members.any(
-          member => member.name == saved.writer and member.writer == line
-        )
+        and trial.suite.members.any(member => member.name == saved.writer and member.writer == line)
         and if ending is :printed(rewritten) and saved.reading is some((name, _)) {
           any read_back(_, reader, bytes, sample) returned outcome {
             reader.name == name
@@ -83,17 +81,17 @@ pub fn run(runner: Trial, saved: Saved, rewrite: Bool) -> Outcome {
   }
 
   if not rewrite and saved.reading is some((reader, written)) {
-    return read_back(runner, member_named(runner.suite, reader), written, saved.sample)
+    return read_back(trial, member_named(trial.suite, reader), written, saved.sample)
   }
 
-  writer = member_named(runner.suite, saved.writer)
+  writer = member_named(trial.suite, saved.writer)
   who = "{writer.name}'s writer"
-  match runner.attempt(writer.writer, saved.sample, :anything) {
+  match trial.attempt(writer.writer, saved.sample, :anything) {
     :failed(how, _) => failed(who, how)
     :printed(rewritten) => {
       (reader, _) = saved.reading
         else return Outcome { has_failed: false, message: "Passes: {who} ran without failing" }
-      read_back(runner, member_named(runner.suite, reader), rewritten, saved.sample)
+      read_back(trial, member_named(trial.suite, reader), rewritten, saved.sample)
     }
   }
 }

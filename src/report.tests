@@ -7,10 +7,10 @@ fn report_on(
   breaks: fn(Int, Int, Str) -> Bool,
   effort: Int,
 ) -> Text {
-  tried = suite_of(member_count, tags)
+  suite = suite_of(member_count, tags)
   found = observe(member_count, tags, breaks)
-  findings = diagnosis.diagnose(tried.samples, found, effort)
-  text(tried, found, findings, Folders { suite: "my suite", out: "out/" })
+  findings = diagnosis.diagnose(suite.samples, found, effort)
+  text(suite, found, findings, Folders { suite: "my suite", out: "out/" })
 }
 
 test "a tie of several faults names all of them, and a folder's name is quoted" {

@@ -31,33 +31,33 @@ data Goal { pair: Pair, cause: Cause, routes: List<Route> }
 
 // Whether the example's command really failed as `failing` says, in a way that counts. For a
 // reader, that's on bytes that the example's writer printed for this sample.
-spec fn Pair.has_failed(self, runner: Trial, failing: Failing, expected: [u8]) -> Bool {
+spec fn Pair.has_failed(self, trial: Trial, failing: Failing, expected: [u8]) -> Bool {
   if @reader is some(reader) {
     failing.written is some(written)
       and has_printed(@writer.writer, failing.sample, written)
-      and runner.has_erred_by(reader.reader, written, :sample(expected), failing.how, failing.cause)
+      and trial.has_erred_by(reader.reader, written, :sample(expected), failing.how, failing.cause)
       and has_settled(reader.reader, written, failing.how)
   } else {
     failing.written is none
-      and runner.has_erred_by(@writer.writer, failing.sample, :anything, failing.how, failing.cause)
+      and trial.has_erred_by(@writer.writer, failing.sample, :anything, failing.how, failing.cause)
       and has_settled(@writer.writer, failing.sample, failing.how)
   }
 }
 
-spec fn have_read(runner: Trial, readers: [Text], written: [u8], expected: [u8]) -> Bool {
+spec fn have_read(trial: Trial, readers: [Text], written: [u8], expected: [u8]) -> Bool {
   every reader in readers {
-    runner.has_read(reader, written, expected, none) and has_settled(reader, written, none)
+    trial.has_read(reader, written, expected, none) and has_settled(reader, written, none)
   }
 }
 
 // Whether the sample really came back from each of its readers, and nobody was found unsteady.
-spec fn Route.has_carried(self, runner: Trial, sample: [u8], expected: [u8]) -> Bool {
+spec fn Route.has_carried(self, trial: Trial, sample: [u8], expected: [u8]) -> Bool {
   @readers.is_empty()
     or (has_settled(@writer.writer, sample, none)
       and any Shell.run(_, started, offered) returned :printed(written) {
         started == @writer.writer
           and offered == sample
-          and have_read(runner, @readers, written, expected)
+          and have_read(trial, @readers, written, expected)
       })
 }
 
@@ -70,19 +70,19 @@ spec fn have_lost(writer: Str, reader: Str, sample: [u8]) -> Bool {
 }
 
 // Whether it only leaves out a reader if that pair lost the sample.
-spec fn Route.is_complete(self, runner: Trial, sample: [u8]) -> Bool {
-  every member in runner.suite.members {
+spec fn Route.is_complete(self, trial: Trial, sample: [u8]) -> Bool {
+  every member in trial.suite.members {
     @readers.has(member.reader) or have_lost(@writer.writer, member.reader, sample)
   }
 }
 
 // Whether it's a real failure of the example's command, on a sample that each route carried.
-spec fn Pair.has_shown(self, runner: Trial, routes: [Route], failing: Failing) -> Bool {
+spec fn Pair.has_shown(self, trial: Trial, routes: [Route], failing: Failing) -> Bool {
   any compare.canonical(mode, spelled) returned expected {
-    mode == runner.suite.compare
+    mode == trial.suite.compare
       and spelled == failing.sample
-      and @has_failed(runner, failing, expected)
-      and every route in routes { route.has_carried(runner, failing.sample, expected) }
+      and @has_failed(trial, failing, expected)
+      and every route in routes { route.has_carried(trial, failing.sample, expected) }
   }
 }
 
@@ -167,34 +167,34 @@ fn compatible_readers(readers: [Text], writing: Run, readings: [Run]) -> List<Te
 }
 
 // Tries the saved sample on every pair.
-fn Pair.start(self, runner: Trial, sample: [u8]) -> Start {
+fn Pair.start(self, trial: Trial, sample: [u8]) -> Start {
   claim if succeeds {
-    result.routes.map(route => route.writer) == runner.suite.members
+    result.routes.map(route => route.writer) == trial.suite.members
   }
 
   claim if succeeds {
-    every route in result.routes { route.is_complete(runner, sample) }
+    every route in result.routes { route.is_complete(trial, sample) }
   }
 
   claim if succeeds and result.failing is some(failing) {
-    failing.sample == sample and @has_shown(runner, result.routes, failing)
+    failing.sample == sample and @has_shown(trial, result.routes, failing)
   }
 
-  members = runner.suite.members
-  expected = replay.expected_from(runner.suite.compare, sample)
+  members = trial.suite.members
+  expected = replay.expected_from(trial.suite.compare, sample)
   writers = members.map(member => member.writer)
   readers = members.map(member => member.reader)
   var failing: Failing? = none, routes = List<Route>()
-  for at, writing in runner.fan_out(writers, sample, :anything) {
+  for at, writing in trial.fan_out(writers, sample, :anything) {
     invariant routes.size == at and every i, route in routes { route.writer == members[i] }
-    invariant every route in routes { route.is_complete(runner, sample) }
-    invariant every route in routes { route.has_carried(runner, sample, expected) }
+    invariant every route in routes { route.is_complete(trial, sample) }
+    invariant every route in routes { route.has_carried(trial, sample, expected) }
     invariant if failing is some(found) {
-      found.sample == sample and @has_failed(runner, found, expected)
+      found.sample == sample and @has_failed(trial, found, expected)
     }
 
     readings: List<Run> = match writing.ending {
-      :printed(written) => runner.fan_out(readers, written, :sample(expected))
+      :printed(written) => trial.fan_out(readers, written, :sample(expected))
       :failed(_, _) => []
     }
 
@@ -209,18 +209,18 @@ fn Pair.start(self, runner: Trial, sample: [u8]) -> Start {
 }
 
 // How the example's command fails on a smaller sample, if it does. `writing` is its writer's run.
-fn Pair.failure(self, runner: Trial, sample: [u8], expected: [u8], writing: Run) -> Failing? {
+fn Pair.failure(self, trial: Trial, sample: [u8], expected: [u8], writing: Run) -> Failing? {
   reader = @reader else return failure_in(writing, sample, none)
   :printed(written) = writing.ending else return none
-  failure_in(runner.run_one(reader.reader, written, :sample(expected)), sample, written)
+  failure_in(trial.run_one(reader.reader, written, :sample(expected)), sample, written)
 }
 
 // Whether a writer is compatible with each of these readers.
-fn gets_through(runner: Trial, writing: Run, readers: [Text], expected: [u8]) -> Bool {
+fn gets_through(trial: Trial, writing: Run, readers: [Text], expected: [u8]) -> Bool {
   claim if succeeds and result {
     writing.has_passed()
       and writing.ending is :printed(written)
-      and have_read(runner, readers, written, expected)
+      and have_read(trial, readers, written, expected)
   }
 
   claim if succeeds
@@ -232,16 +232,16 @@ fn gets_through(runner: Trial, writing: Run, readers: [Text], expected: [u8]) ->
 
   writing.has_passed()
     and writing.ending is :printed(written)
-    and runner.fan_out(readers, written, :sample(expected)).all(reading => reading.has_passed())
+    and trial.fan_out(readers, written, :sample(expected)).all(reading => reading.has_passed())
 }
 
 // Returns none if the sample can't be kept. The example's own pair goes first, since it's the
 // cheapest way to rule one out.
-fn Goal.try_sample(self, runner: Trial, sample: [u8]) -> Failing? {
+fn Goal.try_sample(self, trial: Trial, sample: [u8]) -> Failing? {
   claim if succeeds and result is some(failing) {
     failing.sample == sample
       and failing.cause == @cause
-      and @pair.has_shown(runner, @routes, failing)
+      and @pair.has_shown(trial, @routes, failing)
   }
 
   claim if succeeds and result is none {
@@ -250,24 +250,24 @@ fn Goal.try_sample(self, runner: Trial, sample: [u8]) -> Failing? {
     }
   }
 
-  expected = compare.canonical(runner.suite.compare, sample) catch e {
+  expected = compare.canonical(trial.suite.compare, sample) catch e {
     panic("a cut spoiled the sample: {e}")
   }
 
-  own = runner.run_one(@pair.writer.writer, sample, :anything)
-  failing = try @pair.failure(runner, sample, expected, own)
+  own = trial.run_one(@pair.writer.writer, sample, :anything)
+  failing = try @pair.failure(trial, sample, expected, own)
   if failing.cause != @cause { return none }
   for at, route in @routes {
-    invariant every done in @routes[..at] { done.has_carried(runner, sample, expected) }
+    invariant every done in @routes[..at] { done.has_carried(trial, sample, expected) }
 
     if route.readers.is_empty() { continue }
 
     // The other readers of the example's writer have to get the very bytes that failed.
     is_compatible = if route.writer == @pair.writer {
-      gets_through(runner, own, route.readers, expected)
+      gets_through(trial, own, route.readers, expected)
     } else {
-      writing = runner.run_one(route.writer.writer, sample, :anything)
-      gets_through(runner, writing, route.readers, expected)
+      writing = trial.run_one(route.writer.writer, sample, :anything)
+      gets_through(trial, writing, route.readers, expected)
     }
 
     if not is_compatible { return none }
@@ -277,29 +277,29 @@ fn Goal.try_sample(self, runner: Trial, sample: [u8]) -> Failing? {
 }
 
 // Samples are tried one at a time, so that the number of jobs can't change which is kept.
-fn Goal.cut_down(self, runner: Trial, take first: Failing, max_tries: Int) -> Shrunk {
+fn Goal.cut_down(self, trial: Trial, take first: Failing, max_tries: Int) -> Shrunk {
   claim if succeeds and result.failing != old first {
-    result.failing.cause == @cause and @pair.has_shown(runner, @routes, result.failing)
+    result.failing.cause == @cause and @pair.has_shown(trial, @routes, result.failing)
   }
 
   claim if succeeds and not result.has_stopped {
-    outline = Outline(runner.suite.compare, result.failing.sample)
+    outline = Outline(trial.suite.compare, result.failing.sample)
     every cut in outline.single_cuts() { @has_rejected(digest_without(outline, cut)) }
   }
 
   claim Goal.try_sample.calls.size <= max(max_tries, 0)
   claim if succeeds and result.has_stopped { Goal.try_sample.calls.size >= max_tries }
 
-  var kept = first, search = Search(runner.suite.compare, kept.sample), tries = 0
+  var kept = first, search = Search(trial.suite.compare, kept.sample), tries = 0
   while search.next() is some(smaller) {
     invariant tries == Goal.try_sample.calls.size and tries <= max(max_tries, 0)
-    invariant search.mode == runner.suite.compare
+    invariant search.mode == trial.suite.compare
       and search.outline == Outline(search.mode, kept.sample)
     invariant every digest in search.rejected { @has_rejected(digest) }
 
     if tries >= max_tries { return Shrunk { failing: kept, has_stopped: true } }
     tries += 1
-    if @try_sample(runner, smaller) is some(failing) {
+    if @try_sample(trial, smaller) is some(failing) {
       search.keep(smaller)
       kept = failing
     } else {
@@ -311,7 +311,7 @@ fn Goal.cut_down(self, runner: Trial, take first: Failing, max_tries: Int) -> Sh
 }
 
 // Returns none if the example's command no longer fails.
-pub fn run(runner: Trial, saved: Saved, max_tries: Int) -> Shrunk? {
+pub fn run(trial: Trial, saved: Saved, max_tries: Int) -> Shrunk? {
   // The example's own command really failed on what's returned, as it did on the saved sample.
   claim if succeeds and result is some(shrunk) {
     any Pair.start(pair, _, _) returned start {
@@ -320,12 +320,12 @@ pub fn run(runner: Trial, saved: Saved, max_tries: Int) -> Shrunk? {
         and pair.reader?.name == saved.reading?.0
         and first.sample == saved.sample
         and first.cause == shrunk.failing.cause
-        and pair.has_shown(runner, start.routes, first)
-        and pair.has_shown(runner, start.routes, shrunk.failing)
+        and pair.has_shown(trial, start.routes, first)
+        and pair.has_shown(trial, start.routes, shrunk.failing)
         // And it came back from every pair but those that lost the saved sample.
-        and start.routes.map(route => route.writer) == runner.suite.members
+        and start.routes.map(route => route.writer) == trial.suite.members
         and start.routes.any(route => not route.readers.is_empty())
-        and every route in start.routes { route.is_complete(runner, saved.sample) }
+        and every route in start.routes { route.is_complete(trial, saved.sample) }
     }
   }
 
@@ -345,16 +345,16 @@ pub fn run(runner: Trial, saved: Saved, max_tries: Int) -> Shrunk? {
   claim Pair.start.calls.size <= 1 and Goal.cut_down.calls.size <= 1
 
   pair = Pair {
-    writer: replay.member_named(runner.suite, saved.writer),
-    reader: saved.reading.map(((name, _)) => replay.member_named(runner.suite, name)),
+    writer: replay.member_named(trial.suite, saved.writer),
+    reader: saved.reading.map(((name, _)) => replay.member_named(trial.suite, name)),
   }
 
-  start = pair.start(runner, saved.sample)
+  start = pair.start(trial, saved.sample)
   failing = try start.failing
   if start.routes.all(route => route.readers.is_empty()) {
     fail refusal("no pair is compatible on the sample, so none could show that a cut is valid")
   }
 
   goal = Goal { pair, cause: failing.cause, routes: start.routes }
-  goal.cut_down(runner, failing, max_tries)
+  goal.cut_down(trial, failing, max_tries)
 }

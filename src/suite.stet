@@ -130,7 +130,7 @@ fn load_sample(folder: Path, listed: ListedSample, mode: compare.Mode) -> Sample
 }
 
 // Reads every sample now, so that a mistake is found before any command has run.
-pub fn load(folder: Path) -> Suite {
+pub fn Suite.load(folder: Path) -> Suite {
   listing = json.decode_strict<Listing>(io.read("{folder}/suite.json")) catch json.Error(e) {
     fail Invalid { message: "suite.json: {e}" }
   }

@@ -8,7 +8,7 @@ const bolt = `{"file": "bolt.json"}`
 fn load_listing(members: Str, samples: Str, more: Str = "") -> Suite {
   Fs.files["suite/bolt.json"] = "[ 1 ]".bytes
   Fs.files["suite/suite.json"] = "\{\"members\": [{members}], \"samples\": [{samples}]{more}}".bytes
-  load("suite")
+  Suite.load("suite")
 }
 
 fn complaint(members: Str, samples: Str, more: Str = "") -> Text {
