@@ -2,7 +2,7 @@
 // positions in the suite.
 
 // A command is *unsteady* on an input if it passed on one try, and failed on another that it had
-// alone. That's a failure of its own, which the search for other faults takes as a pass.
+// alone. That's a failure of its own, which the search for other faults takes as a round trip.
 pub type Verdict = passed | unsteady(Text) | failed(Text)
 
 // One writer's run on one sample: how the writer failed, or else each reader's verdict. `unsteady`
@@ -13,7 +13,7 @@ pub type Delivery = unwritten(Text) | delivered(unsteady: Text?, verdicts: List<
 pub data Failure { sample: Size, writer: Size, reader: Size?, how: Text }
 
 // A sample that came back from a pair, though perhaps not on every try.
-pub data Pass { sample: Size, writer: Size, reader: Size }
+pub data RoundTrip { sample: Size, writer: Size, reader: Size }
 
 pub data Evidence {
   // By sample, and then by writer.
@@ -63,54 +63,54 @@ pub proof fn unsteady_is_not_compatible(found: Evidence, failure: Failure, reade
   claim not found.is_compatible(failure.sample, failure.writer, reader)
 }
 
-fn Evidence.passed(self, sample: Size, writer: Size, reader: Size) -> Bool {
+fn Evidence.shows_compatible(self, sample: Size, writer: Size, reader: Size) -> Bool {
   claim result == @is_compatible(sample, writer, reader)
 
   @deliveries[sample][writer] is :delivered(none, verdicts) and verdicts[reader] is :passed
 }
 
 // How many samples this pair is compatible on.
-pub fn Evidence.pass_count(self, writer: Size, reader: Size) -> Int {
+pub fn Evidence.compatible_count(self, writer: Size, reader: Size) -> Int {
   claim result
     == range_list(0, @deliveries.size).count(sample => @is_compatible(sample, writer, reader))
 
   var count = 0
   for sample in 0..@deliveries.size {
-    if @passed(sample, writer, reader) { count += 1 }
+    if @shows_compatible(sample, writer, reader) { count += 1 }
   }
 
   count
 }
 
-spec fn Evidence.lists_passes_before(
+spec fn Evidence.lists_trips_before(
   self,
-  passes: [Pass],
+  trips: [RoundTrip],
   sample: Int,
   writer: Int,
   reader: Int,
 ) -> Bool {
-  every pass: Pass {
-    is_earlier = pass.sample < sample
-      or (pass.sample == sample
-        and (pass.writer < writer or (pass.writer == writer and pass.reader < reader)))
-    if is_earlier and @came_back(pass.sample, pass.writer, pass.reader) { passes.has(pass) }
+  every trip: RoundTrip {
+    is_earlier = trip.sample < sample
+      or (trip.sample == sample
+        and (trip.writer < writer or (trip.writer == writer and trip.reader < reader)))
+    if is_earlier and @came_back(trip.sample, trip.writer, trip.reader) { trips.has(trip) }
   }
 }
 
-pub fn Evidence.passes(self) -> List<Pass> {
-  claim every pass in result { @came_back(pass.sample, pass.writer, pass.reader) }
-  claim every pass: Pass {
-    if @came_back(pass.sample, pass.writer, pass.reader) { result.has(pass) }
+pub fn Evidence.round_trips(self) -> List<RoundTrip> {
+  claim every trip in result { @came_back(trip.sample, trip.writer, trip.reader) }
+  claim every trip: RoundTrip {
+    if @came_back(trip.sample, trip.writer, trip.reader) { result.has(trip) }
   }
 
-  var found = List<Pass>()
+  var found = List<RoundTrip>()
   for sample, by_writer in @deliveries {
     for writer, delivery in by_writer {
       :delivered(_, verdicts) = delivery else continue
       for reader, verdict in verdicts {
-        invariant @lists_passes_before(found, sample, writer, reader)
+        invariant @lists_trips_before(found, sample, writer, reader)
 
-        if verdict is :passed | :unsteady(_) { found.push(Pass { sample, writer, reader }) }
+        if verdict is :passed | :unsteady(_) { found.push(RoundTrip { sample, writer, reader }) }
       }
     }
   }

@@ -1,5 +1,5 @@
 // Which faults could explain a failure.
-import ./evidence { Evidence, Failure, Pass }
+import ./evidence { Evidence, Failure, RoundTrip }
 import ./fit { Facts, is_on_sample, took_part }
 import ./suite { Sample, Side }
 
@@ -25,8 +25,8 @@ pub type Pattern {
   is_any_broken: Bool = false,
 }
 
-// Whether the pattern has these facts' tags and passes.
-spec fn Pattern.has_passes_of(self, facts: Facts) -> Bool {
+// Whether the pattern has these facts' tags and round trips.
+spec fn Pattern.has_trips_of(self, facts: Facts) -> Bool {
   @has_tags_of(facts)
     and (every link: Link {
       @working.has(link)
@@ -45,7 +45,7 @@ spec fn Pattern.has_tags_of(self, facts: Facts) -> Bool {
 }
 
 pub spec fn Pattern.is_of(self, facts: Facts) -> Bool {
-  @has_passes_of(facts)
+  @has_trips_of(facts)
     and @is_any_broken == facts.is_any_broken()
     and every fault: Fault { @last_resorts.has(fault) == facts.is_last_resort(fault) }
 }
@@ -72,37 +72,37 @@ fn both_sides(failure: Failure, trigger: Trigger) -> List<Fault> {
   [writer, Fault { member, side: :reader, trigger }]
 }
 
-spec fn is_link_of(link: Link, pass: Pass, triggers: [Trigger]) -> Bool {
-  link.writer == pass.writer
-    and link.reader == pass.reader
+spec fn is_link_of(link: Link, trip: RoundTrip, triggers: [Trigger]) -> Bool {
+  link.writer == trip.writer
+    and link.reader == trip.reader
     and link.trigger is not :samples(_)
     and triggers.has(link.trigger)
 }
 
-spec fn is_fault_of(fault: Fault, pass: Pass, triggers: [Trigger]) -> Bool {
+spec fn is_fault_of(fault: Fault, trip: RoundTrip, triggers: [Trigger]) -> Bool {
   triggers.has(fault.trigger)
-    and fault.member == if fault.side is :writer { pass.writer } else { pass.reader }
+    and fault.member == if fault.side is :writer { trip.writer } else { trip.reader }
 }
 
-// Whether this is `earlier` with one more pass, as far as `triggers` go.
-spec fn Pattern.adds(self, earlier: Pattern, pass: Pass, triggers: [Trigger]) -> Bool {
+// Whether this is `earlier` with one more round trip, as far as `triggers` go.
+spec fn Pattern.adds(self, earlier: Pattern, trip: RoundTrip, triggers: [Trigger]) -> Bool {
   (every link: Link {
-    @working.has(link) == (earlier.working.has(link) or is_link_of(link, pass, triggers))
+    @working.has(link) == (earlier.working.has(link) or is_link_of(link, trip, triggers))
   })
     and every fault: Fault {
-      @tolerated.has(fault) == (earlier.tolerated.has(fault) or is_fault_of(fault, pass, triggers))
+      @tolerated.has(fault) == (earlier.tolerated.has(fault) or is_fault_of(fault, trip, triggers))
     }
 }
 
-fn Pattern.add_pass(edit self, pass: Pass) {
+fn Pattern.add_trip(edit self, trip: RoundTrip) {
   claim @tags == old @tags and identical(@last_resorts, old @last_resorts)
-  claim pass.sample < @tags.size
-    and @adds(old self, pass, @tags[pass.sample] + [:samples([pass.sample])])
+  claim trip.sample < @tags.size
+    and @adds(old self, trip, @tags[trip.sample] + [:samples([trip.sample])])
 
-  Pass { sample, writer, reader } = pass
+  RoundTrip { sample, writer, reader } = trip
   triggers = @tags[sample] + [:samples([sample])]
   for at, trigger in triggers {
-    invariant @adds(old self, pass, triggers[..at])
+    invariant @adds(old self, trip, triggers[..at])
 
     if trigger is not :samples(_) { @working.add(Link { writer, reader, trigger }) }
     @tolerated.add(Fault { member: writer, side: :writer, trigger })
@@ -110,31 +110,31 @@ fn Pattern.add_pass(edit self, pass: Pass) {
   }
 }
 
-fn Pattern.of_passes(samples: [Sample], found: Evidence) -> Pattern {
+fn Pattern.of_trips(samples: [Sample], found: Evidence) -> Pattern {
   spec facts = Facts { samples, found }
-  claim result.has_passes_of(facts) and result.last_resorts.is_empty()
+  claim result.has_trips_of(facts) and result.last_resorts.is_empty()
 
   var pattern = Pattern { tags: samples.map(tags_of) }
-  passes = found.passes()
-  for at, pass in passes {
+  trips = found.round_trips()
+  for at, trip in trips {
     invariant pattern.has_tags_of(facts) and pattern.last_resorts.is_empty()
     invariant every link: Link {
       pattern.working.has(link)
-        == (link.trigger is not :samples(_) and any earlier in passes[..at] {
-          facts.is_pass_on(earlier, link.trigger)
+        == (link.trigger is not :samples(_) and any earlier in trips[..at] {
+          facts.is_trip_on(earlier, link.trigger)
             and earlier.writer == link.writer
             and earlier.reader == link.reader
         })
     }
 
     invariant every fault: Fault {
-      pattern.tolerated.has(fault) == any earlier in passes[..at] {
-        facts.is_pass_on(earlier, fault.trigger)
+      pattern.tolerated.has(fault) == any earlier in trips[..at] {
+        facts.is_trip_on(earlier, fault.trigger)
           and fault.member == if fault.side is :writer { earlier.writer } else { earlier.reader }
       }
     }
 
-    pattern.add_pass(pass)
+    pattern.add_trip(trip)
   }
 
   pattern
@@ -144,10 +144,10 @@ pub fn Pattern.new(samples: [Sample], found: Evidence) -> Pattern {
   spec facts = Facts { samples, found }
   claim result.is_of(facts)
 
-  var pattern = Pattern.of_passes(samples, found)
+  var pattern = Pattern.of_trips(samples, found)
   failures = found.failures()
   for at, failure in failures {
-    invariant pattern.has_passes_of(facts)
+    invariant pattern.has_trips_of(facts)
     invariant every fault: Fault {
       pattern.last_resorts.has(fault) == any earlier in failures[..at] {
         facts.no_tag_fits(earlier) and is_on_sample(fault, earlier)
@@ -194,7 +194,7 @@ pub fn Pattern.counts_as_tolerated(self, fault: Fault) -> Bool {
 // its own writer and reader.
 fn Pattern.accounts_for(self, trigger: Trigger, failure: Failure) -> Bool {
   claim every facts: Facts {
-    if @has_passes_of(facts)
+    if @has_trips_of(facts)
         and trigger is not :samples(_)
         and facts.triggers(failure.sample, trigger) {
       result == facts.tag_fits(trigger, failure)
@@ -210,7 +210,7 @@ fn Pattern.accounts_for(self, trigger: Trigger, failure: Failure) -> Bool {
 
 fn Pattern.tagged_suspects(self, failure: Failure) -> List<Fault> {
   claim every facts: Facts {
-    if @has_passes_of(facts) {
+    if @has_trips_of(facts) {
       every fault: Fault {
         result.has(fault) == (took_part(fault, failure) and facts.tag_fits(fault.trigger, failure))
       }
@@ -218,7 +218,7 @@ fn Pattern.tagged_suspects(self, failure: Failure) -> List<Fault> {
   }
 
   claim every facts: Facts {
-    if @has_passes_of(facts) { result.is_empty() == facts.no_tag_fits(failure) }
+    if @has_trips_of(facts) { result.is_empty() == facts.no_tag_fits(failure) }
   }
 
   claim every fault in result { took_part(fault, failure) }

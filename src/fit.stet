@@ -1,6 +1,6 @@
 // What it means for evidence to fit a fault. These definitions are only for claims. They go by the
 // samples and the verdicts alone, and share nothing with the code that works out the blame.
-import ./evidence { Evidence, Failure, Pass }
+import ./evidence { Evidence, Failure, RoundTrip }
 import ./faults { Fault, Trigger }
 import ./suite { Sample, Side }
 
@@ -23,21 +23,21 @@ pub spec fn Facts.triggers(self, sample: Int, trigger: Trigger) -> Bool {
   }
 }
 
-pub spec fn Facts.is_pass_on(self, pass: Pass, trigger: Trigger) -> Bool {
-  @found.came_back(pass.sample, pass.writer, pass.reader) and @triggers(pass.sample, trigger)
+pub spec fn Facts.is_trip_on(self, trip: RoundTrip, trigger: Trigger) -> Bool {
+  @found.came_back(trip.sample, trip.writer, trip.reader) and @triggers(trip.sample, trigger)
 }
 
 pub spec fn Facts.got_through(self, writer: Int, reader: Int, trigger: Trigger) -> Bool {
-  any pass: Pass {
-    @is_pass_on(pass, trigger) and pass.writer == writer and pass.reader == reader
+  any trip: RoundTrip {
+    @is_trip_on(trip, trigger) and trip.writer == writer and trip.reader == reader
   }
 }
 
 // Whether some partner copes with the fault, if it's real.
 pub spec fn Facts.tolerates(self, fault: Fault) -> Bool {
-  any pass: Pass {
-    @is_pass_on(pass, fault.trigger)
-      and fault.member == if fault.side is :writer { pass.writer } else { pass.reader }
+  any trip: RoundTrip {
+    @is_trip_on(trip, fault.trigger)
+      and fault.member == if fault.side is :writer { trip.writer } else { trip.reader }
   }
 }
 

@@ -33,7 +33,8 @@ fn table_rows(suite: Suite, found: Evidence) -> List<List<Text>> {
   claim result[0][0] == "writer \\ reader"
   claim every writer in 0..suite.members.size {
     every reader in 0..suite.members.size {
-      result[writer + 1][reader + 1] == "{found.pass_count(writer, reader)}/{suite.samples.size}"
+      result[writer + 1][reader + 1]
+        == "{found.compatible_count(writer, reader)}/{suite.samples.size}"
     }
   }
 
@@ -41,7 +42,7 @@ fn table_rows(suite: Suite, found: Evidence) -> List<List<Text>> {
   for writer, member in suite.members {
     var row: List<Text> = [member.name]
     for reader in 0..suite.members.size {
-      row.push("{found.pass_count(writer, reader)}/{suite.samples.size}")
+      row.push("{found.compatible_count(writer, reader)}/{suite.samples.size}")
     }
 
     rows.push(row)
