@@ -85,7 +85,7 @@ pub proof fn rivals_are_both_possible(
 
   // Where a partner is broken, it's enough that both of them work.
   require rival.side != fault.side
-  require facts.counts_as_tolerated(rival) == facts.counts_as_tolerated(fault)
+  require facts.counts_as_coped_with(rival) == facts.counts_as_coped_with(fault)
     or (facts.is_any_broken()
       and facts.works(rival.member, rival.side)
       and facts.works(fault.member, fault.side))
@@ -159,14 +159,14 @@ fn number(suspects: [Fault], edit numbers: Map<Fault, Size>) -> Clue {
   clue.sorted()
 }
 
-// Being tolerated costs more than any number of faults that aren't. So where those are enough, even
-// a search that gives up names no others.
+// A fault that some partner copes with costs more than any number that nobody does. So where those
+// are enough, even a search that gives up names no others.
 fn Case.costs(self, pattern: Pattern) -> List<Cost> {
   claim every facts: Facts {
     if pattern.is_of(facts) { @has_costs(result, facts) }
   }
 
-  @suspects.map(fault => 1 + if pattern.counts_as_tolerated(fault) { @suspects.size } else { 0 })
+  @suspects.map(fault => 1 + if pattern.counts_as_coped_with(fault) { @suspects.size } else { 0 })
 }
 
 // How well a failure shows a finding, where less is better: no other finding should explain it, all
@@ -259,10 +259,11 @@ fn Case.findings(self, groups: [Group], samples: [Sample]) -> List<Finding> {
   findings
 }
 
-// Whether both findings are about untagged samples, and point at the same writers and readers.
+// Whether both findings are about samples that no feature accounts for, and point at the same
+// writers and readers.
 fn Finding.is_like(self, other: Finding) -> Bool {
   claim if result {
-    @has_sides_of(other) and @is_untagged() and other.is_untagged()
+    @has_sides_of(other) and @is_on_single_samples() and other.is_on_single_samples()
   }
 
   if @needed != other.needed or @suspects.size != other.suspects.size { return false }
@@ -276,7 +277,7 @@ fn Finding.is_like(self, other: Finding) -> Bool {
 }
 
 fn Finding.absorb(edit self, take other: Finding) {
-  proved require @has_sides_of(other) and @is_untagged() and other.is_untagged()
+  proved require @has_sides_of(other) and @is_on_single_samples() and other.is_on_single_samples()
   claim @has_sides_of(old self) and @example == old @example
   claim @failures == old @failures + (old other).failures
   claim every fault: Fault {
@@ -284,7 +285,7 @@ fn Finding.absorb(edit self, take other: Finding) {
   }
 
   for at, twin in other.suspects {
-    invariant @has_sides_of(old self) and @is_untagged()
+    invariant @has_sides_of(old self) and @is_on_single_samples()
     invariant every i, suspect in @suspects {
       every sample: Size {
         has_sample(suspect, sample)
@@ -302,8 +303,8 @@ fn Finding.absorb(edit self, take other: Finding) {
   @failures.append(other.failures)
 }
 
-// Untagged samples are diagnosed one by one, so that blame for one can't settle a tie on another.
-// Those that came out alike are reported together.
+// Samples that no feature accounts for are diagnosed one by one, so that blame for one can't settle
+// a tie on another. Those that came out alike are reported together.
 fn merge_alike(take findings: List<Finding>) -> List<Finding> {
   claim is_merged(old findings, result)
 

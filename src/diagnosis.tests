@@ -343,7 +343,7 @@ test "giving up names just the faults that nobody copes with if they're enough, 
   pattern = Pattern(samples_of(tags), found)
   expected = tangles(pattern, found).map(tangle => {
     everyone = tangle.flat_map(clue => clue.keys())
-    plain = everyone.filter(fault => not pattern.counts_as_tolerated(fault))
+    plain = everyone.filter(fault => not pattern.counts_as_coped_with(fault))
     are_enough = tangle.all(clue => clue.any(fault => plain.has(fault)))
     spell_all(if are_enough { plain } else { everyone })
   })

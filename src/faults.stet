@@ -18,7 +18,7 @@ pub type Pattern {
   // The links over which some sample came back.
   working: Set<Link> = Set(),
   // The faults that some partner copes with, if they're real.
-  tolerated: Set<Fault> = Set(),
+  coped_with: Set<Fault> = Set(),
   // The faults on a single sample that some failure has no better explanation than.
   last_resorts: Set<Fault> = Set(),
   // Whether there's a writer or a reader that nothing came back through.
@@ -33,7 +33,7 @@ spec fn Pattern.has_trips_of(self, facts: Facts) -> Bool {
         == (link.trigger is not :samples(_)
           and facts.got_through(link.writer, link.reader, link.trigger))
     })
-    and every fault: Fault { @tolerated.has(fault) == facts.tolerates(fault) }
+    and every fault: Fault { @coped_with.has(fault) == facts.is_coped_with(fault) }
 }
 
 spec fn Pattern.has_tags_of(self, facts: Facts) -> Bool {
@@ -90,7 +90,8 @@ spec fn Pattern.adds(self, earlier: Pattern, trip: RoundTrip, triggers: [Trigger
     @working.has(link) == (earlier.working.has(link) or is_link_of(link, trip, triggers))
   })
     and every fault: Fault {
-      @tolerated.has(fault) == (earlier.tolerated.has(fault) or is_fault_of(fault, trip, triggers))
+      @coped_with.has(fault)
+        == (earlier.coped_with.has(fault) or is_fault_of(fault, trip, triggers))
     }
 }
 
@@ -105,8 +106,8 @@ fn Pattern.add_trip(edit self, trip: RoundTrip) {
     invariant @adds(old self, trip, triggers[..at])
 
     if trigger is not :samples(_) { @working.add(Link { writer, reader, trigger }) }
-    @tolerated.add(Fault { member: writer, side: :writer, trigger })
-    @tolerated.add(Fault { member: reader, side: :reader, trigger })
+    @coped_with.add(Fault { member: writer, side: :writer, trigger })
+    @coped_with.add(Fault { member: reader, side: :reader, trigger })
   }
 }
 
@@ -128,7 +129,7 @@ fn Pattern.of_trips(samples: [Sample], found: Evidence) -> Pattern {
     }
 
     invariant every fault: Fault {
-      pattern.tolerated.has(fault) == any earlier in trips[..at] {
+      pattern.coped_with.has(fault) == any earlier in trips[..at] {
         facts.is_trip_on(earlier, fault.trigger)
           and fault.member == if fault.side is :writer { earlier.writer } else { earlier.reader }
       }
@@ -167,10 +168,10 @@ pub fn Pattern.new(samples: [Sample], found: Evidence) -> Pattern {
   pattern
 }
 
-fn Pattern.is_tolerated(self, fault: Fault) -> Bool { @tolerated.has(fault) }
+fn Pattern.is_coped_with(self, fault: Fault) -> Bool { @coped_with.has(fault) }
 
 fn Pattern.works(self, member: Size, side: Side) -> Bool {
-  @is_tolerated(Fault { member, side, trigger: :every_sample })
+  @is_coped_with(Fault { member, side, trigger: :every_sample })
 }
 
 fn Pattern.all_work(self, member_count: Size) -> Bool {
@@ -185,8 +186,8 @@ fn Pattern.all_work(self, member_count: Size) -> Bool {
 }
 
 // A broken partner might have coped with any fault, so its failures mustn't settle a tie.
-pub fn Pattern.counts_as_tolerated(self, fault: Fault) -> Bool {
-  @is_tolerated(fault) or (@is_any_broken and @works(fault.member, fault.side))
+pub fn Pattern.counts_as_coped_with(self, fault: Fault) -> Bool {
+  @is_coped_with(fault) or (@is_any_broken and @works(fault.member, fault.side))
 }
 
 // A tag accounts for a failure if no sample that has it ever got through the same way. Other
@@ -204,7 +205,7 @@ fn Pattern.accounts_for(self, trigger: Trigger, failure: Failure) -> Bool {
   if failure.reader is some(reader) {
     not @working.has(Link { writer: failure.writer, reader, trigger })
   } else {
-    not @is_tolerated(Fault { member: failure.writer, side: :writer, trigger })
+    not @is_coped_with(Fault { member: failure.writer, side: :writer, trigger })
   }
 }
 

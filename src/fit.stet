@@ -34,7 +34,7 @@ pub spec fn Facts.got_through(self, writer: Int, reader: Int, trigger: Trigger) 
 }
 
 // Whether some partner copes with the fault, if it's real.
-pub spec fn Facts.tolerates(self, fault: Fault) -> Bool {
+pub spec fn Facts.is_coped_with(self, fault: Fault) -> Bool {
   any trip: RoundTrip {
     @is_trip_on(trip, fault.trigger)
       and fault.member == if fault.side is :writer { trip.writer } else { trip.reader }
@@ -43,7 +43,7 @@ pub spec fn Facts.tolerates(self, fault: Fault) -> Bool {
 
 // Whether at least one sample came back through this writer or reader.
 pub spec fn Facts.works(self, member: Size, side: Side) -> Bool {
-  @tolerates(Fault { member, side, trigger: :every_sample })
+  @is_coped_with(Fault { member, side, trigger: :every_sample })
 }
 
 // Each sample has a delivery for every member.
@@ -54,8 +54,8 @@ pub spec fn Facts.is_any_broken(self) -> Bool {
 
 // Nobody knows what a broken partner would have coped with, so it's taken to cope with everything.
 // This only ranks explanations, and has no say in which faults can explain a failure.
-pub spec fn Facts.counts_as_tolerated(self, fault: Fault) -> Bool {
-  @tolerates(fault) or (@is_any_broken() and @works(fault.member, fault.side))
+pub spec fn Facts.counts_as_coped_with(self, fault: Fault) -> Bool {
+  @is_coped_with(fault) or (@is_any_broken() and @works(fault.member, fault.side))
 }
 
 // Whether the failure's sample has this tag, and no sample with it ever got through the same way.
@@ -65,7 +65,7 @@ pub spec fn Facts.tag_fits(self, trigger: Trigger, failure: Failure) -> Bool {
     and if failure.reader is some(reader) {
       not @got_through(failure.writer, reader, trigger)
     } else {
-      not @tolerates(Fault { member: failure.writer, side: :writer, trigger })
+      not @is_coped_with(Fault { member: failure.writer, side: :writer, trigger })
     }
 }
 
@@ -105,14 +105,14 @@ pub spec fn Facts.is_explained_by(self, explanation: Explanation) -> Bool {
   }
 }
 
-pub spec fn Facts.tolerated_count(self, explanation: Explanation) -> Int {
-  explanation.faults.count(fault => @counts_as_tolerated(fault))
+pub spec fn Facts.coped_with_count(self, explanation: Explanation) -> Int {
+  explanation.faults.count(fault => @counts_as_coped_with(fault))
 }
 
-// Fewer faults that count as tolerated, and then fewer in all.
+// Fewer faults that count as coped with, and then fewer in all.
 pub spec fn Facts.fits_better(self, a: Explanation, b: Explanation) -> Bool {
-  @tolerated_count(a) < @tolerated_count(b)
-    or (@tolerated_count(a) == @tolerated_count(b) and a.faults.size < b.faults.size)
+  @coped_with_count(a) < @coped_with_count(b)
+    or (@coped_with_count(a) == @coped_with_count(b) and a.faults.size < b.faults.size)
 }
 
 // Whether it explains every failure, and nothing else that does fits better. Several may tie.

@@ -76,7 +76,7 @@ spec fn Finding.has_sides_of(self, other: Finding) -> Bool {
     }
 }
 
-spec fn Finding.is_untagged(self) -> Bool {
+spec fn Finding.is_on_single_samples(self) -> Bool {
   every fault in @suspects { fault.trigger is :samples(_) }
 }
 
@@ -127,13 +127,13 @@ proof fn absorbing_merges(
 
 spec fn Case.has_costs(self, costs: [Cost], facts: Facts) -> Bool {
   costs.size == @suspects.size and every at, fault in @suspects {
-    costs[at] == 1 + if facts.counts_as_tolerated(fault) { @suspects.size } else { 0 }
+    costs[at] == 1 + if facts.counts_as_coped_with(fault) { @suspects.size } else { 0 }
   }
 }
 
 proof fn some_explanation_is_best(facts: Facts, start: Explanation) {
   require facts.is_explained_by(start)
-  decreases (facts.tolerated_count(start), start.faults.size)
+  decreases (facts.coped_with_count(start), start.faults.size)
   claim any explanation: Explanation { facts.is_best(explanation) }
 
   prove every other: Explanation {
@@ -175,7 +175,7 @@ spec fn Case.faults_of(self, chosen: [Size]) -> [Fault] {
 }
 
 spec fn Case.score(self, facts: Facts, faults: [Fault]) -> Int {
-  faults.size + @suspects.size * faults.count(fault => facts.counts_as_tolerated(fault))
+  faults.size + @suspects.size * faults.count(fault => facts.counts_as_coped_with(fault))
 }
 
 proof fn cost_is_score(case: Case, facts: Facts, costs: [Cost], faults: [Fault]) {
@@ -223,7 +223,7 @@ proof fn explanation_covers(case: Case, facts: Facts, explanation: Explanation) 
   claim case.choice_of(explanation).covers(case.clues)
 }
 
-// A best explanation has no more faults than there are suspects, so one more that's tolerated
+// A best explanation has no more faults than there are suspects, so one more that's coped with
 // outweighs them all.
 proof fn best_is_cheapest(case: Case, facts: Facts, costs: [Cost], best: Explanation) {
   require case.is_of(facts), case.has_costs(costs, facts), facts.is_best(best)
