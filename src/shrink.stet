@@ -1,11 +1,11 @@
 // Cuts an example down to what makes it fail. The pairs that were compatible on its sample are all
 // that can show a smaller one to be valid, so they have to stay compatible.
 import sha256
+import ./candidates { Candidates, Digest, digest_without }
 import ./compare
 import ./cuts { Outline }
 import ./examples { Saved }
 import ./replay
-import ./search { Digest, Search, digest_without }
 import ./shell { Cause, Shell }
 import ./suite { Invalid, Member }
 import ./trial { Run, Trial, has_counted_failure, has_printed, has_settled }
@@ -290,20 +290,20 @@ fn Goal.cut_down(self, trial: Trial, take first: Failing, max_tries: Int) -> Shr
   claim Goal.try_sample.calls.size <= max(max_tries, 0)
   claim if succeeds and result.has_stopped { Goal.try_sample.calls.size >= max_tries }
 
-  var kept = first, search = Search(trial.suite.compare, kept.sample), tries = 0
-  while search.next() is some(smaller) {
+  var kept = first, candidates = Candidates(trial.suite.compare, kept.sample), tries = 0
+  while candidates.next() is some(smaller) {
     invariant tries == Goal.try_sample.calls.size and tries <= max(max_tries, 0)
-    invariant search.mode == trial.suite.compare
-      and search.outline == Outline(search.mode, kept.sample)
-    invariant every digest in search.rejected { @has_rejected(digest) }
+    invariant candidates.mode == trial.suite.compare
+      and candidates.outline == Outline(candidates.mode, kept.sample)
+    invariant every digest in candidates.rejected { @has_rejected(digest) }
 
     if tries >= max_tries { return Shrunk { failing: kept, has_stopped: true } }
     tries += 1
     if @try_sample(trial, smaller) is some(failing) {
-      search.keep(smaller)
+      candidates.keep(smaller)
       kept = failing
     } else {
-      search.reject(smaller)
+      candidates.reject(smaller)
     }
   }
 

@@ -2,29 +2,29 @@ import tasks
 
 // Returns the last sample that was kept, and every one that was tried.
 fn shrink(mode: Mode, sample: Str, is_kept: fn(Str) -> Bool) -> (Text, List<Text>) {
-  var search = Search(mode, sample), kept: Text = sample, tried = List<Text>()
-  while search.next() is some(smaller) {
+  var candidates = Candidates(mode, sample), kept: Text = sample, tried = List<Text>()
+  while candidates.next() is some(smaller) {
     text = smaller.utf8_lossy()
     tried.push(text)
     if is_kept(text) {
-      search.keep(smaller)
+      candidates.keep(smaller)
       kept = text
     } else {
-      search.reject(smaller)
+      candidates.reject(smaller)
     }
   }
 
   (kept, tried)
 }
 
-test "if nothing is kept, the search ends when each single cut has been tried" {
+test "if nothing is kept, the candidates run out when each single cut has been tried" {
   expect shrink(:json, "[1, 2]", _ => false) == ("[1, 2]", ["[]\n", "[1]\n", "[2]\n"])
   expect shrink(:json, "12", _ => true) == ("12", [])
 }
 
-test "a search stops once its task is canceled" {
-  var search = Search(:json, "[1, 2]")
-  expect tasks.limit_waits(0s, () => search.next()) fails NoAnswer {}
+test "no candidate is offered once the task is canceled" {
+  var candidates = Candidates(:json, "[1, 2]")
+  expect tasks.limit_waits(0s, () => candidates.next()) fails NoAnswer {}
 }
 
 test "a cut that a deeper one frees is still made" {

@@ -15,7 +15,7 @@ type Sweep = bulk(depth: Int, count: Size) | last
 pub type Digest = [u8; 32]
 
 // `pending` has the cuts that are left in this sweep, which takes them from the end.
-pub type Search {
+pub type Candidates {
   pub readonly mode: Mode,
   pub readonly outline: Outline,
   sweep: Sweep,
@@ -43,7 +43,7 @@ fn cuts_in(outline: Outline, sweep: Sweep) -> List<Cut> {
   }
 }
 
-pub fn Search.new(mode: Mode, sample: [u8]) -> Search {
+pub fn Candidates.new(mode: Mode, sample: [u8]) -> Candidates {
   claim result.mode == mode
     and result.outline == Outline(mode, sample)
     and result.rejected.is_empty()
@@ -51,11 +51,11 @@ pub fn Search.new(mode: Mode, sample: [u8]) -> Search {
   outline = Outline(mode, sample)
   sweep = first_sweep(outline, 0)
   pending = cuts_in(outline, sweep)
-  Search { mode, outline, sweep, pending }
+  Candidates { mode, outline, sweep, pending }
 }
 
 // The sample to try, which then has to be kept or rejected. It's none if no single cut is left.
-pub fn Search.next(edit self) -> List<u8>? {
+pub fn Candidates.next(edit self) -> List<u8>? {
   claim @mode == old @mode and @outline == old @outline and @rejected == old @rejected
   claim if succeeds and result is none {
     every cut in @outline.single_cuts() { @rejected.has(digest_without(@outline, cut)) }
@@ -77,9 +77,9 @@ pub fn Search.next(edit self) -> List<u8>? {
   }
 }
 
-pub fn Search.reject(edit self, smaller: [u8]) { @rejected.add(sha256.sha256(smaller)) }
+pub fn Candidates.reject(edit self, smaller: [u8]) { @rejected.add(sha256.sha256(smaller)) }
 
-pub fn Search.keep(edit self, smaller: [u8]) {
+pub fn Candidates.keep(edit self, smaller: [u8]) {
   claim @mode == old @mode and @outline == Outline(@mode, smaller) and @rejected == old @rejected
 
   made = @pending.last() else panic("only a sample that was offered is kept")
