@@ -5,6 +5,7 @@
 //     written       what it wrote, unless the writer itself failed
 import io
 import json { Json }
+import ./compare
 import ./diagnosis { Finding }
 import ./evidence { Failure }
 import ./shrink { Failing }
@@ -104,6 +105,13 @@ pub fn save_all(out: Path, suite: Suite, findings: [Finding]) {
 // `file` is the suite's name for the sample. `reading` has the reader's name and the bytes that it
 // was offered, unless the writer failed.
 pub data Saved { file: Text, writer: Text, sample: List<u8>, reading: (Text, List<u8>)? }
+
+// What a reader has to print for its sample.
+pub fn Saved.expected(self, mode: compare.Mode) -> List<u8> {
+  compare.canonical(mode, @sample) catch e {
+    fail Invalid { message: "the example's sample isn't JSON: {e}" }
+  }
+}
 
 pub fn load(folder: Path) -> Saved {
   claim if succeeds {

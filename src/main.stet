@@ -141,13 +141,13 @@ fn replay_example(folder: Path, example: Path, rewrite: Bool) -> u8 {
   }
 
   claim if succeeds {
-    any replay.run(_, _, _) returned outcome { (result == 0) == not outcome.has_failed }
+    any replay.run(_, _, _) returned outcome { (result == 0) == not outcome.has_failed() }
   }
 
   suite = Suite.load(folder)
   outcome = replay.run(prepare(folder, suite, 1), examples.load(example), rewrite)
-  io.write_stdout("{outcome.message}\n")
-  if outcome.has_failed { 1 } else { 0 }
+  io.write_stdout(report.replay_summary(outcome))
+  if outcome.has_failed() { 1 } else { 0 }
 }
 
 // Returns none, and saves nothing, if the example passes now.

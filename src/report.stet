@@ -9,9 +9,9 @@ import ./evidence { Evidence, Failure }
 import ./examples { Saved }
 import ./faults { Fault, Trigger }
 import ./known
-import ./replay
+import ./replay { Outcome }
 import ./shrink { Shrunk }
-import ./suite { Suite }
+import ./suite { Suite, command_name }
 
 // How many of a fault's samples are named, before "and 7 more".
 const max_files_named = 3
@@ -67,9 +67,9 @@ fn describe_failure(suite: Suite, failure: Failure) -> Text {
   writer = suite.members[failure.writer].name
   how = printf.replace_control_chars(failure.how)
   if failure.reader is some(reader) {
-    "{file} from {writer}: {suite.members[reader].name}'s reader {how}"
+    "{file} from {writer}: {command_name(suite.members[reader].name, :reader)} {how}"
   } else {
-    "{file}: {writer}'s writer {how}"
+    "{file}: {command_name(writer, :writer)} {how}"
   }
 }
 
@@ -101,7 +101,8 @@ fn describe_fault(suite: Suite, fault: Fault) -> Text {
   )
   claim if fault.trigger is :feature(name) { result.ends_with(name) }
 
-  "{suite.members[fault.member].name}'s {fault.side.name}, {describe_trigger(suite, fault.trigger)}"
+  command = command_name(suite.members[fault.member].name, fault.side)
+  "{command}, {describe_trigger(suite, fault.trigger)}"
 }
 
 // Names every suspect, and says how sure the blame is.
@@ -276,6 +277,20 @@ pub proof fn known_faults_are_ignored(
   claim describe_failure(suite, failure) == describe_failure(other, failure)
 }
 
+fn fails_line(command: Str, how: Str) -> Text {
+  "Fails: {command} {printf.replace_control_chars(how)}\n"
+}
+
+// What `replay` prints.
+pub fn replay_summary(outcome: Outcome) -> Text {
+  command = command_name(outcome.member, outcome.side)
+  if outcome.failure is some(how) { return fails_line(command, how) }
+  match outcome.side {
+    :writer => "Passes: {command} ran without failing\n"
+    :reader => "Passes: {command} printed the sample\n"
+  }
+}
+
 fn show_sample(sample: [u8]) -> Text {
   whole = sample.strip_suffix("\n") else sample
   shown = compare.printable(whole.first_items(max_bytes_shown))
@@ -286,14 +301,14 @@ fn show_sample(sample: [u8]) -> Text {
 pub fn shrink_summary(original: Saved, shrunk: Shrunk, folders: Folders) -> Text {
   failing = shrunk.failing
   who = if original.reading is some((reader, _)) {
-    "{reader}'s reader"
+    command_name(reader, :reader)
   } else {
-    "{original.writer}'s writer"
+    command_name(original.writer, :writer)
   }
 
   "Shrunk from {original.sample.size} to {failing.sample.size} bytes\n"
     + "Sample: {show_sample(failing.sample)}\n"
-    + "{replay.failed(who, failing.how).message}\n"
+    + fails_line(who, failing.how)
     + "To reproduce: {replay_line(folders.suite, folders.out)}\n"
     + if shrunk.has_stopped {
       "Stopped at the limit on tries, so it may shrink further\n"

@@ -5,9 +5,8 @@ import ./candidates { Candidates, Digest, digest_without }
 import ./compare
 import ./cuts { Outline }
 import ./examples { Saved }
-import ./replay
 import ./shell { Cause, Shell }
-import ./suite { Invalid, Member }
+import ./suite { Invalid, Member, command_name }
 import ./trial { Run, Trial, has_counted_failure, has_printed, has_settled }
 
 // A sample that the example's command failed on. `written` is what it was offered, if it's a
@@ -134,14 +133,14 @@ fn Pair.first_failure(
   writing: Run,
   readings: [Run],
 ) -> Failing? {
-  writer = "{@writer.name}'s writer"
+  writer = command_name(@writer.name, :writer)
   refuse_if_unsteady(writer, writing)
   reader = @reader else return failure_in(writing, sample, none)
   match writing.ending {
     :failed(how, _) => fail refusal("the example now fails while writing: {writer} {how}")
     :printed(written) => {
       reading = readings[members.find(reader) else panic("the reader is a member")]
-      refuse_if_unsteady("{reader.name}'s reader", reading)
+      refuse_if_unsteady(command_name(reader.name, :reader), reading)
       failure_in(reading, sample, written)
     }
   }
@@ -167,21 +166,22 @@ fn compatible_readers(readers: [Text], writing: Run, readings: [Run]) -> List<Te
 }
 
 // Tries the saved sample on every pair.
-fn Pair.start(self, trial: Trial, sample: [u8]) -> Start {
+fn Pair.start(self, trial: Trial, saved: Saved) -> Start {
   claim if succeeds {
     result.routes.map(route => route.writer) == trial.suite.members
   }
 
   claim if succeeds {
-    every route in result.routes { route.is_complete(trial, sample) }
+    every route in result.routes { route.is_complete(trial, saved.sample) }
   }
 
   claim if succeeds and result.failing is some(failing) {
-    failing.sample == sample and @has_shown(trial, result.routes, failing)
+    failing.sample == saved.sample and @has_shown(trial, result.routes, failing)
   }
 
   members = trial.suite.members
-  expected = replay.expected_from(trial.suite.compare, sample)
+  sample = saved.sample
+  expected = saved.expected(trial.suite.compare)
   writers = members.map(member => member.writer)
   readers = members.map(member => member.reader)
   var failing: Failing? = none, routes = List<Route>()
@@ -345,11 +345,11 @@ pub fn run(trial: Trial, saved: Saved, max_tries: Int) -> Shrunk? {
   claim Pair.start.calls.size <= 1 and Goal.cut_down.calls.size <= 1
 
   pair = Pair {
-    writer: replay.member_named(trial.suite, saved.writer),
-    reader: saved.reading.map(((name, _)) => replay.member_named(trial.suite, name)),
+    writer: trial.suite.member_named(saved.writer),
+    reader: saved.reading.map(((name, _)) => trial.suite.member_named(name)),
   }
 
-  start = pair.start(trial, saved.sample)
+  start = pair.start(trial, saved)
   failing = try start.failing
   if start.routes.all(route => route.readers.is_empty()) {
     fail refusal("no pair is compatible on the sample, so none could show that a cut is valid")

@@ -18,6 +18,9 @@ fn is_name(text: Str) -> Bool {
 
 pub type Side = writer | reader
 
+// As in "acme's reader".
+pub fn command_name(member: Str, side: Side) -> Text { "{member}'s {side.name}" }
+
 // A fault that a member is already known to have, on the samples that use one feature.
 pub data Known is Json { side: Side, feature: Name }
 
@@ -44,6 +47,14 @@ pub data Suite {
   samples: List<Sample>,
   compare: compare.Mode,
   limits: Limits,
+}
+
+pub fn Suite.member_named(self, name: Str) -> Member {
+  claim succeeds == @members.any(member => member.name == name)
+  claim if succeeds { result.name == name and @members.has(result) }
+
+  @members.first_where(member => member.name == name)
+    else fail Invalid { message: "suite.json has no member called {name}" }
 }
 
 data ListedSample is Json { file: Name, features: List<Name> = [] }
