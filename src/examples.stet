@@ -1,4 +1,5 @@
-// Saves an example for each finding, or a shrunk one, in a folder that can be sent to a member:
+// An example is all that it takes to run a failure again. It's saved in a folder that can be sent
+// to a member:
 //
 //     example.json  who took part, and what went wrong
 //     sample        what the writer was given
@@ -8,11 +9,91 @@ import json { Json }
 import ./compare
 import ./diagnosis { Finding }
 import ./evidence { Failure }
-import ./shrink { Failing }
-import ./suite { Invalid, Suite }
+import ./suite { Invalid, Suite, command_name }
 
-// `reader` is none if the writer itself failed.
-data Example is Json { sample: Text, writer: Text, reader: Text?, failure: Text }
+// `file` is the suite's name for the sample, and `how` is how the example's command failed. That
+// command is the reader, or the writer if there's no `reading`.
+pub data Example { file: Text, sample: List<u8>, writer: Text, reading: Reading?, how: Text }
+
+// A reader's name, and the bytes that it was offered.
+pub data Reading { reader: Text, written: List<u8> }
+
+// As in "acme's reader".
+pub fn Example.command(self) -> Text {
+  reading = @reading else return command_name(@writer, :writer)
+  command_name(reading.reader, :reader)
+}
+
+// What a reader has to print for its sample.
+pub fn Example.expected(self, mode: compare.Mode) -> List<u8> {
+  compare.canonical(mode, @sample) catch e {
+    fail Invalid { message: "the example's sample isn't JSON: {e}" }
+  }
+}
+
+// The format of example.json.
+data Listing is Json { sample: Text, writer: Text, reader: Text?, failure: Text }
+
+fn Example.listing(self) -> Text {
+  listing = Listing { sample: @file, writer: @writer, reader: @reading?.reader, failure: @how }
+  "{json.pretty(json.encode(listing))}\n"
+}
+
+fn listing_file(folder: Path) -> Path { "{folder}/example.json" }
+fn sample_file(folder: Path) -> Path { "{folder}/sample" }
+fn written_file(folder: Path) -> Path { "{folder}/written" }
+
+// The folder has to exist.
+pub fn save(folder: Path, example: Example) {
+  claim if succeeds {
+    io.save(sample_file(folder), example.sample) returned _
+      and io.save(listing_file(folder), example.listing()) returned _
+      and if example.reading is some(reading) {
+        io.save(written_file(folder), reading.written) returned _ and io.save.calls.size == 3
+      } else {
+        io.save.calls.size == 2
+      }
+  }
+
+  io.save(sample_file(folder), example.sample)
+  if example.reading is some(reading) { io.save(written_file(folder), reading.written) }
+
+  // This comes last, so that a folder with a listing in it is complete.
+  io.save(listing_file(folder), example.listing())
+}
+
+pub fn load(folder: Path) -> Example {
+  claim if succeeds {
+    any io.read(path, _) returned bytes { path == sample_file(folder) and bytes == result.sample }
+  }
+
+  claim if succeeds and result.reading is some(reading) {
+    any io.read(path, _) returned bytes {
+      path == written_file(folder) and bytes == reading.written
+    }
+  }
+
+  claim if succeeds {
+    any json.decode_strict<Listing>(_) returned listing {
+      result.writer == listing.writer and result.reading?.reader == listing.reader
+    }
+  }
+
+  listing = json.decode_strict<Listing>(io.read(listing_file(folder))) catch json.Error(e) {
+    fail Invalid { message: "example.json: {e}" }
+  }
+
+  Example {
+    file: listing.sample,
+    sample: io.read(sample_file(folder)),
+    writer: listing.writer,
+    reading: listing.reader.map(reader => Reading {
+      reader,
+      written: io.read(written_file(folder)),
+    }),
+    how: listing.failure,
+  }
+}
 
 // A writer needn't write the same bytes twice, and any failure may become an example. So the bytes
 // of each wait here, and not in memory, until the findings are known.
@@ -46,124 +127,62 @@ pub proof fn folder_names_differ(number: Int, other: Int) {
   claim if folder_name(number) == folder_name(other) { number == other }
 }
 
-fn listing_file(folder: Path) -> Path { "{folder}/example.json" }
-fn sample_file(folder: Path) -> Path { "{folder}/sample" }
-fn written_file(folder: Path) -> Path { "{folder}/written" }
+fn folder_of(out: Path, number: Int) -> Path { "{out}/{folder_name(number)}" }
 
-fn example_of(suite: Suite, failure: Failure) -> Example {
-  claim result.writer == suite.members[failure.writer].name
-  claim (result.reader is none) == (failure.reader is none)
-  claim if failure.reader is some(reader) { result.reader == suite.members[reader].name }
-
-  Example {
-    sample: suite.samples[failure.sample].file,
-    writer: suite.members[failure.writer].name,
-    reader: failure.reader.map(reader => suite.members[reader].name),
-    failure: failure.how,
-  }
-}
-
-fn listing(example: Example) -> Text { "{json.pretty(json.encode(example))}\n" }
-
-fn save(out: Path, folder: Path, suite: Suite, failure: Failure) {
+fn example_of(out: Path, suite: Suite, failure: Failure) -> Example {
   claim if succeeds {
-    io.save(listing_file(folder), listing(example_of(suite, failure))) returned _
-      and io.save(sample_file(folder), suite.samples[failure.sample].contents) returned _
-      and io.save.calls.size == 2
+    result.file == suite.samples[failure.sample].file
+      and result.sample == suite.samples[failure.sample].contents
+      and result.writer == suite.members[failure.writer].name
+      and (result.reading is none) == (failure.reader is none)
+      and result.how == failure.how
   }
 
   // The example gets the bytes that were held for this very sample and writer.
-  claim before io.copy_file(from, to, _) {
-    from == held_file(out, failure.sample, failure.writer) and to == written_file(folder)
+  claim if succeeds and failure.reader is some(reader) {
+    any io.read(path, _) returned written {
+      path == held_file(out, failure.sample, failure.writer)
+        and result.reading == Reading { reader: suite.members[reader].name, written }
+    }
   }
 
-  claim if succeeds and failure.reader is not none { io.copy_file returned _ }
-
-  io.make_folders(folder)
-  io.save(listing_file(folder), listing(example_of(suite, failure)))
-  io.save(sample_file(folder), suite.samples[failure.sample].contents)
-  if failure.reader is not none {
-    io.copy_file(held_file(out, failure.sample, failure.writer), written_file(folder))
+  Example {
+    file: suite.samples[failure.sample].file,
+    sample: suite.samples[failure.sample].contents,
+    writer: suite.members[failure.writer].name,
+    reading: failure.reader.map(reader => Reading {
+      reader: suite.members[reader].name,
+      written: io.read(held_file(out, failure.sample, failure.writer)),
+    }),
+    how: failure.how,
   }
 }
 
-fn folder_of(out: Path, number: Int) -> Path { "{out}/{folder_name(number)}" }
+fn save_failure(out: Path, folder: Path, suite: Suite, failure: Failure) {
+  claim if succeeds {
+    any example_of(held_in, listed, shown) returned example {
+      held_in == out and listed == suite and shown == failure and save(folder, example) returned _
+    }
+  }
+
+  claim save.calls.size <= 1
+
+  io.make_folders(folder)
+  save(folder, example_of(out, suite, failure))
+}
 
 pub fn save_all(out: Path, suite: Suite, findings: [Finding]) {
   claim if succeeds {
     every at, finding in findings {
-      save(out, folder_of(out, at + 1), suite, finding.example) returned _
+      save_failure(out, folder_of(out, at + 1), suite, finding.example) returned _
     }
   }
 
-  claim if succeeds { save.calls.size == findings.size }
+  claim if succeeds { save_failure.calls.size == findings.size }
 
-  for at, finding in findings { save(out, folder_of(out, at + 1), suite, finding.example) }
+  for at, finding in findings {
+    save_failure(out, folder_of(out, at + 1), suite, finding.example)
+  }
+
   io.remove_tree("{out}/held")
-}
-
-// `file` is the suite's name for the sample. `reading` has the reader's name and the bytes that it
-// was offered, unless the writer failed.
-pub data Saved { file: Text, writer: Text, sample: List<u8>, reading: (Text, List<u8>)? }
-
-// What a reader has to print for its sample.
-pub fn Saved.expected(self, mode: compare.Mode) -> List<u8> {
-  compare.canonical(mode, @sample) catch e {
-    fail Invalid { message: "the example's sample isn't JSON: {e}" }
-  }
-}
-
-pub fn load(folder: Path) -> Saved {
-  claim if succeeds {
-    any io.read(path, _) returned bytes { path == sample_file(folder) and bytes == result.sample }
-  }
-
-  claim if succeeds and result.reading is some((_, written)) {
-    any io.read(path, _) returned bytes { path == written_file(folder) and bytes == written }
-  }
-
-  claim if succeeds {
-    any json.decode_strict<Example>(_) returned example {
-      result.writer == example.writer and result.reading?.0 == example.reader
-    }
-  }
-
-  example = json.decode_strict<Example>(io.read(listing_file(folder))) catch json.Error(e) {
-    fail Invalid { message: "example.json: {e}" }
-  }
-
-  Saved {
-    file: example.sample,
-    writer: example.writer,
-    sample: io.read(sample_file(folder)),
-    reading: example.reader.map(reader => (reader, io.read(written_file(folder)))),
-  }
-}
-
-fn shrunk_example(original: Saved, failing: Failing) -> Example {
-  Example {
-    sample: original.file,
-    writer: original.writer,
-    reader: original.reading?.0,
-    failure: failing.how,
-  }
-}
-
-// Saves what `original` was cut down to, in a folder that exists.
-pub fn save_shrunk(folder: Path, original: Saved, failing: Failing) {
-  claim if succeeds {
-    io.save(sample_file(folder), failing.sample) returned _
-      and io.save(listing_file(folder), listing(shrunk_example(original, failing))) returned _
-      and if failing.written is some(written) {
-        io.save(written_file(folder), written) returned _ and io.save.calls.size == 3
-      } else {
-        io.save.calls.size == 2
-      }
-  }
-
-  io.save(sample_file(folder), failing.sample)
-  if failing.written is some(written) { io.save(written_file(folder), written) }
-
-  // This comes last, so that a folder with a listing in it is complete.
-  io.save(listing_file(folder), listing(shrunk_example(original, failing)))
 }

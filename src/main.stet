@@ -12,7 +12,7 @@ import sockets
 import system
 import tasks
 import ./diagnosis
-import ./examples { Saved }
+import ./examples { Example }
 import ./known
 import ./replay
 import ./report
@@ -151,18 +151,18 @@ fn replay_example(folder: Path, example: Path, rewrite: Bool) -> u8 {
 }
 
 // Returns none, and saves nothing, if the example passes now.
-fn shrink_into(out: Path, trial: Trial, saved: Saved, max_tries: Int) -> Shrunk? {
+fn shrink_into(out: Path, trial: Trial, saved: Example, max_tries: Int) -> Shrunk? {
   claim if succeeds {
     shrink.run(trial, saved, max_tries) returned result
       and if result is some(shrunk) {
-        examples.save_shrunk(out, saved, shrunk.failing) returned _
+        examples.save(out, shrunk.example) returned _
       } else {
-        examples.save_shrunk never called
+        examples.save never called
       }
   }
 
   shrunk = try shrink.run(trial, saved, max_tries)
-  examples.save_shrunk(out, saved, shrunk.failing)
+  examples.save(out, shrunk.example)
   shrunk
 }
 

@@ -1,6 +1,6 @@
 // Runs a saved example again, with the commands and limits that the suite has now.
 import ./compare
-import ./examples { Saved }
+import ./examples { Example }
 import ./shell { Ending, Shell }
 import ./suite { Member, Side }
 import ./trial { Trial }
@@ -14,45 +14,55 @@ fn outcome_of(member: Member, side: Side, ending: Ending) -> Outcome {
   Outcome { member: member.name, side, failure: if ending is :failed(how, _) { how } else { none } }
 }
 
-fn read_back(trial: Trial, reader: Member, written: [u8], saved: Saved) -> Outcome {
+fn read_back(trial: Trial, reader: Member, written: [u8], example: Example) -> Outcome {
   claim if succeeds {
     any Trial.attempt(_, line, offered, wanted) returned ending {
       line == reader.reader
         and offered == written
         and wanted is :sample(expected)
-        and compare.canonical(trial.suite.compare, saved.sample) == expected
+        and compare.canonical(trial.suite.compare, example.sample) == expected
         and result.has_failed() == (ending is :failed(_, _))
     }
   }
 
-  expected = saved.expected(trial.suite.compare)
+  expected = example.expected(trial.suite.compare)
   outcome_of(reader, :reader, trial.attempt(reader.reader, written, :sample(expected)))
 }
 
 // The reader is offered the saved bytes, unless `rewrite` asks for the writer to be run again.
-pub fn run(trial: Trial, saved: Saved, rewrite: Bool) -> Outcome {
+pub fn run(trial: Trial, example: Example, rewrite: Bool) -> Outcome {
   // Nothing is run but the example's reader, on the saved bytes, and the outcome is that run's.
   claim before Shell.run(_, line, offered) {
-    if not rewrite and saved.reading is some((name, written)) {
-      offered == written
-        and trial.suite.members.any(member => member.name == name and member.reader == line)
+    if not rewrite and example.reading is some(reading) {
+      offered == reading.written
+        and trial.suite.members.any(
+          member => member.name == reading.reader and member.reader == line
+        )
     }
   }
 
-  claim if succeeds and not rewrite and saved.reading is some((name, written)) {
-    any read_back(_, reader, offered, example) returned outcome {
-      reader.name == name and offered == written and example == saved and outcome == result
+  claim if succeeds and not rewrite and example.reading is some(reading) {
+    any read_back(_, reader, offered, replayed) returned outcome {
+      reader.name == reading.reader
+        and offered == reading.written
+        and replayed == example
+        and outcome == result
     }
   }
 
   // Otherwise the example's writer is given the saved sample, and the reader gets what it wrote.
-  claim if succeeds and (rewrite or saved.reading is none) {
+  claim if succeeds and (rewrite or example.reading is none) {
     any Trial.attempt(_, line, offered, _) returned ending {
-      offered == saved.sample
-        and trial.suite.members.any(member => member.name == saved.writer and member.writer == line)
-        and if ending is :printed(rewritten) and saved.reading is some((name, _)) {
-          any read_back(_, reader, bytes, example) returned outcome {
-            reader.name == name and bytes == rewritten and example == saved and outcome == result
+      offered == example.sample
+        and trial.suite.members.any(
+          member => member.name == example.writer and member.writer == line
+        )
+        and if ending is :printed(rewritten) and example.reading is some(reading) {
+          any read_back(_, reader, bytes, replayed) returned outcome {
+            reader.name == reading.reader
+              and bytes == rewritten
+              and replayed == example
+              and outcome == result
           }
         } else {
           result.has_failed() == (ending is :failed(_, _))
@@ -60,14 +70,14 @@ pub fn run(trial: Trial, saved: Saved, rewrite: Bool) -> Outcome {
     }
   }
 
-  if not rewrite and saved.reading is some((reader, written)) {
-    return read_back(trial, trial.suite.member_named(reader), written, saved)
+  if not rewrite and example.reading is some(reading) {
+    return read_back(trial, trial.suite.member_named(reading.reader), reading.written, example)
   }
 
-  writer = trial.suite.member_named(saved.writer)
-  ending = trial.attempt(writer.writer, saved.sample, :anything)
-  if ending is :printed(rewritten) and saved.reading is some((reader, _)) {
-    return read_back(trial, trial.suite.member_named(reader), rewritten, saved)
+  writer = trial.suite.member_named(example.writer)
+  ending = trial.attempt(writer.writer, example.sample, :anything)
+  if ending is :printed(rewritten) and example.reading is some(reading) {
+    return read_back(trial, trial.suite.member_named(reading.reader), rewritten, example)
   }
 
   outcome_of(writer, :writer, ending)

@@ -6,7 +6,7 @@ import unicode
 import ./compare
 import ./diagnosis { Finding }
 import ./evidence { Evidence, Failure }
-import ./examples { Saved }
+import ./examples { Example }
 import ./faults { Fault, Trigger }
 import ./known
 import ./replay { Outcome }
@@ -298,17 +298,11 @@ fn show_sample(sample: [u8]) -> Text {
 }
 
 // What `shrink` prints, once it has saved an example in `folders.out`.
-pub fn shrink_summary(original: Saved, shrunk: Shrunk, folders: Folders) -> Text {
-  failing = shrunk.failing
-  who = if original.reading is some((reader, _)) {
-    command_name(reader, :reader)
-  } else {
-    command_name(original.writer, :writer)
-  }
-
-  "Shrunk from {original.sample.size} to {failing.sample.size} bytes\n"
-    + "Sample: {show_sample(failing.sample)}\n"
-    + fails_line(who, failing.how)
+pub fn shrink_summary(original: Example, shrunk: Shrunk, folders: Folders) -> Text {
+  example = shrunk.example
+  "Shrunk from {original.sample.size} to {example.sample.size} bytes\n"
+    + "Sample: {show_sample(example.sample)}\n"
+    + fails_line(example.command(), example.how)
     + "To reproduce: {replay_line(folders.suite, folders.out)}\n"
     + if shrunk.has_stopped {
       "Stopped at the limit on tries, so it may shrink further\n"

@@ -4,43 +4,58 @@ import sha256
 import ./candidates { Candidates, Digest, digest_without }
 import ./compare
 import ./cuts { Outline }
-import ./examples { Saved }
+import ./examples { Example, Reading }
 import ./shell { Cause, Shell }
 import ./suite { Invalid, Member, command_name }
 import ./trial { Run, Trial, has_counted_failure, has_printed, has_settled }
 
-// A sample that the example's command failed on. `written` is what it was offered, if it's a
-// reader.
-pub data Failing { sample: List<u8>, written: List<u8>?, how: Text, cause: Cause }
-
 // `has_stopped` is true if the tries ran out first.
-pub data Shrunk { failing: Failing, has_stopped: Bool }
+pub data Shrunk { example: Example, has_stopped: Bool }
 
-// Who took part in the example. Its command is the reader, or the writer if there's none.
-data Pair { writer: Member, reader: Member? }
+// Where the example came from: the suite's name for its sample, and who took part. Its command is
+// the reader, or the writer if there's none.
+data Origin { file: Text, writer: Member, reader: Member? }
+
+// An example, and the cause of its failure, which is compared but never saved.
+data Caused { example: Example, cause: Cause }
 
 // A writer, and the lines of the readers that it was compatible with at the start.
 data Route { writer: Member, readers: List<Text> }
 
 // `routes` has one for each member.
-data Start { failing: Failing?, routes: List<Route> }
+data Start { failure: Caused?, routes: List<Route> }
 
 // What a smaller sample has to have in common with the start.
-data Goal { pair: Pair, cause: Cause, routes: List<Route> }
+data Goal { origin: Origin, cause: Cause, routes: List<Route> }
 
-// Whether the example's command really failed as `failing` says, in a way that counts. For a
-// reader, that's on bytes that the example's writer printed for this sample.
-spec fn Pair.has_failed(self, trial: Trial, failing: Failing, expected: [u8]) -> Bool {
-  if @reader is some(reader) {
-    failing.written is some(written)
-      and has_printed(@writer.writer, failing.sample, written)
-      and trial.has_erred_by(reader.reader, written, :sample(expected), failing.how, failing.cause)
-      and has_settled(reader.reader, written, failing.how)
-  } else {
-    failing.written is none
-      and trial.has_erred_by(@writer.writer, failing.sample, :anything, failing.how, failing.cause)
-      and has_settled(@writer.writer, failing.sample, failing.how)
-  }
+// Whether the example names this origin, and its command really failed as it says, for this cause
+// and in a way that counts. For a reader, that's on bytes that the writer printed for its sample.
+spec fn Origin.has_failed(
+  self,
+  trial: Trial,
+  example: Example,
+  cause: Cause,
+  expected: [u8],
+) -> Bool {
+  example.file == @file
+    and example.writer == @writer.name
+    and if @reader is some(reader) {
+      example.reading is some(reading)
+        and reading.reader == reader.name
+        and has_printed(@writer.writer, example.sample, reading.written)
+        and trial.has_erred_by(
+          reader.reader,
+          reading.written,
+          :sample(expected),
+          example.how,
+          cause,
+        )
+        and has_settled(reader.reader, reading.written, example.how)
+    } else {
+      example.reading is none
+        and trial.has_erred_by(@writer.writer, example.sample, :anything, example.how, cause)
+        and has_settled(@writer.writer, example.sample, example.how)
+    }
 }
 
 spec fn have_read(trial: Trial, readers: [Text], written: [u8], expected: [u8]) -> Bool {
@@ -76,12 +91,18 @@ spec fn Route.is_complete(self, trial: Trial, sample: [u8]) -> Bool {
 }
 
 // Whether it's a real failure of the example's command, on a sample that each route carried.
-spec fn Pair.has_shown(self, trial: Trial, routes: [Route], failing: Failing) -> Bool {
+spec fn Origin.has_shown(
+  self,
+  trial: Trial,
+  routes: [Route],
+  example: Example,
+  cause: Cause,
+) -> Bool {
   any compare.canonical(mode, spelled) returned expected {
     mode == trial.suite.compare
-      and spelled == failing.sample
-      and @has_failed(trial, failing, expected)
-      and every route in routes { route.has_carried(trial, failing.sample, expected) }
+      and spelled == example.sample
+      and @has_failed(trial, example, cause, expected)
+      and every route in routes { route.has_carried(trial, example.sample, expected) }
   }
 }
 
@@ -94,8 +115,8 @@ spec fn has_ended_otherwise(line: Str, input: [u8], cause: Cause) -> Bool {
 
 // Whether the example's command didn't fail on this sample as it did at the start.
 spec fn Goal.has_missed(self, sample: [u8]) -> Bool {
-  writer = @pair.writer.writer
-  if @pair.reader is some(reader) {
+  writer = @origin.writer.writer
+  if @origin.reader is some(reader) {
     (any Trial.run_one(_, started, offered, _) returned run {
       started == writer and offered == sample and match run.ending {
         :printed(written) => has_ended_otherwise(reader.reader, written, @cause)
@@ -120,28 +141,29 @@ fn refuse_if_unsteady(who: Str, run: Run) {
   if run.unsteady is some(how) { fail refusal("{who} fails only sometimes: it {how}") }
 }
 
-fn failure_in(run: Run, sample: [u8], written: [u8]?) -> Failing? {
+// `run` is that of the example's command.
+fn Origin.failure_in(self, run: Run, sample: [u8], take reading: Reading?) -> Caused? {
   :failed(how, cause) = run.ending else return none
-  Failing { sample, written, how, cause }
+  Caused { example: Example { file: @file, sample, writer: @writer.name, reading, how }, cause }
 }
 
 // How the example's command fails now, if it does. `readings` are on the bytes of `writing`.
-fn Pair.first_failure(
+fn Origin.first_failure(
   self,
   members: [Member],
   sample: [u8],
   writing: Run,
   readings: [Run],
-) -> Failing? {
+) -> Caused? {
   writer = command_name(@writer.name, :writer)
   refuse_if_unsteady(writer, writing)
-  reader = @reader else return failure_in(writing, sample, none)
+  reader = @reader else return @failure_in(writing, sample, none)
   match writing.ending {
     :failed(how, _) => fail refusal("the example now fails while writing: {writer} {how}")
     :printed(written) => {
       reading = readings[members.find(reader) else panic("the reader is a member")]
       refuse_if_unsteady(command_name(reader.name, :reader), reading)
-      failure_in(reading, sample, written)
+      @failure_in(reading, sample, Reading { reader: reader.name, written })
     }
   }
 }
@@ -166,7 +188,7 @@ fn compatible_readers(readers: [Text], writing: Run, readings: [Run]) -> List<Te
 }
 
 // Tries the saved sample on every pair.
-fn Pair.start(self, trial: Trial, saved: Saved) -> Start {
+fn Origin.start(self, trial: Trial, saved: Example) -> Start {
   claim if succeeds {
     result.routes.map(route => route.writer) == trial.suite.members
   }
@@ -175,8 +197,9 @@ fn Pair.start(self, trial: Trial, saved: Saved) -> Start {
     every route in result.routes { route.is_complete(trial, saved.sample) }
   }
 
-  claim if succeeds and result.failing is some(failing) {
-    failing.sample == saved.sample and @has_shown(trial, result.routes, failing)
+  claim if succeeds and result.failure is some(first) {
+    first.example.sample == saved.sample
+      and @has_shown(trial, result.routes, first.example, first.cause)
   }
 
   members = trial.suite.members
@@ -184,13 +207,13 @@ fn Pair.start(self, trial: Trial, saved: Saved) -> Start {
   expected = saved.expected(trial.suite.compare)
   writers = members.map(member => member.writer)
   readers = members.map(member => member.reader)
-  var failing: Failing? = none, routes = List<Route>()
+  var failure: Caused? = none, routes = List<Route>()
   for at, writing in trial.fan_out(writers, sample, :anything) {
     invariant routes.size == at and every i, route in routes { route.writer == members[i] }
     invariant every route in routes { route.is_complete(trial, sample) }
     invariant every route in routes { route.has_carried(trial, sample, expected) }
-    invariant if failing is some(found) {
-      found.sample == sample and @has_failed(trial, found, expected)
+    invariant if failure is some(found) {
+      found.example.sample == sample and @has_failed(trial, found.example, found.cause, expected)
     }
 
     readings: List<Run> = match writing.ending {
@@ -198,21 +221,22 @@ fn Pair.start(self, trial: Trial, saved: Saved) -> Start {
       :failed(_, _) => []
     }
 
-    if members[at] == @writer { failing = @first_failure(members, sample, writing, readings) }
+    if members[at] == @writer { failure = @first_failure(members, sample, writing, readings) }
     routes.push(Route {
       writer: members[at],
       readers: compatible_readers(readers, writing, readings),
     })
   }
 
-  Start { failing, routes }
+  Start { failure, routes }
 }
 
 // How the example's command fails on a smaller sample, if it does. `writing` is its writer's run.
-fn Pair.failure(self, trial: Trial, sample: [u8], expected: [u8], writing: Run) -> Failing? {
-  reader = @reader else return failure_in(writing, sample, none)
+fn Origin.failure(self, trial: Trial, sample: [u8], expected: [u8], writing: Run) -> Caused? {
+  reader = @reader else return @failure_in(writing, sample, none)
   :printed(written) = writing.ending else return none
-  failure_in(trial.run_one(reader.reader, written, :sample(expected)), sample, written)
+  reading = trial.run_one(reader.reader, written, :sample(expected))
+  @failure_in(reading, sample, Reading { reader: reader.name, written })
 }
 
 // Whether a writer is compatible with each of these readers.
@@ -237,11 +261,9 @@ fn gets_through(trial: Trial, writing: Run, readers: [Text], expected: [u8]) -> 
 
 // Returns none if the sample can't be kept. The example's own pair goes first, since it's the
 // cheapest way to rule one out.
-fn Goal.try_sample(self, trial: Trial, sample: [u8]) -> Failing? {
-  claim if succeeds and result is some(failing) {
-    failing.sample == sample
-      and failing.cause == @cause
-      and @pair.has_shown(trial, @routes, failing)
+fn Goal.try_sample(self, trial: Trial, sample: [u8]) -> Example? {
+  claim if succeeds and result is some(example) {
+    example.sample == sample and @origin.has_shown(trial, @routes, example, @cause)
   }
 
   claim if succeeds and result is none {
@@ -254,16 +276,16 @@ fn Goal.try_sample(self, trial: Trial, sample: [u8]) -> Failing? {
     panic("a cut spoiled the sample: {e}")
   }
 
-  own = trial.run_one(@pair.writer.writer, sample, :anything)
-  failing = try @pair.failure(trial, sample, expected, own)
-  if failing.cause != @cause { return none }
+  own = trial.run_one(@origin.writer.writer, sample, :anything)
+  Caused { example, cause } = try @origin.failure(trial, sample, expected, own)
+  if cause != @cause { return none }
   for at, route in @routes {
     invariant every done in @routes[..at] { done.has_carried(trial, sample, expected) }
 
     if route.readers.is_empty() { continue }
 
     // The other readers of the example's writer have to get the very bytes that failed.
-    is_compatible = if route.writer == @pair.writer {
+    is_compatible = if route.writer == @origin.writer {
       gets_through(trial, own, route.readers, expected)
     } else {
       writing = trial.run_one(route.writer.writer, sample, :anything)
@@ -273,17 +295,17 @@ fn Goal.try_sample(self, trial: Trial, sample: [u8]) -> Failing? {
     if not is_compatible { return none }
   }
 
-  failing
+  example
 }
 
 // Samples are tried one at a time, so that the number of jobs can't change which is kept.
-fn Goal.cut_down(self, trial: Trial, take first: Failing, max_tries: Int) -> Shrunk {
-  claim if succeeds and result.failing != old first {
-    result.failing.cause == @cause and @pair.has_shown(trial, @routes, result.failing)
+fn Goal.cut_down(self, trial: Trial, take first: Example, max_tries: Int) -> Shrunk {
+  claim if succeeds and result.example != old first {
+    @origin.has_shown(trial, @routes, result.example, @cause)
   }
 
   claim if succeeds and not result.has_stopped {
-    outline = Outline(trial.suite.compare, result.failing.sample)
+    outline = Outline(trial.suite.compare, result.example.sample)
     every cut in outline.single_cuts() { @has_rejected(digest_without(outline, cut)) }
   }
 
@@ -297,31 +319,31 @@ fn Goal.cut_down(self, trial: Trial, take first: Failing, max_tries: Int) -> Shr
       and candidates.outline == Outline(candidates.mode, kept.sample)
     invariant every digest in candidates.rejected { @has_rejected(digest) }
 
-    if tries >= max_tries { return Shrunk { failing: kept, has_stopped: true } }
+    if tries >= max_tries { return Shrunk { example: kept, has_stopped: true } }
     tries += 1
-    if @try_sample(trial, smaller) is some(failing) {
+    if @try_sample(trial, smaller) is some(example) {
       candidates.keep(smaller)
-      kept = failing
+      kept = example
     } else {
       candidates.reject(smaller)
     }
   }
 
-  Shrunk { failing: kept, has_stopped: false }
+  Shrunk { example: kept, has_stopped: false }
 }
 
 // Returns none if the example's command no longer fails.
-pub fn run(trial: Trial, saved: Saved, max_tries: Int) -> Shrunk? {
+pub fn run(trial: Trial, saved: Example, max_tries: Int) -> Shrunk? {
   // The example's own command really failed on what's returned, as it did on the saved sample.
   claim if succeeds and result is some(shrunk) {
-    any Pair.start(pair, _, _) returned start {
-      start.failing is some(first)
-        and pair.writer.name == saved.writer
-        and pair.reader?.name == saved.reading?.0
-        and first.sample == saved.sample
-        and first.cause == shrunk.failing.cause
-        and pair.has_shown(trial, start.routes, first)
-        and pair.has_shown(trial, start.routes, shrunk.failing)
+    any Origin.start(origin, _, _) returned start {
+      start.failure is some(first)
+        and origin.file == saved.file
+        and origin.writer.name == saved.writer
+        and origin.reader?.name == saved.reading?.reader
+        and first.example.sample == saved.sample
+        and origin.has_shown(trial, start.routes, first.example, first.cause)
+        and origin.has_shown(trial, start.routes, shrunk.example, first.cause)
         // And it came back from every pair but those that lost the saved sample.
         and start.routes.map(route => route.writer) == trial.suite.members
         and start.routes.any(route => not route.readers.is_empty())
@@ -331,30 +353,31 @@ pub fn run(trial: Trial, saved: Saved, max_tries: Int) -> Shrunk? {
 
   // The cuts are judged against that same start.
   claim if succeeds and result is some(shrunk) {
-    any Pair.start(pair, _, _) returned start {
+    any Origin.start(origin, _, _) returned start {
       any Goal.cut_down(goal, _, _, limit) returned ended {
-        goal.pair == pair
+        goal.origin == origin
           and goal.routes == start.routes
-          and goal.cause == start.failing?.cause
+          and goal.cause == start.failure?.cause
           and limit == max_tries
           and ended == shrunk
       }
     }
   }
 
-  claim Pair.start.calls.size <= 1 and Goal.cut_down.calls.size <= 1
+  claim Origin.start.calls.size <= 1 and Goal.cut_down.calls.size <= 1
 
-  pair = Pair {
+  origin = Origin {
+    file: saved.file,
     writer: trial.suite.member_named(saved.writer),
-    reader: saved.reading.map(((name, _)) => trial.suite.member_named(name)),
+    reader: saved.reading.map(reading => trial.suite.member_named(reading.reader)),
   }
 
-  start = pair.start(trial, saved)
-  failing = try start.failing
+  start = origin.start(trial, saved)
+  first = try start.failure
   if start.routes.all(route => route.readers.is_empty()) {
     fail refusal("no pair is compatible on the sample, so none could show that a cut is valid")
   }
 
-  goal = Goal { pair, cause: failing.cause, routes: start.routes }
-  goal.cut_down(trial, failing, max_tries)
+  goal = Goal { origin, cause: first.cause, routes: start.routes }
+  goal.cut_down(trial, first.example, max_tries)
 }
