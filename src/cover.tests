@@ -78,3 +78,14 @@ test "the groups sum up just the covers that trying every set finds" (seed: u64)
     expect is_certain == (group.suspects.size == 1)
   }
 }
+
+// A change in these counts would change which suites the search gives up on.
+test "a search finishes with just this much effort, and gives up with a step less" {
+  (seed, steps) = each<(u64, Int)>((1, 34_988), (2, 43_688), (3, 16_812), (4, 40_772), (5, 27_629))
+  var rng = random.new(seed)
+  clues =
+    List.filled_by(40, _ => Set.of(List.filled_by(4, _ => Size(rng.below(24)))).keys().sorted())
+  costs = List.filled_by(24, at => Cost(if at < 12 { 1 } else { 25 }))
+  expect solve(clues, costs, steps).all(group => group.needed is not none)
+  expect solve(clues, costs, steps - 1).any(group => group.needed is none)
+}
