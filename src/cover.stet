@@ -145,16 +145,26 @@ fn cheaper(take a: Cheapest, take b: Cheapest) -> Cheapest {
   Cheapest { ..a, in_all: a.in_all.intersection(b.in_all) }
 }
 
-// A branch-and-bound search. `effort` is how many more steps it may take, where a step is about one
-// look at one suspect. `marks` is lent to whichever function needs it, and is cleared each time.
-type Search { costs: [Cost], effort: Int, marks: Marks }
+// What four functions note down about each suspect. Each clears its own table when it begins.
+// They're only kept between calls because making one takes time for every suspect there is.
+data Tables {
+  rows: Marks,        // for `essential`: where to find the kept clues that begin with it
+  first_clue: Marks,  // for `independent_parts`: a clue that it's linked to
+  unspent: Marks,     // for `lower_bound`: what's left of its cost
+  counts: Marks,      // for `commonest_suspect`: how many clues have it
+}
 
-// What it takes to handle a clue, and to compare two, apart from the steps for their suspects.
+fn Tables.new(size: Size) -> Tables {
+  Tables { rows: Marks(size), first_clue: Marks(size), unspent: Marks(size), counts: Marks(size) }
+}
+
+// A step is about one look at one suspect. This is what it takes to handle a clue, and to compare
+// two, apart from the steps for their suspects.
 const steps_per_clue = 24
 const steps_per_comparison = 2
 
 // Whether `longer` has all of the other's suspects. Both are in rising order.
-fn includes(longer: [Size], shorter: [Size], edit effort: Int) -> Bool {
+fn includes(longer: [Size], shorter: [Size], edit steps: Int) -> Bool {
   claim if result {
     every suspect in shorter { longer.has(suspect) }
   }
@@ -165,43 +175,48 @@ fn includes(longer: [Size], shorter: [Size], edit effort: Int) -> Bool {
     longer.get(at) == suspect
   })
 
-  effort -= steps_per_comparison + at
+  steps += steps_per_comparison + at
   has_all
 }
 
+// The clues that are left, and the steps that it took to compare them.
+data Essential { clues: List<Clue>, steps: Int }
+
 // Drops each clue that has all of another's suspects, since whatever covers that one covers it too.
 // The shortest come first in the result.
-fn Search.essential(edit self, take clues: List<Clue>) -> List<Clue> {
-  claim every clue in result { (old clues).has(clue) }
-  claim every clue in old clues { implies(result, clue) }
-  claim have_same_covers(result, old clues)
+fn essential(take clues: List<Clue>, edit rows: Marks) -> Essential {
+  claim every clue in result.clues { (old clues).has(clue) }
+  claim every clue in old clues { implies(result.clues, clue) }
+  claim have_same_covers(result.clues, old clues)
 
   clues.sort_by(clue => clue.size)
 
-  // `by_first` has a row for each suspect that a kept clue begins with, and `marks` says which.
-  @marks.clear()
-  var kept = List<Clue>(), by_first = List<List<Int>>(), last_first = 0
+  // `by_first` has a row for each suspect that a kept clue begins with, and `rows` says which.
+  rows.clear()
+  var kept = List<Clue>(), by_first = List<List<Int>>(), highest_first = 0, steps = 0
   spec sorted = clues
   for done, clue in take clues {
     invariant every earlier in sorted[..done] { implies(kept, earlier) }
 
     var is_implied = false
     for from, suspect in clue {
-      if suspect > last_first { break }
-      row = @marks.get(suspect) else continue
-      is_implied = by_first[row].any(at => includes(clue[from..], kept[at], edit @effort))
+      // A kept clue can only lie within this one from a suspect that it begins with. Suspects rise,
+      // so once they're above the highest that any kept clue begins with, none is left to try.
+      if suspect > highest_first { break }
+      row = rows.get(suspect) else continue
+      is_implied = by_first[row].any(at => includes(clue[from..], kept[at], edit steps))
       if is_implied { break }
     }
 
     if is_implied { continue }
-    row = @marks.get_or_insert(clue[0], by_first.size)
-    last_first = max(last_first, clue[0])
+    row = rows.get_or_insert(clue[0], by_first.size)
+    highest_first = max(highest_first, clue[0])
     by_first.grow_to(row + 1, [])
     by_first[row].push(kept.size)
     kept.push(clue)
   }
 
-  kept
+  Essential { clues: kept, steps }
 }
 
 // Splits clues into parts that have no suspect in common, and so can be covered separately.
@@ -307,7 +322,15 @@ fn commonest_suspect(clues: [Clue], edit counts: Marks) -> Size {
   panic("a part is never empty")
 }
 
+// A branch-and-bound search through one tangle, which gives up when it has no steps left.
+type Search { costs: [Cost], steps_left: Int }
+
 data OutOfEffort {}
+
+fn Search.spend(edit self, steps: Int) {
+  @steps_left -= steps
+  if @steps_left < 0 { fail OutOfEffort {} }
+}
 
 spec fn is_answer(answer: Cheapest?, clues: [Clue], costs: [Cost], limit: Int) -> Bool {
   match answer {
@@ -318,17 +341,16 @@ spec fn is_answer(answer: Cheapest?, clues: [Clue], costs: [Cost], limit: Int) -
 
 // Returns none if every cover costs more than `limit`. One that costs just that is kept, since it
 // may tie with the best so far.
-fn Search.cover(edit self, take clues: List<Clue>, limit: Int) -> Cheapest? {
+fn Search.cover(edit self, take clues: List<Clue>, limit: Int, edit tables: Tables) -> Cheapest? {
   claim @costs == old @costs
   claim if succeeds { is_answer(result, old clues, @costs, limit) }
 
-  @effort -= clues.sum(clue => steps_per_clue + clue.size)
-  if @effort < 0 { fail OutOfEffort {} }
+  @spend(clues.sum(clue => steps_per_clue + clue.size))
 
   // Many branches end here, without the work of being split up.
-  if lower_bound(clues, @costs, edit @marks) > limit { return none }
-  parts = independent_parts(clues, edit @marks)
-  bounds = parts.map(part => lower_bound(part, @costs, edit @marks))
+  if lower_bound(clues, @costs, edit tables.unspent) > limit { return none }
+  parts = independent_parts(clues, edit tables.first_clue)
+  bounds = parts.map(part => lower_bound(part, @costs, edit tables.unspent))
   var slack = limit - bounds.sum(), whole = Cheapest {}
   proof nothing_sums_up(whole, @costs)
   proof rest_costs_its_bounds(old clues, parts, bounds, @costs, 0, 0)
@@ -353,7 +375,7 @@ fn Search.cover(edit self, take clues: List<Clue>, limit: Int) -> Cheapest? {
       )
     }
 
-    best = try @cover_part(part, bounds[at] + slack)
+    best = try @cover_part(part, bounds[at] + slack, edit tables)
     slack -= best.cost - bounds[at]
     spec (earlier, solved) = (whole, best)
     whole.join(best)
@@ -365,25 +387,32 @@ fn Search.cover(edit self, take clues: List<Clue>, limit: Int) -> Cheapest? {
 }
 
 // Tries the covers that have one suspect, and then those that don't.
-fn Search.cover_part(edit self, clues: [Clue], limit: Int) -> Cheapest? {
+fn Search.cover_part(edit self, clues: [Clue], limit: Int, edit tables: Tables) -> Cheapest? {
   claim @costs == old @costs
   claim if succeeds { is_answer(result, clues, @costs, limit) }
 
-  pivot = commonest_suspect(clues, edit @marks)
-  having = @cover_with(pivot, clues, limit)
+  pivot = commonest_suspect(clues, edit tables.counts)
+  having = @cover_with(pivot, clues, limit, edit tables)
   if clues.any(clue => clue == [pivot]) {
     prove have_same_covers(clues, clues + [[pivot]])
     return having
   }
 
-  others = @essential(without(pivot, clues))
+  Essential { clues: others, steps } = essential(without(pivot, clues), edit tables.rows)
+  @spend(steps)
   prove is_either(clues, clues + [[pivot]], others)
-  lacking = @cover(others, having?.cost else limit) else return having
+  lacking = @cover(others, having?.cost else limit, edit tables) else return having
   cheaper(having else return lacking, lacking)
 }
 
 // Only tries the covers that have `pivot`, as if it were a clue by itself.
-fn Search.cover_with(edit self, pivot: Size, clues: [Clue], limit: Int) -> Cheapest? {
+fn Search.cover_with(
+  edit self,
+  pivot: Size,
+  clues: [Clue],
+  limit: Int,
+  edit tables: Tables,
+) -> Cheapest? {
   claim @costs == old @costs
   claim if succeeds { is_answer(result, clues + [[pivot]], @costs, limit) }
 
@@ -395,7 +424,7 @@ fn Search.cover_with(edit self, pivot: Size, clues: [Clue], limit: Int) -> Cheap
   }
 
   proof pivot_adds_its_cost(clues, pivot, @costs, limit + 1)
-  var best = try @cover(clues.filter(clue => not clue.has(pivot)), limit - alone.cost)
+  var best = try @cover(clues.filter(clue => not clue.has(pivot)), limit - alone.cost, edit tables)
   spec (rest, lone) = (best, alone)
   best.join(alone)
   proof pivot_joins(best, rest, lone, clues, pivot, @costs)
@@ -420,8 +449,8 @@ fn suspects_of(clues: [Clue]) -> List<Size> {
 }
 
 // The clues that no certain suspect covers, with only the suspects that are still in question.
-fn Cheapest.open_clues(self, clues: [Clue], edit search: Search) -> List<Clue> {
-  claim @leaves_open(clues, result) and search.costs == old search.costs
+fn Cheapest.open_clues(self, clues: [Clue], edit rows: Marks) -> List<Clue> {
+  claim @leaves_open(clues, result)
 
   open = clues
     .filter(clue => not clue.any(suspect => @in_all.has(suspect)))
@@ -433,15 +462,15 @@ fn Cheapest.open_clues(self, clues: [Clue], edit search: Search) -> List<Clue> {
       or open.has(clue.filter(suspect => @in_any.has(suspect)))
   }
 
-  search.essential(open)
+  essential(open, edit rows).clues
 }
 
 // Suspects that all cheapest covers have stand alone. The rest are grouped by the clues left over.
-fn Cheapest.groups(self, open: [Clue], edit marks: Marks) -> List<Group> {
+fn Cheapest.groups(self, open: [Clue], edit first_clue: Marks) -> List<Group> {
   claim @is_shown_by(result, open)
 
   var found = @in_all.keys().sorted().map(suspect => Group { suspects: [suspect], needed: 1 })
-  parts = independent_parts(open, edit marks)
+  parts = independent_parts(open, edit first_clue)
   for at, part in parts {
     invariant every i in 0..at { are_naming_all(found, parts[i]) }
     invariant @is_as_sure_as(found, open)
@@ -466,39 +495,46 @@ fn narrow(clues: [Clue], costs: [Cost]) -> List<Clue> {
   narrowed
 }
 
-fn Search.solve_part(edit self, part: [Clue], limit: Int, effort: Int) -> List<Group> {
-  claim @costs == old @costs and is_solution(result, part, @costs)
+// Only the search itself counts against `effort`, and not the work before or after it.
+fn solve_part(
+  part: [Clue],
+  costs: [Cost],
+  limit: Int,
+  effort: Int,
+  edit tables: Tables,
+) -> List<Group> {
+  claim is_solution(result, part, costs)
 
-  shortest = @essential(part)
-  @effort = effort
-  found = @cover(shortest, limit) catch OutOfEffort {} {
+  shortest = essential(part, edit tables.rows).clues
+  var search = Search { costs, steps_left: effort }
+  found = search.cover(shortest, limit, edit tables) catch OutOfEffort {} {
     everyone = Group { suspects: suspects_of(part), needed: none }
-    proof giving_up_agrees(everyone, part, @costs)
+    proof giving_up_agrees(everyone, part, costs)
     return [everyone]
   }
 
   best = found else panic("all the suspects together are a cover")
-  open = best.open_clues(part, edit self)
-  groups = best.groups(open, edit @marks)
-  proof groups_agree(best, groups, part, open, @costs)
+  open = best.open_clues(part, edit tables.rows)
+  groups = best.groups(open, edit tables.first_clue)
+  proof groups_agree(best, groups, part, open, costs)
   groups
 }
 
-// The problem is NP-hard, so each independent part of it only gets `effort`.
+// The problem is NP-hard, so each independent part of it only gets `effort` steps.
 pub fn solve(take clues: List<Clue>, costs: [Cost], effort: Int) -> List<Group> {
   claim is_solution(result, old clues, costs)
 
-  var groups = List<Group>(), search = Search { costs, effort, marks: Marks(costs.size) }
+  var groups = List<Group>(), tables = Tables(costs.size)
   cost_of_all = costs.sum()
-  shortest = search.essential(clues)
+  shortest = essential(clues, edit tables.rows).clues
   spec kept = shortest
-  parts = independent_parts(shortest, edit search.marks)
+  parts = independent_parts(shortest, edit tables.first_clue)
   for at, part in parts {
     // The groups so far leave room for every cheapest cover of the whole.
     invariant agree_on(groups, kept, joined(parts, 0, at), costs)
 
     narrowed = narrow(part, costs)
-    more = search.solve_part(narrowed, cost_of_all, effort)
+    more = solve_part(narrowed, costs, cost_of_all, effort, edit tables)
     proof narrowing_loses_nothing(more, part, narrowed, costs)
     proof part_agrees(groups, more, kept, parts, at, costs)
     groups.append(more)
