@@ -11,7 +11,11 @@ import ./marks { Marks }
 // In rising order, and never empty.
 pub type Clue = List<Size>
 
-pub type Cost = Int where it > 0
+// The cost for a caller to give its likeliest suspects. Where those are a cover by themselves,
+// `narrow` rules out the much dearer ones before the search.
+pub const least_cost = 1
+
+pub type Cost = Int where it >= least_cost
 
 // Any set of suspects, for claims to speak of. One that's listed twice is paid for twice.
 pub spec data Choice { suspects: List<Size> }
@@ -483,14 +487,14 @@ fn Cheapest.groups(self, open: [Clue], edit first_clue: Marks) -> List<Group> {
   found
 }
 
-// If the suspects that cost just 1 are a cover, this drops each suspect that costs more than all of
-// those together, since no cheapest cover can have it.
+// If the suspects with the least cost are a cover, this drops each suspect that costs more than all
+// of those together, since no cheapest cover can have it. That holds even if the search gives up.
 fn narrow(clues: [Clue], costs: [Cost]) -> List<Clue> {
   claim is_narrowed(clues, result, costs)
 
-  if not clues.all(clue => clue.any(suspect => costs[suspect] == 1)) { return clues }
-  cheap = suspects_of(clues).filter(suspect => costs[suspect] == 1)
-  narrowed = clues.map(clue => clue.filter(suspect => costs[suspect] <= cheap.size))
+  if not clues.all(clue => clue.any(suspect => costs[suspect] == least_cost)) { return clues }
+  cheap = suspects_of(clues).filter(suspect => costs[suspect] == least_cost)
+  narrowed = clues.map(clue => clue.filter(suspect => costs[suspect] <= cheap.size * least_cost))
   proof cheap_cover_narrows(Choice { suspects: cheap }, clues, narrowed, costs)
   narrowed
 }

@@ -4,7 +4,7 @@
 // every fault of a writer or reader that works.
 part proofs/diagnosis
 
-import ./cover { Choice, Clue, Cost, Group }
+import ./cover { Choice, Clue, Cost, Group, least_cost }
 import ./evidence { Evidence, Failure }
 import ./faults { Fault, Pattern }
 import ./fit { Explanation, Facts, took_part }
@@ -166,7 +166,8 @@ fn Case.costs(self, pattern: Pattern) -> List<Cost> {
     if pattern.is_of(facts) { @has_costs(result, facts) }
   }
 
-  @suspects.map(fault => 1 + if pattern.counts_as_coped_with(fault) { @suspects.size } else { 0 })
+  dear = (@suspects.size + 1) * least_cost
+  @suspects.map(fault => if pattern.counts_as_coped_with(fault) { dear } else { least_cost })
 }
 
 // How well a failure shows a finding, where less is better: no other finding should explain it, all

@@ -301,17 +301,18 @@ spec fn is_narrowed(clues: [Clue], narrowed: [Clue], costs: [Cost]) -> Bool {
 
 // A suspect that costs more than a whole cover is in no cheapest one.
 proof fn cheap_cover_narrows(cheap: Choice, clues: [Clue], narrowed: [Clue], costs: [Cost]) {
-  require cheap.covers(clues), every x in cheap.suspects { cost_of(x, costs) == 1 }
+  require cheap.covers(clues), every x in cheap.suspects { cost_of(x, costs) == least_cost }
   require narrowed.size == clues.size,
     every at, clue in clues {
       every x: Size {
-        narrowed[at].has(x) == (clue.has(x) and cost_of(x, costs) <= cheap.suspects.size)
+        narrowed[at].has(x)
+          == (clue.has(x) and cost_of(x, costs) <= cheap.suspects.size * least_cost)
       }
     }
 
   claim is_narrowed(clues, narrowed, costs)
 
-  prove cheap.cost(costs) == cheap.suspects.size
+  prove cheap.cost(costs) == cheap.suspects.size * least_cost
 }
 
 proof fn narrowing_loses_nothing(groups: [Group], clues: [Clue], narrowed: [Clue], costs: [Cost]) {
