@@ -34,20 +34,36 @@ pub fn Example.expected(self, mode: compare.Mode) -> List<u8> {
 // The format of example.json.
 data Listing is Json { sample: Text, writer: Text, reader: Text?, failure: Text }
 
-fn Example.listing(self) -> Text {
-  listing = Listing { sample: @file, writer: @writer, reader: @reading?.reader, failure: @how }
-  "{json.pretty(json.encode(listing))}\n"
+fn Listing.text(self) -> Text { "{json.pretty(json.encode(self))}\n" }
+
+fn Example.listing(self) -> Listing {
+  Listing { sample: @file, writer: @writer, reader: @reading?.reader, failure: @how }
 }
 
 fn listing_file(folder: Path) -> Path { "{folder}/example.json" }
 fn sample_file(folder: Path) -> Path { "{folder}/sample" }
 fn written_file(folder: Path) -> Path { "{folder}/written" }
 
+// Where a writer's bytes are. Copying a large file is much quicker than reading and saving it.
+type Written = bytes([u8]) | file(Path)
+
+fn save_files(folder: Path, listing: Listing, sample: [u8], written: Written?) {
+  io.save(sample_file(folder), sample)
+  match written {
+    some(:bytes(bytes)) => io.save(written_file(folder), bytes)
+    some(:file(path)) => io.copy_file(path, written_file(folder))
+    none => {}
+  }
+
+  // This comes last, so that a folder with a listing in it is complete.
+  io.save(listing_file(folder), listing.text())
+}
+
 // The folder has to exist.
 pub fn save(folder: Path, example: Example) {
   claim if succeeds {
     io.save(sample_file(folder), example.sample) returned _
-      and io.save(listing_file(folder), example.listing()) returned _
+      and io.save(listing_file(folder), example.listing().text()) returned _
       and if example.reading is some(reading) {
         io.save(written_file(folder), reading.written) returned _ and io.save.calls.size == 3
       } else {
@@ -55,11 +71,8 @@ pub fn save(folder: Path, example: Example) {
       }
   }
 
-  io.save(sample_file(folder), example.sample)
-  if example.reading is some(reading) { io.save(written_file(folder), reading.written) }
-
-  // This comes last, so that a folder with a listing in it is complete.
-  io.save(listing_file(folder), example.listing())
+  written: Written? = if example.reading is some(reading) { :bytes(reading.written) } else { none }
+  save_files(folder, example.listing(), example.sample, written)
 }
 
 pub fn load(folder: Path) -> Example {
@@ -129,46 +142,36 @@ pub proof fn folder_names_differ(number: Int, other: Int) {
 
 fn folder_of(out: Path, number: Int) -> Path { "{out}/{folder_name(number)}" }
 
-fn example_of(out: Path, suite: Suite, failure: Failure) -> Example {
-  claim if succeeds {
-    result.file == suite.samples[failure.sample].file
-      and result.sample == suite.samples[failure.sample].contents
-      and result.writer == suite.members[failure.writer].name
-      and (result.reading is none) == (failure.reader is none)
-      and result.how == failure.how
-  }
+fn listing_of(suite: Suite, failure: Failure) -> Listing {
+  claim result.writer == suite.members[failure.writer].name
+  claim (result.reader is none) == (failure.reader is none)
+  claim if failure.reader is some(reader) { result.reader == suite.members[reader].name }
 
-  // The example gets the bytes that were held for this very sample and writer.
-  claim if succeeds and failure.reader is some(reader) {
-    any io.read(path, _) returned written {
-      path == held_file(out, failure.sample, failure.writer)
-        and result.reading == Reading { reader: suite.members[reader].name, written }
-    }
-  }
-
-  Example {
-    file: suite.samples[failure.sample].file,
-    sample: suite.samples[failure.sample].contents,
+  Listing {
+    sample: suite.samples[failure.sample].file,
     writer: suite.members[failure.writer].name,
-    reading: failure.reader.map(reader => Reading {
-      reader: suite.members[reader].name,
-      written: io.read(held_file(out, failure.sample, failure.writer)),
-    }),
-    how: failure.how,
+    reader: failure.reader.map(reader => suite.members[reader].name),
+    failure: failure.how,
   }
 }
 
 fn save_failure(out: Path, folder: Path, suite: Suite, failure: Failure) {
   claim if succeeds {
-    any example_of(held_in, listed, shown) returned example {
-      held_in == out and listed == suite and shown == failure and save(folder, example) returned _
-    }
+    io.save(listing_file(folder), listing_of(suite, failure).text()) returned _
+      and io.save(sample_file(folder), suite.samples[failure.sample].contents) returned _
+      and io.save.calls.size == 2
   }
 
-  claim save.calls.size <= 1
+  // The example gets the bytes that were held for this very sample and writer.
+  claim before io.copy_file(from, to, _) {
+    from == held_file(out, failure.sample, failure.writer) and to == written_file(folder)
+  }
 
+  claim if succeeds and failure.reader is not none { io.copy_file returned _ }
+
+  held = failure.reader.map(_ => Written.file(held_file(out, failure.sample, failure.writer)))
   io.make_folders(folder)
-  save(folder, example_of(out, suite, failure))
+  save_files(folder, listing_of(suite, failure), suite.samples[failure.sample].contents, held)
 }
 
 pub fn save_all(out: Path, suite: Suite, findings: [Finding]) {
