@@ -4,9 +4,9 @@
 // cuts whole rows, then halves, and so on down to single items. One cut can free another that was
 // rejected earlier, so it ends by going over every single cut, and starts again if one is kept.
 import sha256
-import tasks
 import ./compare { Mode }
 import ./cuts { Cut, Outline }
+import ./interruption
 
 // One pass over the sample. `bulk` cuts `count` items at a time from the rows at one depth.
 type Sweep = bulk(depth: Int, count: Size) | last
@@ -62,9 +62,8 @@ pub fn Candidates.next(edit self) -> List<u8>? {
   }
 
   loop {
-    // Passing over the rejected cuts of a large sample takes long, and a signal mustn't wait for
-    // it.
-    if not tasks.yield_now() { fail NoAnswer {} }
+    // Passing over the rejected cuts of a large sample takes long.
+    interruption.check()
     if @pending.last() is some(cut) {
       smaller = @outline.without(cut)
       if not @rejected.has(sha256.sha256(smaller)) { return smaller }

@@ -1,4 +1,5 @@
 import tasks
+import ./interruption { Interrupted }
 
 // Returns the last sample that was kept, and every one that was tried.
 fn shrink(mode: Mode, sample: Str, is_kept: fn(Str) -> Bool) -> (Text, List<Text>) {
@@ -24,7 +25,7 @@ test "if nothing is kept, the candidates run out when each single cut has been t
 
 test "no candidate is offered once the task is canceled" {
   var candidates = Candidates(:json, "[1, 2]")
-  expect tasks.limit_waits(0s, () => candidates.next()) fails NoAnswer {}
+  expect tasks.limit_waits(0s, () => candidates.next()) fails Interrupted {}
 }
 
 test "a cut that a deeper one frees is still made" {

@@ -13,6 +13,7 @@ import system
 import tasks
 import ./diagnosis
 import ./examples { Example }
+import ./interruption { Interrupted }
 import ./known
 import ./replay
 import ./report
@@ -87,7 +88,8 @@ fn fill_folder(out: Path, trial: Trial, folders: report.Folders) -> (Text, Int) 
   found = trial.run(out)
 
   // The search never waits, so it only hears of a signal by being on another thread.
-  blamed = cores.compute(() => diagnosis.diagnose(trial.suite.samples, found)) else fail NoAnswer {}
+  blamed = cores.compute(() => diagnosis.diagnose(trial.suite.samples, found))
+    else fail Interrupted {}
   findings = blamed + unsteady.findings(found)
   examples.save_all(out, trial.suite, findings)
   io.save("{out}/failures.txt", report.all_failures(trial.suite, found))
@@ -224,7 +226,7 @@ fn perform_or_complain(command: Command) -> u8 {
       Invalid(invalid) => complain(invalid.message)
       NotRun(not_run) => complain("couldn't run a command: {not_run.reason}")
       io.Error(failure) => complain(failure.unquoted())
-      NoAnswer(_) => complain("interrupted")
+      Interrupted(_) => complain("interrupted")
     }
   }
 }

@@ -49,6 +49,9 @@ type Clearing {
 
 // An entry that can't be removed is left, and doesn't keep the others.
 fn Clearing.remove(edit self, folder: io.Folder, name: Str, level: Int) {
+  // A large tree takes seconds, and other commands may still be running. Their output has to be
+  // read meanwhile, and their time runs until they're seen to end. A signal doesn't stop the
+  // removal.
   _ = tasks.yield_now()
   {
     folder.remove(name, durable: false) catch io.Error { reason: :not_empty, .. } {

@@ -1,6 +1,7 @@
 // Runs one of a member's commands, apart from every other run.
 import exec
 import io
+import ./interruption { Interrupted }
 import ./scratch
 import ./suite { Limits }
 
@@ -24,7 +25,7 @@ pub type Symptom =
   | broke_down
   | wrong_output
 
-// This machine couldn't run the command, or the run was interrupted. That's no member's fault.
+// This machine couldn't run the command. That's no member's fault.
 pub data NotRun { reason: Text }
 
 // `took` lasts until this program saw the command end, which is later if the program was busy.
@@ -97,6 +98,7 @@ fn Shell.execute(self, line: Str, input: [u8]) -> Execution {
 
     Execution { run, took: Clock.monotonic() - started }
   }) catch e {
+    if e.reason is :canceled { fail Interrupted {} }
     fail NotRun { reason: e.unquoted() }
   }
 }
@@ -144,7 +146,7 @@ fn Shell.ending(self, take execution: Execution) -> Ending {
     :timed_out => ("took over {@limits.timeout_seconds}", :time_limit)
     :too_large => ("printed over {@limits.output_mib} MiB", :command(:output_limit))
     :needs_terminal => ("tried to use the terminal", :command(:used_terminal))
-    :canceled => fail NotRun { reason: "interrupted" }
+    :canceled => fail Interrupted {}
     :not_runnable => fail NotRun { reason: "sh isn't a program" }
     :failed(e) if @is_working() => ("broke down as it started ({e})", :command(:broke_down))
     :failed(e) => fail NotRun { reason: "sh: {e}" }

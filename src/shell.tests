@@ -44,6 +44,11 @@ test "a shell that can't start is no fault of the member's" {
   expect play(Script { runnable: false }) fails NotRun { reason: "sh isn't a program" }
 }
 
+test "a command that's interrupted has neither failed nor been kept from running" {
+  script = Script { steps: [:sleep(24h)] }
+  expect tasks.cancel_when(() => play(script), () => { _ = tasks.sleep(1s) }) fails Interrupted {}
+}
+
 test "a start that breaks is the member's fault, unless an empty command's does too" {
   Exec.spawn.answer_next(:failed(:other))
   expect play(Script {})

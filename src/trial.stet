@@ -3,7 +3,8 @@ import tasks
 import ./compare
 import ./evidence { Delivery, Evidence, Failure, Verdict }
 import ./examples
-import ./shell { Cause, Ending, Shell }
+import ./interruption
+import ./shell { Cause, Ending, NotRun, Shell }
 import ./suite { Suite }
 
 // How many more tries a command gets, once it has failed and then passed.
@@ -173,15 +174,17 @@ pub fn Trial.attempt(self, line: Str, input: [u8], wanted: Wanted) -> Ending {
 
 fn Trial.run_side_by_side(self, lines: [Text], input: [u8]) -> List<Ending> {
   claim before Shell.run(_, _, offered) { offered == input }
-  claim result.size == lines.size and every at, ending in result {
-    ending is :failed(_, :machine) or @has_ended(lines[at], input, :anything, ending)
+  claim if succeeds {
+    result.size == lines.size and every at, ending in result {
+      ending is :failed(_, :machine) or @has_ended(lines[at], input, :anything, ending)
+    }
   }
 
   // A large output takes seconds to judge, which would count against any command that's running.
   claim compare.mismatch never called
 
   tasks.map(lines, max_tasks: @jobs, line => {
-    @shell.run(line, input) catch e { :failed("couldn't be run: {e.reason}", :machine) }
+    @shell.run(line, input) catch NotRun(e) { :failed("couldn't be run: {e.reason}", :machine) }
   })
 }
 
@@ -240,9 +243,8 @@ pub fn Trial.fan_out(self, lines: [Text], input: [u8], wanted: Wanted) -> List<R
   for at, unjudged in take first_tries {
     invariant runs.size == at and every i, run in runs { @has_run(lines[i], input, wanted, run) }
 
-    // Judging a large output takes seconds, and has no wait at which to notice a signal. One that
-    // was noticed already is tested for first, since yielding long after it prints a warning.
-    if tasks.is_canceled() or not tasks.yield_now() { fail NoAnswer {} }
+    // Judging a large output takes seconds.
+    interruption.check()
     runs.push(@settle(lines[at], input, wanted, @judge(unjudged, wanted)))
   }
 
