@@ -15,6 +15,7 @@ import ./diagnosis
 import ./examples { Example }
 import ./interruption { Interrupted }
 import ./known
+import ./output { Outcome }
 import ./replay
 import ./report
 import ./shell { NotRun, Shell }
@@ -59,10 +60,10 @@ fn prepare(folder: Path, suite: Suite, jobs: Int) -> Trial {
   Trial { suite, shell, jobs }
 }
 
-// Returns the report, and the number of findings that aren't known.
-fn fill_folder(out: Path, trial: Trial, folders: report.Folders) -> (Text, Int) {
-  // The examples and the report are made of one trial's evidence, and of its diagnosis.
-  claim if succeeds and result is (text, new_count) {
+fn run_into(out: Path, trial: Trial, folders: report.Folders) -> Outcome {
+  // The examples and the report are made of one trial's evidence, and of its diagnosis. The exit
+  // code is only 0 if all of the findings are known.
+  claim if succeeds {
     any Trial.run(ran, held_in) returned found {
       ran == trial
         and held_in == out
@@ -74,15 +75,16 @@ fn fill_folder(out: Path, trial: Trial, folders: report.Folders) -> (Text, Int) 
             and (any io.save(_, saved, _) returned _ {
               saved == report.all_failures(trial.suite, found).bytes
             })
-            and report.text(trial.suite, found, findings, folders) returned text
-            and new_count == findings.count(finding => not known.covers(trial.suite, finding))
+            and report.text(trial.suite, found, findings, folders) returned result.text
+            and (result.exit_code == 0)
+              == findings.all(finding => known.covers(trial.suite, finding))
         }
     }
   }
 
   claim Trial.run.calls.size <= 1
   claim if succeeds {
-    any io.save(_, saved, _) returned _ { saved == result.0.bytes }
+    any io.save(_, saved, _) returned _ { saved == result.text.bytes }
   }
 
   found = trial.run(out)
@@ -97,44 +99,25 @@ fn fill_folder(out: Path, trial: Trial, folders: report.Folders) -> (Text, Int) 
 
   // This comes last, so that a folder with a report in it is complete.
   io.save("{out}/report.txt", text)
-  (text, findings.count(finding => not known.covers(trial.suite, finding)))
-}
-
-// This goes ahead after a signal, however long the commands' folders took to remove.
-fn discard(out: Path) { tasks.uncanceled(forever, () => io.remove_tree(out)) }
-
-// The folder is complete by now, so only an interruption takes it away.
-fn print_outcome(out: Path, text: Str) {
-  io.write_stdout(text) catch e {
-    if e.reason is :canceled { discard(out) }
-    fail e
-  }
+  are_all_known = findings.all(finding => known.covers(trial.suite, finding))
+  Outcome { text, exit_code: if are_all_known { 0 } else { 1 } }
 }
 
 fn run_suite(folder: Path, out: Path, jobs: Int) -> u8 {
   // Nothing is put in `out` unless this run made that folder.
-  claim before fill_folder(filled, _, _) { file_details.make_folder(filled, _, _) returned _ }
+  claim before run_into(filled, _, _) { file_details.make_folder(filled, _, _) returned _ }
 
-  // What's printed is the report, and the exit code is only 0 if all of its findings are known.
+  // What's printed is the report, and the exit code is the one that goes with it.
   claim if succeeds {
-    any fill_folder(_, _, _) returned (text, new_count) {
-      io.printed() == text.bytes and (result == 0) == (new_count == 0)
+    any run_into(_, _, _) returned outcome {
+      io.printed() == outcome.text.bytes and result == outcome.exit_code
     }
   }
 
   suite = Suite.load(folder)
   trial = prepare(folder, suite, jobs)
   folders = report.Folders { suite: folder.display(), out: out.display() }
-
-  // This fails if the folder exists, so nothing that was there is replaced or removed.
-  file_details.make_folder(out, 0o777)
-  (text, new_count) = fill_folder(out, trial, folders) catch e {
-    discard(out)
-    fail e
-  }
-
-  print_outcome(out, text)
-  if new_count == 0 { 0 } else { 1 }
+  output.with_folder(out, () => run_into(out, trial, folders))
 }
 
 fn replay_example(folder: Path, example: Path, rewrite: Bool) -> u8 {
@@ -152,34 +135,44 @@ fn replay_example(folder: Path, example: Path, rewrite: Bool) -> u8 {
   if outcome.has_failed() { 1 } else { 0 }
 }
 
-// Returns none, and saves nothing, if the example passes now.
-fn shrink_into(out: Path, trial: Trial, saved: Example, max_tries: Int) -> Shrunk? {
+fn shrink_into(
+  out: Path,
+  trial: Trial,
+  saved: Example,
+  max_tries: Int,
+  folders: report.Folders,
+) -> Outcome {
+  // It exits with 1 if it saved an example, and otherwise gives the folder up.
   claim if succeeds {
-    shrink.run(trial, saved, max_tries) returned result
-      and if result is some(shrunk) {
-        examples.save(out, shrunk.example) returned _
-      } else {
-        examples.save never called
-      }
+    any shrink.run(ran, given, limit) returned found {
+      ran == trial
+        and given == saved
+        and limit == max_tries
+        and if found is some(shrunk) {
+          examples.save(out, shrunk.example) returned _ and result.exit_code == 1 and result.is_kept
+        } else {
+          examples.save never called and result.exit_code == 0 and not result.is_kept
+        }
+    }
   }
 
-  shrunk = try shrink.run(trial, saved, max_tries)
+  shrunk = shrink.run(trial, saved, max_tries)
+    else return Outcome { text: report.nothing_to_shrink, exit_code: 0, is_kept: false }
   examples.save(out, shrunk.example)
-  shrunk
+  Outcome { text: report.shrink_summary(saved, shrunk, folders), exit_code: 1 }
 }
 
 fn shrink_example(folder: Path, example: Path, options: ShrinkOptions) -> u8 {
   // Nothing is put in the folder unless this run made it.
-  claim before shrink_into(filled, _, saved, max_tries) {
+  claim before shrink_into(filled, _, saved, max_tries, _) {
     file_details.make_folder(filled, _, _) returned _
       and examples.load(example) returned saved
       and max_tries == options.tries
   }
 
-  // It exits with 1 if it saved an example, and otherwise removes the folder.
   claim if succeeds {
-    any shrink_into(filled, _, _, _) returned outcome {
-      if outcome is none { result == 0 and io.remove_tree(filled) returned _ } else { result == 1 }
+    any shrink_into(filled, _, _, _, _) returned outcome {
+      result == outcome.exit_code and (outcome.is_kept or io.remove_tree(filled) returned _)
     }
   }
 
@@ -187,23 +180,8 @@ fn shrink_example(folder: Path, example: Path, options: ShrinkOptions) -> u8 {
   suite = Suite.load(folder)
   trial = prepare(folder, suite, options.jobs else cores.count())
   saved = examples.load(example)
-
-  // This fails if the folder exists, so nothing that was there is replaced or removed.
-  file_details.make_folder(out, 0o777)
-  outcome = shrink_into(out, trial, saved, options.tries) catch e {
-    discard(out)
-    fail e
-  }
-
-  shrunk = outcome else {
-    discard(out)
-    io.write_stdout("Nothing to shrink: the example passes now\n")
-    return 0
-  }
-
   folders = report.Folders { suite: folder.display(), out: out.display() }
-  print_outcome(out, report.shrink_summary(saved, shrunk, folders))
-  1
+  output.with_folder(out, () => shrink_into(out, trial, saved, options.tries, folders))
 }
 
 fn perform(command: Command) -> u8 {

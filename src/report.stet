@@ -297,6 +297,8 @@ fn show_sample(sample: [u8]) -> Text {
   if whole.size > max_bytes_shown { "{shown}..." } else { shown }
 }
 
+pub const nothing_to_shrink = "Nothing to shrink: the example passes now\n"
+
 // What `shrink` prints, once it has saved an example in `folders.out`.
 pub fn shrink_summary(original: Example, shrunk: Shrunk, folders: Folders) -> Text {
   example = shrunk.example
