@@ -6,15 +6,19 @@ import ./suite { Member, Side }
 import ./trial { Trial }
 
 // The last command that was run, and how it failed, if it did.
-pub data Outcome { member: Text, side: Side, failure: Text? }
+pub data Replayed { member: Text, side: Side, failure: Text? }
 
-pub fn Outcome.has_failed(self) -> Bool { @failure is not none }
+pub fn Replayed.has_failed(self) -> Bool { @failure is not none }
 
-fn outcome_of(member: Member, side: Side, ending: Ending) -> Outcome {
-  Outcome { member: member.name, side, failure: if ending is :failed(how, _) { how } else { none } }
+fn outcome_of(member: Member, side: Side, ending: Ending) -> Replayed {
+  Replayed {
+    member: member.name,
+    side,
+    failure: if ending is :failed(how, _) { how } else { none },
+  }
 }
 
-fn read_back(trial: Trial, reader: Member, written: [u8], example: Example) -> Outcome {
+fn read_back(trial: Trial, reader: Member, written: [u8], example: Example) -> Replayed {
   claim if succeeds {
     any Trial.attempt(_, line, offered, wanted) returned ending {
       line == reader.reader
@@ -30,7 +34,7 @@ fn read_back(trial: Trial, reader: Member, written: [u8], example: Example) -> O
 }
 
 // The reader is offered the saved bytes, unless `rewrite` asks for the writer to be run again.
-pub fn run(trial: Trial, example: Example, rewrite: Bool) -> Outcome {
+pub fn run(trial: Trial, example: Example, rewrite: Bool) -> Replayed {
   // Nothing is run but the example's reader, on the saved bytes, and the outcome is that run's.
   claim before Shell.run(_, line, offered) {
     if not rewrite and example.reading is some(reading) {
@@ -42,10 +46,10 @@ pub fn run(trial: Trial, example: Example, rewrite: Bool) -> Outcome {
   }
 
   claim if succeeds and not rewrite and example.reading is some(reading) {
-    any read_back(_, reader, offered, replayed) returned outcome {
+    any read_back(_, reader, offered, given) returned outcome {
       reader.name == reading.reader
         and offered == reading.written
-        and replayed == example
+        and given == example
         and outcome == result
     }
   }
@@ -58,10 +62,10 @@ pub fn run(trial: Trial, example: Example, rewrite: Bool) -> Outcome {
           member => member.name == example.writer and member.writer == line
         )
         and if ending is :printed(rewritten) and example.reading is some(reading) {
-          any read_back(_, reader, bytes, replayed) returned outcome {
+          any read_back(_, reader, bytes, given) returned outcome {
             reader.name == reading.reader
               and bytes == rewritten
-              and replayed == example
+              and given == example
               and outcome == result
           }
         } else {

@@ -9,7 +9,7 @@ import ./evidence { Evidence, Failure }
 import ./examples { Example }
 import ./faults { Fault, Trigger }
 import ./known
-import ./replay { Outcome }
+import ./replay { Replayed }
 import ./shrink { Shrunk }
 import ./suite { Suite, command_name }
 
@@ -282,7 +282,7 @@ fn fails_line(command: Str, how: Str) -> Text {
 }
 
 // What `replay` prints.
-pub fn replay_summary(outcome: Outcome) -> Text {
+pub fn replay_summary(outcome: Replayed) -> Text {
   command = command_name(outcome.member, outcome.side)
   if outcome.failure is some(how) { return fails_line(command, how) }
   match outcome.side {
