@@ -22,50 +22,53 @@
 14. Clearing up after a command never removes or changes anything outside its own folder, even
     through a link.
 15. A search that gives up still names every fault that's in any best explanation.
-16. An interrupted run leaves no folder behind.
+16. SIGINT, SIGTERM or SIGHUP, at any time until the report has been printed, stops the work within
+    a few seconds, blames nobody and leaves no folder behind. The program ends once its folders are
+    removed, however long that takes. Only a second Ctrl-C, which ends it at once, may leave them.
 
 ## Other rules
-- Two explanations fit equally well if they have as many faults that some partner copes with, and as
-  many in all. How many partners cope isn't counted, since an unrelated fault would then tip a tie.
+### Commands
 - Members' commands may be buggy but aren't hostile. One that sends SIGKILL to its parent fails, but
   what it started keeps running.
-- Each failure is run at least twice, so a command that hangs costs its time limit twice. One that
-  fails both times has an ordinary failure, even if a third try would have passed.
+- A command that fails its first two tries has an ordinary failure, even if a third would have
+  passed. So one that hangs costs its time limit twice.
 - Without `--jobs`, a machine with one core acts as `--jobs 1` does. With more jobs, a first try's
   failure is never enough, even if nothing happened to run beside it.
-- A sample that came back on some try shows that its writer and reader work, even if one of them was
-  unsteady on it.
-- A first try that the machine couldn't make is treated as one that ran out of time.
-- failures.txt goes by sample, then by writer and then by reader. An unsteady writer's own failure
-  comes before its readers'.
 - A command's time runs until crosscheck sees it end. If crosscheck was busy or paused past the
   limit, that try is a failure, even if the command was quick.
 - A command that isn't installed is its member's failure, with the shell's exit code 127.
-- A writer whose first try succeeded isn't run again on that sample. Its output isn't judged by
-  itself, and needn't be the same on each try.
+- A writer's output isn't judged by itself, and needn't be the same on each try.
 - If a writer fails twice running, that sample counts as not having come back from any reader, and
   only the writer is blamed.
 - A command fails if something that it started is still running a second after it exits, since its
   output may be incomplete. That process is killed.
-- A command's folder is removed whatever its depth and modes, in about the time that `rm -rf` takes.
-  A disk that's still mounted in it is left alone, and standard error says that the folder stayed.
+- A disk that's still mounted in a command's folder is left alone, and standard error says that the
+  folder stayed.
 - The limit on output applies to standard output and standard error, each on its own. The limit on
   memory applies to each of a command's processes.
 - A command can't write a core file.
-- The report shows the last line of a failed command's standard error, up to 200 bytes.
+
+### Samples
 - In JSON, a repeated name is a failure at any depth, and numbers have to be exactly equal.
 - A sample's file has to be inside the suite, and no link may lead out of it. Its path can't have
   `..` in it, and the report spells it in the shortest way, without `./`.
+
+### The report and its folder
+- How many partners cope with a fault has no say in blame, since an unrelated fault would then tip a
+  tie.
+- The search counts its steps, not its time, so the same results give the same report anywhere.
+- A known tie's line names the first of its suspects that's listed. A finding that gave up can be
+  known by the same rule as any other tie.
+- The report shows the last line of a failed command's standard error, up to 200 bytes.
+- failures.txt goes by sample, then by writer and then by reader. An unsteady writer's own failure
+  comes before its readers'.
+- If the machine can't start `sh` at all, nobody is blamed and the output folder is removed. If
+  standard output is only closed or full, the folder stays.
+- An output folder that lacks report.txt, or example.json for `shrink`, is from a run that was killed.
+- The output folder may be inside the suite, and `shrink`'s may be inside the example.
 - An example uses its saved sample, and the suite's commands and limits as they are now.
-- If a tangle of failures takes more than a few seconds' search, the finding says so. It can be
-  known like any other, if all that it names are one writer's or one reader's features.
-  The search counts its steps, not its time, so the same results give the same report anywhere.
-- If the machine can't start `sh` at all, or the run is interrupted, nobody is blamed and the
-  output folder is removed. A folder without report.txt is from a run that was killed.
-- SIGINT, SIGTERM and SIGHUP stop the work within a few seconds. The program then ends as soon as its
-  folders are removed, however long that takes. A second Ctrl-C ends it at once, and may leave them.
-- A run counts as interrupted until its report has been printed. If standard output is only closed or
-  full, the output folder stays.
+
+### Shrinking
 - `shrink` tries a smaller sample at most once. Meeting it again doesn't use up a try, and nor does
   the start.
 - While shrinking a reader's example, a writer that's unsteady on a smaller sample only rules it out
@@ -74,10 +77,3 @@
   if the newline at the end makes up for its bytes, as from `[1]` to `[]`.
 - A line ends with a line feed, or with the sample. A cut takes that line feed too.
 - A shrunk example's example.json still names the suite's sample that it came from.
-- `shrink`'s folder may be inside the suite or the example, as `run`'s may be inside the suite. One
-  that's killed can leave that folder without example.json.
-- A finding with several suspects is only known if they're all one writer's or one reader's, and all
-  on features. Its line names the first of them that's listed. So a command that fails on every
-  sample isn't known, even if every sample uses a listed feature.
-- Nor is such a finding known if one of its failures is on a sample with no feature that's listed for
-  that side, since its line would leave that failure unexplained (rule 5).
